@@ -1,0 +1,20 @@
+# Notes
+
+## Open questions about the spec
+- **Does an airline own a slot that its late flight can't reach?** Here it doesn't. A late flight keeps its place in the schedule order, and gets the first free slot that it can reach. Only a cancellation releases a slot.
+- **What's the capacity outside the hours that are given?** Here there are no slots before the first hour, and the last hour's rate goes on for as long as it's needed. End the list with 0 to close the airport.
+- **Does a flight's own lateness count in its airline's share of the delay?** Here it does: delay is measured from the original schedule, whatever caused it.
+
+## Rules that must always hold
+1. No two flights get the same slot, and no hour has more landings than its capacity.
+2. No flight is given a time that it can't reach.
+3. No flight is lost from the plan, or lands twice.
+4. Slots go out in original schedule order, after the flights that are already airborne. A flight is only passed over for a slot that it can't reach.
+5. Filling gaps never makes a flight later.
+6. A released slot is offered first to the airline that released it.
+7. An airline can swap only its own flights, and a swap moves nobody else.
+
+## Other rules
+- Flights that are scheduled for the same minute are served in the order in which they're listed.
+- A flight on the ground never lands ahead of its schedule, even if its earliest time would allow that. An airborne flight may, and its delay is then 0.
+- An airborne flight can't be swapped or canceled.
