@@ -1,0 +1,34 @@
+// A flight, what it can reach, and its place in the queue.
+import ./capacity { Minute }
+
+pub data Flight {
+  id: Text,
+  airline: Text,
+  scheduled: Minute,  // The arrival time in the original schedule.
+  earliest: Minute,   // The earliest that it could land, as things stand.
+  is_airborne: Bool = false,
+}
+
+// The first minute at which it may be given a slot. A flight on the ground waits for its
+// passengers, so it doesn't land ahead of its schedule.
+pub fn Flight.ready(self) -> Minute {
+  claim result >= @earliest and (@is_airborne or result >= @scheduled)
+  claim result == @earliest or (not @is_airborne and result == @scheduled)
+
+  if @is_airborne { @earliest } else { max(@earliest, @scheduled) }
+}
+
+pub fn Flight.can_reach(self, time: Minute) -> Bool {
+  claim result == (time >= @earliest and (@is_airborne or time >= @scheduled))
+
+  time >= @ready()
+}
+
+// Flights are served in ascending order of this. Airborne flights can't wait at a gate, so they
+// come first.
+pub fn Flight.priority(self) -> (Bool, Minute) { (not @is_airborne, @scheduled) }
+
+// The same order, as the rules state it.
+pub spec fn Flight.outranks(self, other: Flight) -> Bool {
+  if @is_airborne == other.is_airborne { @scheduled < other.scheduled } else { @is_airborne }
+}

@@ -1,0 +1,62 @@
+// A landing plan: which flight has which slot.
+part rationing
+
+import ./capacity { Capacity, Minute, Slot, is_no_later }
+import ./flight { Flight }
+
+// `bookings[i]` holds `slots[i]`, and the slots are in time order.
+pub type Plan {
+  pub readonly capacity: Capacity,
+  pub readonly slots: List<Slot>,
+  pub readonly bookings: List<Booking>,
+}
+  // Each slot is one of the airport's, is listed once, and has one booking.
+  claim @bookings.size == @slots.size
+  claim every slot in @slots { @capacity.offers(slot) }
+  claim are_in_order(@slots)
+  // No flight has two slots.
+  claim @bookings.all_distinct(booking => booking.flight.id)
+  // No flight has a time that it can't reach.
+  claim every at, booking in @bookings { booking.flight.can_reach(@slots[at].time) }
+
+pub data Booking {
+  flight: Flight,
+  rationed: Minute,  // The time that the flight was first given.
+}
+
+spec fn flights_of(bookings: [Booking]) -> [Flight] { bookings.map(booking => booking.flight) }
+
+spec fn are_in_order(slots: [Slot]) -> Bool {
+  every later in 0..slots.size {
+    every earlier in 0..later { slots[earlier].is_before(slots[later]) }
+  }
+}
+
+// However a plan came about, no hour has more landings than its capacity.
+pub proof fn no_hour_is_overfull(plan: Plan, hour: Size) {
+  spec begins = plan.capacity.start + hour * 60
+  spec in_hour = plan.slots.filter(slot => begins <= slot.time < begins + 60)
+
+  claim in_hour.size <= plan.capacity.rate(hour)
+
+  prove in_hour.all_distinct(slot => Int(slot.number))
+  pigeonhole_in_range(in_hour, slot => Int(slot.number), 0, plan.capacity.rate(hour))
+}
+
+// Why a call was refused. Each case holds the id of the flight that it's about.
+pub type Refusal = listed_twice(Text) | no_slot(Text)
+
+Refusal is Shown {
+  fn text(self) -> Text {
+    match self {
+      :listed_twice(id) => "flight {id} is listed twice"
+      :no_slot(id) => "the capacity runs out before flight {id} can land"
+    }
+  }
+}
+
+// Returns the time at which this flight now lands, or none if it isn't in the plan.
+pub fn Plan.arrival(self, id: Str) -> Minute? {
+  at = try @bookings.find_where(booking => booking.flight.id == id)
+  @slots[at].time
+}

@@ -1,0 +1,57 @@
+// Flights and capacities for the library's tests.
+import ./capacity { Capacity, Minute }
+import ./flight { Flight }
+
+// A slot every ten minutes, from minute 0.
+pub fn six_an_hour() -> Capacity { Capacity { start: 0, per_hour: [6] } }
+
+// A flight on the ground. The first letter of its id is its airline.
+pub fn due(id: Str, scheduled: Minute, earliest: Minute = 0) -> Flight {
+  Flight { id, airline: id[..1], scheduled, earliest }
+}
+
+pub fn airborne(id: Str, scheduled: Minute, earliest: Minute) -> Flight {
+  Flight { ..due(id, scheduled, earliest), is_airborne: true }
+}
+
+// A generated day is small and crowded, so that flights tie and compete for slots.
+pub data Day {
+  start: Early,
+  first_rate: Rate,
+  second_rate: Rate,
+  later_rate: Rate,
+  flights: Sketches,
+}
+
+pub data Sketch { airline: Airline, scheduled: Early, earliest: Early, kind: Kind }
+pub type Sketches = List<Sketch> where it.size <= 30
+pub type Early = Int where 0 <= it <= 90
+pub type Airline = a | b | c
+pub type Kind = on_time | also_on_time | late | flying
+
+pub table Rate | per_hour: u32 {
+  slow         | 4
+  uneven       | 7
+  busy         | 20
+  closed       | 0
+  crowded      | 130
+}
+
+pub fn Day.capacity(self) -> Capacity {
+  per_hour = [@first_rate, @second_rate, @later_rate].map(rate => rate.per_hour)
+  Capacity { start: @start, per_hour }
+}
+
+pub fn Day.schedule(self) -> List<Flight> {
+  var flights = List<Flight>()
+  for at, sketch in @flights {
+    id = "{sketch.airline.name}{at}"
+    flights.push(match sketch.kind {
+      :on_time | :also_on_time => due(id, sketch.scheduled)
+      :late => due(id, sketch.scheduled, sketch.earliest)
+      :flying => airborne(id, sketch.scheduled, sketch.earliest)
+    })
+  }
+
+  flights
+}
