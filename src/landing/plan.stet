@@ -1,5 +1,5 @@
 // A landing plan: which flight has which slot.
-part rationing
+part rationing, swaps
 
 import ./capacity { Capacity, Minute, Slot, is_no_later }
 import ./flight { Flight }
@@ -43,20 +43,36 @@ pub proof fn no_hour_is_overfull(plan: Plan, hour: Size) {
   pigeonhole_in_range(in_hour, slot => Int(slot.number), 0, plan.capacity.rate(hour))
 }
 
-// Why a call was refused. Each case holds the id of the flight that it's about.
-pub type Refusal = listed_twice(Text) | no_slot(Text)
+// Why a call was refused. Each case holds the ids of the flights that it's about.
+pub type Refusal =
+  | listed_twice(Text)
+  | no_slot(Text)
+  | unknown_flight(Text)
+  | airborne(Text)
+  | different_airlines(Text, Text)
+  | cannot_reach(flight: Text, holder: Text)
 
 Refusal is Shown {
   fn text(self) -> Text {
     match self {
       :listed_twice(id) => "flight {id} is listed twice"
       :no_slot(id) => "the capacity runs out before flight {id} can land"
+      :unknown_flight(id) => "there's no flight {id}"
+      :airborne(id) => "flight {id} is already airborne"
+      :different_airlines(one, other) => "flights {one} and {other} belong to different airlines"
+      :cannot_reach(id, holder) => "flight {id} can't reach the slot of flight {holder}"
     }
   }
 }
 
 // Returns the time at which this flight now lands, or none if it isn't in the plan.
-pub fn Plan.arrival(self, id: Str) -> Minute? {
-  at = try @bookings.find_where(booking => booking.flight.id == id)
-  @slots[at].time
+pub fn Plan.arrival(self, id: Str) -> Minute? { @slots[try @find(id)].time }
+
+fn Plan.find(self, id: Str) -> Int? { @bookings.find_where(booking => booking.flight.id == id) }
+
+// Finds a flight that its airline can still hold at the gate.
+fn Plan.find_on_ground(self, id: Str) -> Int {
+  at = @find(id) else fail Refusal.unknown_flight(id)
+  if @bookings[at].flight.is_airborne { fail Refusal.airborne(id) }
+  at
 }

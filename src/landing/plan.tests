@@ -48,3 +48,21 @@ test "a plan is refused if an id is repeated, or a flight can't land at all" {
   expect Plan.ration(closing, [due("A1", 0), due("B1", 0)]) fails :no_slot("B1")
   expect Plan.ration(closing, [due("A1", 1)]) fails :no_slot("A1")
 }
+
+test "an airline swaps two of its flights, around another's" {
+  var plan = ration([due("A1", 0), due("B1", 0), due("A2", 0)])
+  plan.swap("A2", "A1")
+  expect plan.outline() == "A2@0 B1@10 A1@20"
+  plan.swap("A1", "A1")
+  expect plan.outline() == "A2@0 B1@10 A1@20"
+}
+
+test "a swap that's refused changes nothing" {
+  var plan = ration([due("A1", 0), due("B1", 0), due("A2", 1), airborne("A3", 30, 30)])
+  expect plan.swap("A1", "B1") fails :different_airlines("A1", "B1")
+  expect plan.swap("A1", "A2") fails :cannot_reach("A2", "A1")
+  expect plan.swap("A2", "A1") fails :cannot_reach("A2", "A1")
+  expect plan.swap("A2", "A3") fails :airborne("A3")
+  expect plan.swap("A1", "A9") fails :unknown_flight("A9")
+  expect plan.outline() == "A1@0 B1@10 A2@20 A3@30"
+}

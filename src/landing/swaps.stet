@@ -1,0 +1,45 @@
+// Lets an airline trade slots between its own flights.
+part of plan
+
+// Gives each of two flights the other's slot. If that's refused, nothing changes.
+pub fn Plan.swap(edit self, first_id: Str, second_id: Str) {
+  claim @capacity == old @capacity and @slots == old @slots
+  claim if fails { @bookings == old @bookings }
+  claim every first, one in old @bookings {
+    every second, other in old @bookings {
+      if one.flight.id == first_id and other.flight.id == second_id {
+        succeeds == (may_take(one, other, @slots[second]) and may_take(other, one, @slots[first]))
+          and if succeeds {
+            @bookings == (old @bookings).with_item_at(first, other).with_item_at(second, one)
+          }
+      }
+    }
+  }
+
+  // No airline loses a slot to another, and nobody else is moved.
+  claim every at, booking in old @bookings {
+    @bookings[at].flight.airline == booking.flight.airline
+      and (booking.flight.id == first_id
+        or booking.flight.id == second_id
+        or @bookings[at] == booking)
+  }
+
+  claim is_permutation(@bookings, old @bookings)
+
+  first = @find_on_ground(first_id)
+  second = @find_on_ground(second_id)
+  one = @bookings[first].flight
+  other = @bookings[second].flight
+  if one.airline != other.airline { fail Refusal.different_airlines(one.id, other.id) }
+  if not one.can_reach(@slots[second].time) { fail Refusal.cannot_reach(one.id, other.id) }
+  if not other.can_reach(@slots[first].time) { fail Refusal.cannot_reach(other.id, one.id) }
+
+  @bookings.swap(first, second)
+}
+
+// Whether `taker` may have the slot that `holder` has now.
+spec fn may_take(taker: Booking, holder: Booking, slot: Slot) -> Bool {
+  taker.flight.airline == holder.flight.airline
+    and not taker.flight.is_airborne
+    and taker.flight.can_reach(slot.time)
+}
