@@ -1,5 +1,5 @@
 // A landing plan: which flight has which slot.
-part rationing, swaps
+part rationing, swaps, gaps
 
 import ./capacity { Capacity, Minute, Slot, is_no_later }
 import ./flight { Flight }
@@ -21,7 +21,8 @@ pub type Plan {
 
 pub data Booking {
   flight: Flight,
-  rationed: Minute,  // The time that the flight was first given.
+  rationed: Minute,           // The time that the flight was first given.
+  is_canceled: Bool = false,  // If so, its slot is empty, and belongs to its airline.
 }
 
 spec fn flights_of(bookings: [Booking]) -> [Flight] { bookings.map(booking => booking.flight) }
@@ -49,6 +50,7 @@ pub type Refusal =
   | no_slot(Text)
   | unknown_flight(Text)
   | airborne(Text)
+  | canceled(Text)
   | different_airlines(Text, Text)
   | cannot_reach(flight: Text, holder: Text)
 
@@ -59,14 +61,24 @@ Refusal is Shown {
       :no_slot(id) => "the capacity runs out before flight {id} can land"
       :unknown_flight(id) => "there's no flight {id}"
       :airborne(id) => "flight {id} is already airborne"
+      :canceled(id) => "flight {id} is canceled"
       :different_airlines(one, other) => "flights {one} and {other} belong to different airlines"
       :cannot_reach(id, holder) => "flight {id} can't reach the slot of flight {holder}"
     }
   }
 }
 
-// Returns the time at which this flight now lands, or none if it isn't in the plan.
-pub fn Plan.arrival(self, id: Str) -> Minute? { @slots[try @find(id)].time }
+// Returns the time at which this flight now lands, or none if it's canceled or unknown.
+pub fn Plan.arrival(self, id: Str) -> Minute? {
+  claim (result is not none)
+    == @bookings.any(booking => booking.flight.id == id and not booking.is_canceled)
+  claim every at, booking in @bookings {
+    if booking.flight.id == id and not booking.is_canceled { result == @slots[at].time }
+  }
+
+  at = try @find(id)
+  if @bookings[at].is_canceled { none } else { @slots[at].time }
+}
 
 fn Plan.find(self, id: Str) -> Int? { @bookings.find_where(booking => booking.flight.id == id) }
 

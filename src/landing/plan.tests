@@ -1,9 +1,13 @@
 import ./samples { airborne, due, six_an_hour }
 
-// The plan on one line, such as "A1@0 B1@10".
+// The plan on one line, such as "A1@0 (B1)@10", where B1 is canceled.
 fn Plan.outline(self) -> Text {
   var words = List<Text>()
-  for at, booking in @bookings { words.push("{booking.flight.id}@{@slots[at].time}") }
+  for at, booking in @bookings {
+    name = if booking.is_canceled { "({booking.flight.id})" } else { booking.flight.id }
+    words.push("{name}@{@slots[at].time}")
+  }
+
   words.join(" ")
 }
 
@@ -65,4 +69,54 @@ test "a swap that's refused changes nothing" {
   expect plan.swap("A2", "A3") fails :airborne("A3")
   expect plan.swap("A1", "A9") fails :unknown_flight("A9")
   expect plan.outline() == "A1@0 B1@10 A2@20 A3@30"
+}
+
+// Cancels these flights and fills the gaps. Returns each move, as in "B1 10>0 for A1".
+fn Plan.refill(edit self, canceled: [Str]) -> List<Text> {
+  for id in canceled { @cancel(id) }
+  @fill_gaps()
+    .map(move => "{move.flight.id} {move.from.time}>{move.to.time} for {move.canceled.id}")
+}
+
+test "a released slot goes to its own airline, ahead of flights that have waited longer" {
+  var plan = ration([due("A1", 0), due("B1", 0), due("A2", 0), due("B2", 0)])
+  expect plan.refill(["A1"]) == ["A2 20>0 for A1", "B2 30>20 for A1"]
+  expect plan.outline() == "A2@0 B1@10 B2@20 (A1)@30"
+  expect plan.arrival("A1") is none
+}
+
+test "an airline that can't use its slot is first in line for the one that's left behind" {
+  var plan = ration([due("A1", 0), due("B1", 0), due("C1", 0), due("A2", 5)])
+  expect plan.refill(["A1"]) == ["B1 10>0 for A1", "A2 30>10 for A1"]
+  expect plan.outline() == "B1@0 A2@10 C1@20 (A1)@30"
+}
+
+test "a slot that nobody can reach stays empty" {
+  var plan = ration([due("A1", 0), due("A2", 0, earliest: 1), due("B1", 1)])
+  expect plan.refill(["A1"]).is_empty()
+  expect plan.outline() == "(A1)@0 A2@10 B1@20"
+}
+
+test "two airlines each get their own reward, whichever cancels first" {
+  var plan = ration(["A1", "B1", "C1", "B2", "A2"].map(id => due(id, 0)))
+  expect plan.refill(each(["A1", "B1"], ["B1", "A1"])) == ["A2 40>0 for A1", "B2 30>10 for B1"]
+  expect plan.fill_gaps().is_empty()
+}
+
+test "an airline chooses who benefits by swapping before it cancels" {
+  var plan = ration(["A1", "A2", "B1", "A3"].map(id => due(id, 0)))
+  plan.swap("A1", "A3")
+  expect plan.refill(["A1"]).is_empty()
+  expect plan.outline() == "A3@0 A2@10 B1@20 (A1)@30"
+}
+
+test "only a flight on the ground can be canceled, and then it can't be swapped" {
+  var plan = ration([airborne("A1", 0, 0), due("A2", 0), due("A3", 0)])
+  expect plan.cancel("A1") fails :airborne("A1")
+  expect plan.cancel("A9") fails :unknown_flight("A9")
+  plan.cancel("A2")
+  plan.cancel("A2")
+  expect plan.swap("A2", "A3") fails :canceled("A2")
+  expect plan.swap("A3", "A2") fails :canceled("A2")
+  expect plan.outline() == "A1@0 (A2)@10 A3@20"
 }

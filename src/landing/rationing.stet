@@ -6,6 +6,12 @@ part of plan
 pub fn Plan.ration(capacity: Capacity, flights: [Flight]) -> Plan {
   claim if succeeds { result.capacity == capacity }
   claim if succeeds { is_permutation(flights_of(result.bookings), flights) }
+  claim if succeeds {
+    every at, booking in result.bookings {
+      not booking.is_canceled and booking.rationed == result.slots[at].time
+    }
+  }
+
   claim if succeeds { is_by_schedule(result.slots, result.bookings) }
   claim if succeeds { wastes_no_slot(capacity, result.slots, result.bookings) }
 
@@ -21,6 +27,9 @@ pub fn Plan.ration(capacity: Capacity, flights: [Flight]) -> Plan {
     }
 
     invariant every at, booking in bookings { booking.flight.can_reach(slots[at].time) }
+    invariant every at, booking in bookings {
+      not booking.is_canceled and booking.rationed == slots[at].time
+    }
 
     // The queue stays in order, and nobody in it was passed over for a slot that it could reach.
     invariant every later, flight in waiting {

@@ -28,6 +28,9 @@ pub fn Plan.swap(edit self, first_id: Str, second_id: Str) {
 
   first = @find_on_ground(first_id)
   second = @find_on_ground(second_id)
+  if @bookings[first].is_canceled { fail Refusal.canceled(first_id) }
+  if @bookings[second].is_canceled { fail Refusal.canceled(second_id) }
+
   one = @bookings[first].flight
   other = @bookings[second].flight
   if one.airline != other.airline { fail Refusal.different_airlines(one.id, other.id) }
@@ -41,5 +44,6 @@ pub fn Plan.swap(edit self, first_id: Str, second_id: Str) {
 spec fn may_take(taker: Booking, holder: Booking, slot: Slot) -> Bool {
   taker.flight.airline == holder.flight.airline
     and not taker.flight.is_airborne
+    and not taker.is_canceled
     and taker.flight.can_reach(slot.time)
 }

@@ -1,0 +1,126 @@
+// Releases the slots of canceled flights, and moves other flights forward into them.
+part of plan
+
+// One link in the chain that follows a cancellation: `flight` takes the slot that `canceled` holds,
+// and `canceled` holds the slot that it leaves. So the next link is its airline's to use as well.
+pub data Move { flight: Flight, from: Slot, to: Slot, canceled: Flight }
+
+// Releases a flight's slot, which stays with its airline. Nobody moves until `fill_gaps`, so cancel
+// all that you know of first. Canceling a flight again changes nothing.
+pub fn Plan.cancel(edit self, id: Str) {
+  claim @capacity == old @capacity and @slots == old @slots
+  claim succeeds
+    == (old @bookings).any(booking => booking.flight.id == id and not booking.flight.is_airborne)
+  claim if fails { @bookings == old @bookings }
+  claim if succeeds {
+    every at, was in old @bookings {
+      @bookings[at] == Booking { ..was, is_canceled: was.is_canceled or was.flight.id == id }
+    }
+  }
+
+  at = @find_on_ground(id)
+  @bookings[at].is_canceled = true
+}
+
+// Fills the released slots, earliest first, and returns the moves in that order. A flight moves at
+// most once, since every slot that's filled later is behind it.
+pub fn Plan.fill_gaps(edit self) -> List<Move> {
+  claim @capacity == old @capacity and @slots == old @slots
+  claim is_permutation(@bookings, old @bookings)
+
+  // Nobody lands later than before.
+  claim every now, booking in @bookings {
+    every was, same in old @bookings {
+      if booking.flight.id == same.flight.id and not same.is_canceled {
+        @slots[now].time <= @slots[was].time
+      }
+    }
+  }
+
+  // A released slot only goes to another airline if its own has no later flight that can reach it.
+  claim every gap, released in old @bookings {
+    if released.is_canceled { was_offered(@slots, @bookings, gap, released.flight.airline) }
+  }
+
+  // The same goes for each slot that's left behind along the chain.
+  claim every move in result {
+    move.to.is_before(move.from) and any gap in 0..@slots.size {
+      @slots[gap] == move.to
+        and @bookings[gap].flight == move.flight
+        and was_offered(@slots, @bookings, gap, move.canceled.airline)
+    }
+  }
+
+  // No slot is left empty that a later flight could reach.
+  claim every gap, released in @bookings {
+    every later in gap + 1..@bookings.size {
+      if released.is_canceled and not @bookings[later].is_canceled {
+        not @bookings[later].flight.can_reach(@slots[gap].time)
+      }
+    }
+  }
+
+  var moves = List<Move>()
+  for gap in 0..@slots.size {
+    // The slots before `gap` are settled, and a canceled flight stays put until its turn comes.
+    invariant @capacity == old @capacity and @slots == old @slots
+    invariant every at, released in old @bookings {
+      if released.is_canceled {
+        if at < gap {
+          was_offered(@slots, @bookings, at, released.flight.airline)
+        } else {
+          @bookings[at] == released
+        }
+      }
+    }
+
+    invariant every move in moves {
+      move.to.is_before(move.from) and any at in 0..gap {
+        @slots[at] == move.to
+          and @bookings[at].flight == move.flight
+          and was_offered(@slots, @bookings, at, move.canceled.airline)
+      }
+    }
+
+    if not @bookings[gap].is_canceled { continue }
+    mover = choose_mover(@bookings, gap, @slots[gap]) else continue
+    moves.push(Move {
+      flight: @bookings[mover].flight,
+      from: @slots[mover],
+      to: @slots[gap],
+      canceled: @bookings[gap].flight,
+    })
+
+    @bookings.swap(gap, mover)
+  }
+
+  moves
+}
+
+// Finds who gets a released slot: the next flight of the airline that released it, or failing that
+// the next flight of any airline, among those that can reach it.
+fn choose_mover(bookings: [Booking], gap: Size, slot: Slot) -> Int? {
+  airline = bookings[gap].flight.airline
+  behind = bookings[gap + 1..]
+  own = behind.find_where(
+    booking => booking.can_move_to(slot) and booking.flight.airline == airline
+  )
+  offset = own else behind.find_where(booking => booking.can_move_to(slot))
+  gap + 1 + try offset
+}
+
+fn Booking.can_move_to(self, slot: Slot) -> Bool {
+  not @is_canceled and @flight.can_reach(slot.time)
+}
+
+// Whether one of this airline's flights lands in the slot at `gap`, or else none that lands later
+// could reach it.
+spec fn was_offered(slots: [Slot], bookings: [Booking], gap: Int, airline: Str) -> Bool {
+  if not (0 <= gap < bookings.size and bookings.size == slots.size) { return false }
+  if bookings[gap].flight.airline == airline and not bookings[gap].is_canceled { return true }
+  every later in gap + 1..bookings.size {
+    if bookings[later].flight.airline == airline and not bookings[later].is_canceled {
+      not bookings[later].flight.can_reach(slots[gap].time)
+    }
+  }
+}
