@@ -5,7 +5,7 @@ import ./flight { Flight }
 import ./plan { Plan }
 import ./samples { Day }
 
-data Cell { time: Int, flight: Flight? = none }
+data Cell { time: Int, flight: Flight? = none, released_by: Flight? = none }
 
 // More than a generated day can fill.
 const hours = 12
@@ -45,7 +45,10 @@ fn rationed(capacity: Capacity, flights: [Flight]) -> List<Cell>? {
 fn expect_same(plan: Plan, cells: [Cell]) {
   expected = cells.filter_map(cell => cell.flight.map(flight => "{flight.id}@{cell.time}"))
   var actual = List<Text>()
-  for at, booking in plan.bookings { actual.push("{booking.flight.id}@{plan.slots[at].time}") }
+  for at, booking in plan.bookings {
+    if not booking.is_canceled { actual.push("{booking.flight.id}@{plan.slots[at].time}") }
+  }
+
   expect actual == expected
 }
 
@@ -54,5 +57,90 @@ test "rationing matches the model" (day: Day) {
     expect_same(Plan.ration(day.capacity(), day.schedule()), cells)
   } else {
     expect Plan.ration(day.capacity(), day.schedule()) fails :no_slot(_)
+  }
+}
+
+// Returns whether the swap is allowed.
+fn swap_cells(edit cells: List<Cell>, first_id: Str, second_id: Str) -> Bool {
+  (first, one) = locate(cells, first_id) else return false
+  (second, other) = locate(cells, second_id) else return false
+  if one.is_airborne or other.is_airborne or one.airline != other.airline { return false }
+  if not reaches(one, cells[second]) or not reaches(other, cells[first]) { return false }
+  cells[first].flight = other
+  cells[second].flight = one
+  true
+}
+
+fn locate(cells: [Cell], id: Str) -> (Int, Flight)? {
+  for at, cell in cells {
+    if cell.flight is some(flight) and flight.id == id { return (at, flight) }
+  }
+
+  none
+}
+
+// Fills the earliest empty slot that anybody can use, even one that was never handed out, and
+// returns that move.
+fn fill_one_cell(edit cells: List<Cell>) -> Text? {
+  flying = range_of(cells).filter(at => cells[at].flight is not none)
+  for gap in 0..(flying.last() else 0) {
+    if cells[gap].flight is not none { continue }
+    able = flying.filter(at => at > gap and cells[at].flight is some(f) and reaches(f, cells[gap]))
+    if able.is_empty() { continue }
+    canceled = cells[gap].released_by else panic("a flight can reach a slot that nobody was given")
+    from = able.first_where(at => cells[at].flight?.airline == canceled.airline) else able[0]
+    flight = cells[from].flight else panic("it was chosen for its flight")
+    cells[gap] = Cell { time: cells[gap].time, flight }
+    cells[from] = Cell { time: cells[from].time, released_by: canceled }
+    return "{flight.id} {cells[from].time}>{cells[gap].time} for {canceled.id}"
+  }
+
+  none
+}
+
+fn range_of(cells: [Cell]) -> List<Int> { List.filled_by(cells.size, at => at) }
+
+// The numbers pick flights from the day's schedule.
+type Step = swap(u8, u8) | cancel(u8) | fill
+
+test "swaps, cancellations and refills match the model, in any order" (
+  day: Day,
+  steps: List<Step>,
+) {
+  flights = day.schedule()
+  var cells = rationed(day.capacity(), flights) else return
+  var plan = Plan.ration(day.capacity(), flights)
+  if flights.is_empty() { return }
+
+  for step in steps + [Step.fill] {
+    match step {
+      :swap(first, second) => {
+        one = flights[Int(first) % flights.size].id
+        other = flights[Int(second) % flights.size].id
+        if swap_cells(edit cells, one, other) {
+          plan.swap(one, other)
+        } else {
+          expect plan.swap(one, other) fails _
+        }
+      }
+      :cancel(pick) => {
+        flight = flights[Int(pick) % flights.size]
+        if flight.is_airborne { continue }
+        plan.cancel(flight.id)
+        if locate(cells, flight.id) is some((at, _)) {
+          cells[at] = Cell { time: cells[at].time, released_by: flight }
+        }
+      }
+      :fill => {
+        var expected = List<Text>()
+        while fill_one_cell(edit cells) is some(move) { expected.push(move) }
+        moves = plan.fill_gaps()
+        expect moves.map(m => "{m.flight.id} {m.from.time}>{m.to.time} for {m.canceled.id}")
+          == expected
+        expect moves.all(move => not move.flight.is_airborne)
+      }
+    }
+
+    expect_same(plan, cells)
   }
 }
