@@ -24,6 +24,10 @@ pub fn Flight.can_reach(self, time: Minute) -> Bool {
   time >= @ready()
 }
 
+// How many minutes late it is if it lands at `time`. Landing early doesn't make up for another
+// flight's delay, so that counts as 0.
+pub fn Flight.delay(self, time: Minute) -> Int { max(time - @scheduled, 0) }
+
 // Flights are served in ascending order of this. Airborne flights can't wait at a gate, so they
 // come first.
 pub fn Flight.priority(self) -> (Bool, Minute) { (not @is_airborne, @scheduled) }

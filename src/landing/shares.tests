@@ -1,0 +1,46 @@
+import ./samples { Day, airborne, due, six_an_hour }
+
+test "the airline that cancels saves the most" {
+  var plan = Plan.ration(six_an_hour(), ["B1", "A1", "A2", "B2", "A3"].map(id => due(id, 0)))
+  plan.cancel("B1")
+  _ = plan.fill_gaps()
+  expect by_airline(plan) == [
+    Share { airline: "A", landing: 3, delay: 60, saved: 10, percent: 100 },
+    Share { airline: "B", landing: 1, canceled: 1, delay: 0, saved: 30, percent: 0 },
+  ]
+}
+
+test "a share is rounded to the nearest tenth of a percent" {
+  plan = Plan.ration(six_an_hour(), [due("A1", 0), due("B1", 0), due("C1", 0)])
+  expect by_airline(plan).map(share => "{share.percent}") == ["0.0", "33.3", "66.7"]
+}
+
+test "landing early is no delay, and nobody has a share of none" {
+  plan = Plan.ration(six_an_hour(), [airborne("A1", 30, 10)])
+  expect by_airline(plan) == [Share { airline: "A", landing: 1 }]
+}
+
+test "each airline answers for just its own flights" (day: Day, cancels_every_third: Bool) {
+  flights = day.schedule()
+  first = Plan.ration(day.capacity(), flights) catch :no_slot(_) { return }
+  var plan = copy first
+  for at, flight in flights {
+    if cancels_every_third and at % 3 == 0 and not flight.is_airborne { plan.cancel(flight.id) }
+  }
+
+  _ = plan.fill_gaps()
+  shares = by_airline(plan)
+  expect shares.sum(share => share.landing + share.canceled) == flights.size
+  for share in shares {
+    var landing = 0, delay = 0, first_delay = 0
+    for flight in flights.filter(each_one => each_one.airline == share.airline) {
+      time = plan.arrival(flight.id) else continue
+      first_time = first.arrival(flight.id) else panic("every flight was rationed")
+      landing += 1
+      if time > flight.scheduled { delay += time - flight.scheduled }
+      if first_time > flight.scheduled { first_delay += first_time - flight.scheduled }
+    }
+
+    expect (share.landing, share.delay, share.saved) == (landing, delay, first_delay - delay)
+  }
+}
