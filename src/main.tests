@@ -1,0 +1,76 @@
+// These tests run the real main on a simulated machine.
+import server/scenarios { CommandResult, run_command }
+
+const fog: Str = embed "../examples/fog.json"
+const fog_report: Str = embed "../examples/fog.txt"
+
+fn with_tool(scene: fn()) {
+  scenarios.run(main, autostart: false, files: [("fog.json", fog)], scene)
+}
+
+// Changes the example, and expects no plan at all, but this message.
+fn expect_refusal(replacing: Str, replacement: Str, message: Str) {
+  expect run_command("", input: fog.replace(replacing, replacement))
+    == CommandResult { exit_code: 1, stderr: "slots: {message}\n" }
+}
+
+test "the example is read from a file, or from standard input" with scenarios {
+  with_tool(() => {
+    expect run_command("fog.json") == CommandResult { stdout: fog_report }
+    expect run_command("", input: fog) == CommandResult { stdout: fog_report }
+  })
+}
+
+test "a request that can't be met says why" with scenarios {
+  with_tool(() => {
+    expect_refusal(`"DL3"`, `"DL2"`, "flight DL2 is listed twice")
+    expect_refusal("[6, 12]", "[6, 0]", "the capacity runs out before flight UA2 can land")
+    expect_refusal(`["UA1"]`, `["UA9"]`, "there's no flight UA9")
+    expect_refusal(`["UA1"]`, `["BA1"]`, "flight BA1 is already airborne")
+    expect_refusal(
+      `"AA2", "AA3"`,
+      `"AA2", "UA2"`,
+      "flights AA2 and UA2 belong to different airlines",
+    )
+    expect_refusal(`"AA2", "AA3"`, `"DL1", "DL2"`, "flight DL1 can't reach the slot of flight DL2")
+    expect_refusal("[6, 12]", "[]", `"capacity.per_hour": needs a rate for at least one hour`)
+  })
+}
+
+test "a file that can't be read exits with 2" with scenarios {
+  with_tool(() => {
+    expect run_command("x")
+      == CommandResult { exit_code: 2, stderr: "slots: \"x\": no such file or folder\n" }
+  })
+}
+
+test "a day without flights has nothing to report" {
+  request = `{"capacity": {"start": "2027-01-07 08:00", "per_hour": [6]}, "flights": []}`
+  expect plan_and_report(request)
+    == "Arrivals on 2027-01-07: none\n\nMoves: none\n\nDelay by airline, in minutes: none\n"
+}
+
+test "each chain is shown whole, and runs on past midnight" {
+  flights = ["A1", "B1", "C1", "C2", "C3"].map(
+    id => "\{\"id\": \"{id}\", \"airline\": \"{id[..1]}\", \"scheduled\": \"2027-01-07 23:30\"}"
+  )
+  request = `{"capacity": {"start": "2027-01-07 23:30", "per_hour": [6]}, `
+    + `"cancellations": ["B1", "A1"], "flights": [`
+    + flights.join(",")
+    + "]}"
+  expect plan_and_report(request).contains("""
+    Moves
+    Canceled  Flight  From     To     Why
+    A1        C1      23:50    23:30  A can't use it
+              C3      00:10+1  23:50  A can't use it
+    B1        C2      00:00+1  23:40  B can't use it
+    """)
+}
+
+test "a damaged request is planned or refused, and never panics" (position: u16, new_byte: u8?) {
+  var source = copy fog.bytes
+  at = Int(position) % source.size
+  if new_byte is some(byte) { source[at] = byte } else { source.truncate(at) }
+  output = plan_and_report(source) catch _ { return }
+  expect output.starts_with("Arrivals on ")
+}
