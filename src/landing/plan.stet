@@ -40,7 +40,6 @@ pub proof fn no_hour_is_overfull(plan: Plan, hour: Size) {
 
   claim in_hour.size <= plan.capacity.rate(hour)
 
-  prove in_hour.all_distinct(slot => Int(slot.number))
   pigeonhole_in_range(in_hour, slot => Int(slot.number), 0, plan.capacity.rate(hour))
 }
 

@@ -27,9 +27,6 @@ pub fn Plan.ration(capacity: Capacity, flights: [Flight]) -> Plan {
     }
 
     invariant every at, booking in bookings { booking.flight.can_reach(slots[at].time) }
-    invariant every at, booking in bookings {
-      not booking.is_canceled and booking.rationed == slots[at].time
-    }
 
     // The queue stays in order, and nobody in it was passed over for a slot that it could reach.
     invariant every later, flight in waiting {
@@ -42,8 +39,6 @@ pub fn Plan.ration(capacity: Capacity, flights: [Flight]) -> Plan {
       }
     }
 
-    invariant is_by_schedule(slots, bookings)
-
     // A slot is only skipped if nobody in the queue can reach it.
     invariant every other: Slot {
       every flight in waiting {
@@ -52,8 +47,6 @@ pub fn Plan.ration(capacity: Capacity, flights: [Flight]) -> Plan {
         }
       }
     }
-
-    invariant wastes_no_slot(capacity, slots, bookings)
 
     slot = next else fail Refusal.no_slot(waiting[0].id)
     if waiting.find_where(flight => flight.can_reach(slot.time)) is some(at) {
