@@ -18,7 +18,7 @@
 - Flights that are scheduled for the same minute are served in the order in which they're listed.
 - A flight on the ground never lands ahead of its schedule, even if its earliest time would allow that. An airborne flight may, and its delay is then 0.
 - An airborne flight can't be swapped or canceled.
-- A canceled flight is rationed like any other, by its scheduled and earliest times, so canceling never costs its airline a slot. Canceling it again changes nothing.
+- A canceled flight is rationed like any other, by its scheduled and earliest times. If no later flight can reach its slot, that stays empty, and its airline gets no reward. Canceling it again changes nothing.
 - When several slots are released, the earliest is filled first, whatever the order of the cancellations. A flight moves at most once in each refill.
 - A flight that's already canceled can't be swapped. To choose which flight benefits, an airline swaps first and then cancels.
 - An hour's slots are rounded down to the minute, so above 60 an hour some share a minute.

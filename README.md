@@ -81,9 +81,8 @@ Proved of the library, for any input and any order of calls:
 - No two flights get the same slot, and none of the capacity's hours has more landings than its rate.
 - No flight is given a time that it can't reach.
 - No flight is lost, or has two slots.
-- Rationing never puts a flight behind a later-scheduled one, or an airborne flight behind one on
-  the ground, if it could reach that slot. The one exception is that airborne flights go first.
-  Nor does it leave a slot unused that a waiting flight could reach.
+- Rationing serves airborne flights first, and each group in schedule order. It only passes a flight
+  over for a slot that it can't reach, and leaves no slot unused that a waiting flight could reach.
 - A swap of two flights goes through just when they're one airline's, neither is airborne or
   canceled, and each can reach the other's slot. It moves nobody else.
 - Filling gaps never makes a flight later, and leaves no released slot empty that a later flight

@@ -7,13 +7,12 @@ import /src/landing/shares
 fn main() {
   var plan = Plan.ration(Capacity { start: 480, per_hour: [6] }, [
     Flight { id: "AA1", airline: "AA", scheduled: 480, earliest: 480 },
-    Flight { id: "UA1", airline: "UA", scheduled: 485, earliest: 485 },
-    Flight { id: "UA2", airline: "UA", scheduled: 485, earliest: 485 },
+    Flight { id: "UA1", airline: "UA", scheduled: 480, earliest: 480 },
+    Flight { id: "UA2", airline: "UA", scheduled: 480, earliest: 480 },
     Flight { id: "AA2", airline: "AA", scheduled: 490, earliest: 490 },
   ])
   plan.swap("UA1", "UA2")
   plan.cancel("AA1")
-  plan.cancel("UA2")
   for move in plan.fill_gaps() {
     Console.print("{move.flight.id} moves from {move.from.time} to {move.to.time}")
   }
