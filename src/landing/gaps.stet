@@ -51,6 +51,11 @@ pub fn Plan.fill_gaps(edit self) -> List<Move> {
     }
   }
 
+  // The moves are the whole story: each is by the rules when its turn comes, and together they turn
+  // the old plan into the new one.
+  claim replay(@slots, old @bookings, result) is some(replayed) and replayed == @bookings
+  claim are_in_order(result.map(move => move.to))
+
   // No slot is left empty that a later flight could reach.
   claim every gap, released in @bookings {
     every later in gap + 1..@bookings.size {
@@ -81,6 +86,9 @@ pub fn Plan.fill_gaps(edit self) -> List<Move> {
           and was_offered(@slots, @bookings, at, move.canceled.airline)
       }
     }
+
+    invariant replay(@slots, old @bookings, moves) is some(replayed) and replayed == @bookings
+    invariant are_in_order(moves.map(move => move.to))
 
     if not @bookings[gap].is_canceled { continue }
     mover = choose_mover(@bookings, gap, @slots[gap]) else continue
@@ -123,4 +131,40 @@ spec fn was_offered(slots: [Slot], bookings: [Booking], gap: Int, airline: Str) 
       not bookings[later].flight.can_reach(slots[gap].time)
     }
   }
+}
+
+// The bookings after making these moves one by one, or none if any of them misreports who held its
+// two slots at that point, or gives the released one to the wrong flight.
+spec fn replay(slots: [Slot], start: [Booking], moves: [Move]) -> [Booking]? {
+  move = moves.last() else return start
+  bookings = try replay(slots, start, moves[..moves.size - 1])
+  gap = try slots.find(move.to)
+  from = try slots.find(move.from)
+  released = try bookings.get(gap)
+  mover = try bookings.get(from)
+  if not released.is_canceled or released.flight != move.canceled { return none }
+  if mover.flight != move.flight or not is_next_in_line(bookings, from, gap, move.to) {
+    return none
+  }
+
+  bookings.with_item_at(gap, mover).with_item_at(from, released)
+}
+
+// Whether the flight at `from` has the best claim to `slot`, which was released at `gap`. Of the
+// later flights that can use it, the releasing airline's come first, and then those that land
+// sooner.
+spec fn is_next_in_line(bookings: [Booking], from: Int, gap: Int, slot: Slot) -> Bool {
+  if not (0 <= gap < from < bookings.size and can_use(bookings[from], slot)) { return false }
+  owner = bookings[gap].flight.airline
+  is_own = bookings[from].flight.airline == owner
+  every rival in gap + 1..bookings.size {
+    if can_use(bookings[rival], slot) {
+      if (bookings[rival].flight.airline == owner) == is_own { from <= rival } else { is_own }
+    }
+  }
+}
+
+// This repeats `can_move_to`, so that a slip in the code can't change the claims too.
+spec fn can_use(booking: Booking, slot: Slot) -> Bool {
+  not booking.is_canceled and booking.flight.can_reach(slot.time)
 }
