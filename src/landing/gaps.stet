@@ -56,6 +56,14 @@ pub fn Plan.fill_gaps(edit self) -> List<Move> {
   claim replay(@slots, old @bookings, result) is some(replayed) and replayed == @bookings
   claim are_in_order(result.map(move => move.to))
 
+  // A move starts from the slot that its flight had, and no flight's slot changes without a move.
+  claim every move in result { lands_in(@slots, old @bookings, move.flight, move.from) }
+  claim every at, booking in old @bookings { @bookings[at] == booking or is_named(booking, result) }
+
+  // No flight moves twice, and each cancellation's moves form one unbroken chain.
+  claim result.all_distinct(move => move.flight.id)
+  claim are_chained(@slots, old @bookings, result)
+
   // No slot is left empty that a later flight could reach.
   claim every gap, released in @bookings {
     every later in gap + 1..@bookings.size {
@@ -87,8 +95,26 @@ pub fn Plan.fill_gaps(edit self) -> List<Move> {
       }
     }
 
+    // The moves so far lead here, and no flight from `gap` on has moved unless it's canceled.
     invariant replay(@slots, old @bookings, moves) is some(replayed) and replayed == @bookings
     invariant are_in_order(moves.map(move => move.to))
+    invariant every at in gap..@slots.size {
+      @bookings[at].is_canceled or @bookings[at] == (old @bookings)[at]
+    }
+
+    invariant every move in moves { lands_in(@slots, old @bookings, move.flight, move.from) }
+    invariant every at, booking in old @bookings {
+      @bookings[at] == booking or is_named(booking, moves)
+    }
+
+    // Each canceled flight that's still to come holds the slot at the end of its chain.
+    invariant moves.all_distinct(move => move.flight.id)
+    invariant are_chained(@slots, old @bookings, moves)
+    invariant every at in gap..@slots.size {
+      if @bookings[at].is_canceled {
+        is_chain_end(@slots, old @bookings, moves, @bookings[at].flight, @slots[at])
+      }
+    }
 
     if not @bookings[gap].is_canceled { continue }
     mover = choose_mover(@bookings, gap, @slots[gap]) else continue
