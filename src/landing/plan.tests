@@ -53,6 +53,19 @@ test "a plan is refused if an id is repeated, or a flight can't land at all" {
   expect Plan.ration(closing, [due("A1", 1)]) fails :no_slot("A1")
 }
 
+test "a day that only just fits is accepted, though the first in the queue needs the last slot" {
+  closing = Capacity { start: 0, per_hour: [3, 0] }
+  expect Plan.ration(closing, [due("A1", 0, earliest: 40), due("B1", 0), due("B2", 20)]).outline()
+    == "B1@0 B2@20 A1@40"
+
+  // There are still as many slots as flights, but two of these need the last.
+  expect Plan.ration(closing, [
+    due("A1", 0, earliest: 40),
+    due("B1", 0),
+    due("B2", 21),
+  ]) fails :no_slot("B2")
+}
+
 test "an airline swaps two of its flights, around another's" {
   var plan = ration([due("A1", 0), due("B1", 0), due("A2", 0)])
   plan.swap("A2", "A1")

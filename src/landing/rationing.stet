@@ -4,6 +4,20 @@ part of plan
 // Gives each slot in turn to the first flight in the queue that can reach it. Include the flights
 // that will be canceled, since the slots that they earn are their airlines' reward.
 pub fn Plan.ration(capacity: Capacity, flights: [Flight]) -> Plan {
+  // A day is only refused if an id is repeated, or there's no way at all to land every flight.
+  claim every way: List<Slot> {
+    if flights.all_distinct(flight => flight.id) and lands_everyone(capacity, flights, way) {
+      succeeds
+    }
+  }
+
+  // The refusal says which of those it was, and names a flight that it's about.
+  claim if flights.all_distinct(flight => flight.id) {
+    succeeds or (fails :no_slot(id) and flights.any(flight => flight.id == id))
+  } else {
+    fails :listed_twice(id) and flights.count(flight => flight.id == id) > 1
+  }
+
   claim if succeeds { result.capacity == capacity }
   claim if succeeds { is_permutation(flights_of(result.bookings), flights) }
   claim if succeeds {
@@ -18,6 +32,10 @@ pub fn Plan.ration(capacity: Capacity, flights: [Flight]) -> Plan {
   refuse_repeated_ids(flights)
   var waiting = flights.sorted_by(flight => flight.priority())
   var slots = List<Slot>(), bookings = List<Booking>(), next = capacity.first_slot(0)
+
+  // For the proof: when the queue last had to wait for a flight, and the slots handed out since.
+  spec var since = 0
+  spec var rush: [Slot] = []
   while not waiting.is_empty() {
     invariant is_permutation(flights_of(bookings) + waiting, flights)
     invariant bookings.size == slots.size and are_in_order(slots)
@@ -48,18 +66,44 @@ pub fn Plan.ration(capacity: Capacity, flights: [Flight]) -> Plan {
       }
     }
 
-    slot = next else fail Refusal.no_slot(waiting[0].id)
+    // Every slot since then has gone to a flight that couldn't have landed before then.
+    invariant every flight in waiting { flight.ready() >= since }
+    invariant flights.count(flight => flight.ready() >= since) >= rush.size + waiting.size
+    invariant every other: Slot {
+      if capacity.offers(other) and other.time >= since {
+        rush.has(other) or is_no_later(next, other)
+      }
+    }
+
+    slot = next else {
+      proof too_few_slots(capacity, flights, since, rush)
+      fail Refusal.no_slot(waiting[0].id)
+    }
+
     if waiting.find_where(flight => flight.can_reach(slot.time)) is some(at) {
       slots.push(slot)
+      spec rush = rush + [slot]
       bookings.push(Booking { flight: waiting.remove(at), rationed: slot.time })
       next = capacity.slot_after(slot)
     } else {
       next = capacity.first_slot(first_ready(waiting))
+      spec since = first_ready(waiting)
+      spec rush = []
+      prove waiting.count(flight => flight.ready() >= since) == waiting.size
+      prove flights.count(flight => flight.ready() >= since)
+        == (flights_of(bookings) + waiting).count(flight => flight.ready() >= since)
     }
   }
 
   proof permutation_distinct(flights_of(bookings), flights, flight => flight.id)
   Plan { capacity, slots, bookings }
+}
+
+// Whether all the flights could land by giving `way[i]` to `flights[i]`, fairly or not.
+spec fn lands_everyone(capacity: Capacity, flights: [Flight], way: [Slot]) -> Bool {
+  way.size == flights.size
+    and way.all_distinct(slot => slot)
+    and every at, flight in flights { capacity.offers(way[at]) and flight.can_reach(way[at].time) }
 }
 
 // Whether every slot that a flight could reach, ahead of its own, was given to some flight.
@@ -88,9 +132,14 @@ spec fn is_by_schedule(slots: [Slot], bookings: [Booking]) -> Bool {
 
 fn refuse_repeated_ids(flights: [Flight]) {
   claim succeeds == flights.all_distinct(flight => flight.id)
+  claim succeeds or (fails :listed_twice(id) and flights.count(flight => flight.id == id) > 1)
 
   var seen = Set<Text>()
-  for flight in flights {
+  for at, flight in flights {
+    invariant every id in seen { flights[..at].any(earlier => earlier.id == id) }
+
+    prove if seen.has(flight.id) { flights[..at].count(other => other.id == flight.id) >= 1 }
+    prove flights[at..].count(other => other.id == flight.id) >= 1
     if not seen.add(flight.id) { fail Refusal.listed_twice(flight.id) }
   }
 }
@@ -103,4 +152,23 @@ fn first_ready(flights: [Flight]) -> Minute {
 
   first = flights.min_by(flight => flight.ready()) else panic("there's a flight")
   first.ready()
+}
+
+// If the flights that can't land before `since` outnumber all the slots from then on, no way of
+// handing out the slots lands them all.
+proof fn too_few_slots(capacity: Capacity, flights: [Flight], since: Int, rush: [Slot]) {
+  require every slot: Slot {
+    if capacity.offers(slot) and slot.time >= since { rush.has(slot) }
+  }
+
+  require flights.count(flight => flight.ready() >= since) > rush.size
+  claim every way: List<Slot> { not lands_everyone(capacity, flights, way) }
+
+  prove every way: List<Slot> { not lands_everyone(capacity, flights, way) } by {
+    if lands_everyone(capacity, flights, way) {
+      prove flights.count(flight => flight.ready() >= since)
+        <= way.count(slot => slot.time >= since)
+      pigeonhole(way.filter(slot => slot.time >= since), slot => slot, rush)
+    }
+  }
 }
