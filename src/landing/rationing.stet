@@ -27,6 +27,10 @@ pub fn Plan.ration(capacity: Capacity, flights: [Flight]) -> Plan {
   }
 
   claim if succeeds { is_by_schedule(result.slots, result.bookings) }
+  claim if succeeds {
+    breaks_ties_as_listed(flights, result.slots, result.bookings)
+  }
+
   claim if succeeds { wastes_no_slot(capacity, result.slots, result.bookings) }
 
   refuse_repeated_ids(flights)
@@ -56,6 +60,19 @@ pub fn Plan.ration(capacity: Capacity, flights: [Flight]) -> Plan {
         if flight.outranks(booking.flight) { not flight.can_reach(slots[at].time) }
       }
     }
+
+    // The same goes for flights that tie.
+    invariant every later, flight in waiting {
+      every earlier in 0..later { not wins_tie(flights, flight, waiting[earlier]) }
+    }
+
+    invariant every flight in waiting {
+      every at, booking in bookings {
+        if wins_tie(flights, flight, booking.flight) { not flight.can_reach(slots[at].time) }
+      }
+    }
+
+    invariant breaks_ties_as_listed(flights, slots, bookings)
 
     // A slot is only skipped if nobody in the queue can reach it.
     invariant every other: Slot {
@@ -128,6 +145,23 @@ spec fn is_by_schedule(slots: [Slot], bookings: [Booking]) -> Bool {
       }
     }
   }
+}
+
+// The same, between two flights of which neither outranks the other.
+spec fn breaks_ties_as_listed(flights: [Flight], slots: [Slot], bookings: [Booking]) -> Bool {
+  slots.size == bookings.size and every later, booking in bookings {
+    every earlier in 0..later {
+      if wins_tie(flights, booking.flight, bookings[earlier].flight) {
+        not booking.flight.can_reach(slots[earlier].time)
+      }
+    }
+  }
+}
+
+spec fn wins_tie(flights: [Flight], one: Flight, other: Flight) -> Bool {
+  one.is_airborne == other.is_airborne
+    and one.scheduled == other.scheduled
+    and (flights.find(one) else 0) < (flights.find(other) else 0)
 }
 
 fn refuse_repeated_ids(flights: [Flight]) {
