@@ -26,7 +26,11 @@ pub fn Flight.can_reach(self, time: Minute) -> Bool {
 
 // How many minutes late it is if it lands at `time`. Landing early doesn't make up for another
 // flight's delay, so that counts as 0.
-pub fn Flight.delay(self, time: Minute) -> Int { max(time - @scheduled, 0) }
+pub fn Flight.delay(self, time: Minute) -> Int {
+  claim if time > @scheduled { @scheduled + result == time } else { result == 0 }
+
+  max(time - @scheduled, 0)
+}
 
 // Flights are served in ascending order of this. Airborne flights can't wait at a gate, so they
 // come first.

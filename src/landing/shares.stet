@@ -15,9 +15,29 @@ pub data Share {
 
 // Returns a share for each airline, in order of name.
 pub fn by_airline(plan: Plan) -> List<Share> {
+  // Each airline in the plan has one share, and nobody else has any.
+  claim every booking in plan.bookings {
+    result.any(share => share.airline == booking.flight.airline)
+  }
+
+  claim every share in result { share.landing + share.canceled > 0 }
+  claim every at in 1..result.size { result[at - 1].airline < result[at].airline }
+
+  // An airline answers for just its own flights, and no delay is left out or counted twice.
+  claim every share in result { is_tally(share, plan, plan.bookings.size) }
+  claim result.sum(share => share.delay) == total_delay(plan, plan.bookings.size)
+
   var by_name = Map<Text, Share>()
   for at, booking in plan.bookings {
+    invariant every earlier in plan.bookings[..at] { by_name.has(earlier.flight.airline) }
+    invariant every name, share in by_name {
+      share.airline == name and share.landing + share.canceled > 0 and is_tally(share, plan, at)
+    }
+
+    invariant by_name.values().sum(share => share.delay) == total_delay(plan, at)
+
     flight = booking.flight
+    prove by_name.has(flight.airline) or is_tally(Share { airline: flight.airline }, plan, at)
     edit share = by_name.get_or_insert(flight.airline, Share { airline: flight.airline })
     if booking.is_canceled {
       share.canceled += 1
@@ -34,10 +54,46 @@ pub fn by_airline(plan: Plan) -> List<Share> {
   total = shares.sum(share => share.delay)
   if total == 0 { return shares }
 
+  spec tallied = shares
   for edit share in shares {
+    invariant shares.size == tallied.size
+    invariant every at, now in shares { now == Share { ..tallied[at], percent: now.percent } }
+
     share.percent = Percent(100).mul_div(share.delay, total, :half_up)
       else panic("a share is no more than the whole")
   }
 
   shares
+}
+
+// Whether `share` has the counts and the minutes of its airline's flights in the first `end` slots.
+spec fn is_tally(share: Share, plan: Plan, end: Int) -> Bool {
+  places = range_list(0, end)
+  name = share.airline
+  share.landing == places.count(at => holds(plan, at, name) and is_landing(plan, at))
+    and share.canceled == places.count(at => holds(plan, at, name) and not is_landing(plan, at))
+    and share.delay == places.sum(at => if holds(plan, at, name) { delay_at(plan, at) } else { 0 })
+    and share.saved == places.sum(at => if holds(plan, at, name) { saved_at(plan, at) } else { 0 })
+}
+
+// All the airlines' delay in the first `end` slots.
+spec fn total_delay(plan: Plan, end: Int) -> Int {
+  range_list(0, end).sum(at => delay_at(plan, at))
+}
+
+spec fn holds(plan: Plan, at: Int, airline: Str) -> Bool {
+  0 <= at < plan.bookings.size and plan.bookings[at].flight.airline == airline
+}
+
+spec fn is_landing(plan: Plan, at: Int) -> Bool {
+  0 <= at < plan.bookings.size and not plan.bookings[at].is_canceled
+}
+
+spec fn delay_at(plan: Plan, at: Int) -> Int {
+  if is_landing(plan, at) { plan.bookings[at].flight.delay(plan.slots[at].time) } else { 0 }
+}
+
+spec fn saved_at(plan: Plan, at: Int) -> Int {
+  if not is_landing(plan, at) { return 0 }
+  plan.bookings[at].flight.delay(plan.bookings[at].rationed) - delay_at(plan, at)
 }
