@@ -27,6 +27,11 @@ pub fn by_airline(plan: Plan) -> List<Share> {
   claim every share in result { is_tally(share, plan, plan.bookings.size) }
   claim result.sum(share => share.delay) == total_delay(plan, plan.bookings.size)
 
+  claim every share in result { share.delay >= 0 and 0 <= share.percent <= 100 }
+  claim every share in result {
+    is_rounded_part(share.percent, share.delay, total_delay(plan, plan.bookings.size))
+  }
+
   var by_name = Map<Text, Share>()
   for at, booking in plan.bookings {
     invariant every earlier in plan.bookings[..at] { by_name.has(earlier.flight.airline) }
@@ -52,18 +57,71 @@ pub fn by_airline(plan: Plan) -> List<Share> {
   var shares = by_name.values()
   shares.sort_by(share => share.airline[..])
   total = shares.sum(share => share.delay)
-  if total == 0 { return shares }
-
   spec tallied = shares
-  for edit share in shares {
+  for done, edit share in shares {
     invariant shares.size == tallied.size
     invariant every at, now in shares { now == Share { ..tallied[at], percent: now.percent } }
+    invariant every at in 0..done {
+      shares[at].delay >= 0
+        and 0 <= shares[at].percent <= 100
+        and is_rounded_part(shares[at].percent, shares[at].delay, total)
+    }
 
-    share.percent = Percent(100).mul_div(share.delay, total, :half_up)
-      else panic("a share is no more than the whole")
+    share.percent = percent_of(share.delay, total)
   }
 
   shares
+}
+
+fn percent_of(part: Int, whole: Int) -> Percent {
+  require 0 <= part <= whole
+  claim 0 <= result <= 100 and is_rounded_part(result, part, whole)
+
+  if whole == 0 { return 0 }
+  Percent(100).mul_div(part, whole, :half_up) else never
+}
+
+// Rounding never misleads. An airline with no delay has no share of it, one with more delay never
+// shows less, and together they miss 100% by at most 0.05 for each airline.
+pub proof fn percentages_are_fair(plan: Plan) {
+  spec shares = by_airline(plan)
+
+  claim every share in shares { share.delay > 0 or share.percent == 0 }
+  claim every one in shares {
+    every other in shares {
+      if one.delay <= other.delay { one.percent <= other.percent }
+    }
+  }
+
+  claim if shares.any(share => share.delay > 0) {
+    -shares.size <= 2 * (shares.sum(share => share.percent.units) - 1000) <= shares.size
+  }
+
+  total = shares.sum(share => share.delay)
+  if total > 0 {
+    rounding_adds_up(shares, total)
+    miss = 2 * (shares.sum(share => share.percent.units) - 1000)
+    prove -shares.size * total <= miss * total <= shares.size * total
+    prove -shares.size <= miss <= shares.size
+  }
+}
+
+proof fn rounding_adds_up(shares: [Share], whole: Int) {
+  require whole > 0, every share in shares { is_rounded_part(share.percent, share.delay, whole) }
+
+  spec miss =
+    shares.sum(share => share.percent.units) * whole - 1000 * shares.sum(share => share.delay)
+
+  claim -shares.size * whole <= 2 * miss <= shares.size * whole
+
+  if not shares.is_empty() { rounding_adds_up(shares[..shares.size - 1], whole) }
+}
+
+// Whether `percent` is `part` of `whole` to the nearest tenth, with a half rounded up. Its units
+// are tenths, so 1000 of them make the whole.
+spec fn is_rounded_part(percent: Percent, part: Int, whole: Int) -> Bool {
+  if whole == 0 { return percent == 0 }
+  -whole < 2 * (percent.units * whole - 1000 * part) <= whole
 }
 
 // Whether `share` has the counts and the minutes of its airline's flights in the first `end` slots.

@@ -1,3 +1,4 @@
+import ./capacity { Capacity }
 import ./samples { Day, airborne, due, six_an_hour }
 
 test "the airline that cancels saves the most" {
@@ -13,6 +14,30 @@ test "the airline that cancels saves the most" {
 test "a share is rounded to the nearest tenth of a percent" {
   plan = Plan.ration(six_an_hour(), [due("A1", 0), due("B1", 0), due("C1", 0)])
   expect by_airline(plan).map(share => "{share.percent}") == ["0.0", "33.3", "66.7"]
+}
+
+// The percentages when each airline has one flight, which lands this many minutes late.
+fn percentages(delays: [u32]) -> List<Text> {
+  flights = List.filled_by(delays.size, at => due("{Char(u8('A' + at))}1", 0, earliest: delays[at]))
+  plan = Plan.ration(Capacity { start: 0, per_hour: [600] }, flights)
+  by_airline(plan).map(share => "{share.percent}")
+}
+
+test "a half is rounded up, so the shares needn't add up to 100" {
+  expect percentages([1, 15]) == ["6.3", "93.8"]
+  expect percentages([1, 1, 1]) == ["33.3", "33.3", "33.3"]
+  expect percentages([1, 1999]) == ["0.1", "100.0"]
+  expect percentages([1, 2000]) == ["0.0", "100.0"]
+  expect percentages([4_000_000_000, 0, 1_000_000_000]) == ["80.0", "0.0", "20.0"]
+}
+
+test "an airline that cancels all its flights is still listed, with none of the delay" {
+  var plan = Plan.ration(six_an_hour(), [due("B1", 0), due("B2", 0), due("A1", 0)])
+  plan.cancel("A1")
+  expect by_airline(plan) == [
+    Share { airline: "A", canceled: 1 },
+    Share { airline: "B", landing: 2, delay: 10, percent: 100 },
+  ]
 }
 
 test "landing early is no delay, and nobody has a share of none" {
@@ -31,6 +56,7 @@ test "each airline answers for just its own flights" (day: Day, cancels_every_th
   _ = plan.fill_gaps()
   shares = by_airline(plan)
   expect shares.sum(share => share.landing + share.canceled) == flights.size
+  total = shares.sum(share => share.delay)
   for share in shares {
     var landing = 0, delay = 0, first_delay = 0
     for flight in flights.filter(each_one => each_one.airline == share.airline) {
@@ -42,5 +68,7 @@ test "each airline answers for just its own flights" (day: Day, cancels_every_th
     }
 
     expect (share.landing, share.delay, share.saved) == (landing, delay, first_delay - delay)
+    tenths = if total == 0 { 0 } else { (delay * 10_000 / total + 5) / 10 }
+    expect "{share.percent}" == "{tenths / 10}.{tenths % 10}"
   }
 }
