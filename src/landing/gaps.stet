@@ -8,6 +8,8 @@ pub data Move { flight: Flight, from: Slot, to: Slot, canceled: Flight }
 // Releases a flight's slot, which stays with its airline. Nobody moves until `fill_gaps`, so cancel
 // all that you know of first. Canceling a flight again changes nothing.
 pub fn Plan.cancel(edit self, id: Str) {
+  claim terminates
+  claim never panics
   claim @capacity == old @capacity and @slots == old @slots
   claim succeeds
     == (old @bookings).any(booking => booking.flight.id == id and not booking.flight.is_airborne)
@@ -25,6 +27,8 @@ pub fn Plan.cancel(edit self, id: Str) {
 // Fills the released slots, earliest first, and returns the moves in that order. A flight moves at
 // most once, since every slot that's filled later is behind it.
 pub fn Plan.fill_gaps(edit self) -> List<Move> {
+  claim terminates
+  claim never panics
   claim @capacity == old @capacity and @slots == old @slots
   claim is_permutation(@bookings, old @bookings)
 

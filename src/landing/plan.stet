@@ -69,6 +69,8 @@ Refusal is Shown {
 
 // Returns the time at which this flight now lands, or none if it's canceled or unknown.
 pub fn Plan.arrival(self, id: Str) -> Minute? {
+  claim terminates
+  claim never panics
   claim (result is not none)
     == @bookings.any(booking => booking.flight.id == id and not booking.is_canceled)
   claim every at, booking in @bookings {

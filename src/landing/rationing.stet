@@ -4,6 +4,9 @@ part of plan
 // Gives each slot in turn to the first flight in the queue that can reach it. Include the flights
 // that will be canceled, since the slots that they earn are their airlines' reward.
 pub fn Plan.ration(capacity: Capacity, flights: [Flight]) -> Plan {
+  claim terminates
+  claim never panics
+
   // A day is only refused if an id is repeated, or there's no way at all to land every flight.
   claim every way: List<Slot> {
     if flights.all_distinct(flight => flight.id) and lands_everyone(capacity, flights, way) {
@@ -41,6 +44,12 @@ pub fn Plan.ration(capacity: Capacity, flights: [Flight]) -> Plan {
   spec var since = 0
   spec var rush: [Slot] = []
   while not waiting.is_empty() {
+    // Each turn lands a flight, or skips to a slot that one of them can reach.
+    decreases (
+      waiting.size,
+      Int(next is some(free) and not waiting.any(flight => flight.can_reach(free.time))),
+    )
+
     invariant is_permutation(flights_of(bookings) + waiting, flights)
     invariant bookings.size == slots.size and are_in_order(slots)
     invariant every slot in slots { capacity.offers(slot) }

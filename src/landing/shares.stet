@@ -15,6 +15,8 @@ pub data Share {
 
 // Returns a share for each airline, in order of name.
 pub fn by_airline(plan: Plan) -> List<Share> {
+  claim terminates
+
   // Each airline in the plan has one share, and nobody else has any.
   claim every booking in plan.bookings {
     result.any(share => share.airline == booking.flight.airline)

@@ -3,6 +3,8 @@ part of plan
 
 // Gives each of two flights the other's slot. If that's refused, nothing changes.
 pub fn Plan.swap(edit self, first_id: Str, second_id: Str) {
+  claim terminates
+  claim never panics
   claim @capacity == old @capacity and @slots == old @slots
   claim if fails { @bookings == old @bookings }
   claim every first, one in old @bookings {
