@@ -41,6 +41,11 @@ pub fn Plan.fill_gaps(edit self) -> List<Move> {
     }
   }
 
+  // An airborne flight keeps its slot.
+  claim every at, was in old @bookings {
+    if was.flight.is_airborne { @bookings[at] == was }
+  }
+
   // A released slot only goes to another airline if its own has no later flight that can reach it.
   claim every gap, released in old @bookings {
     if released.is_canceled { was_offered(@slots, @bookings, gap, released.flight.airline) }

@@ -18,6 +18,10 @@ pub type Plan {
   claim @bookings.all_distinct(booking => booking.flight.id)
   // No flight has a time that it can't reach.
   claim every at, booking in @bookings { booking.flight.can_reach(@slots[at].time) }
+  // No flight waits past a slot that it could reach, and that was never handed out.
+  claim wastes_no_slot(@capacity, @slots, @bookings)
+  // Swaps and refills never cost an airborne flight its place.
+  claim serves_airborne_first(@slots, @bookings)
 
 pub data Booking {
   flight: Flight,
@@ -30,6 +34,18 @@ spec fn flights_of(bookings: [Booking]) -> [Flight] { bookings.map(booking => bo
 spec fn are_in_order(slots: [Slot]) -> Bool {
   every later in 0..slots.size {
     every earlier in 0..later { slots[earlier].is_before(slots[later]) }
+  }
+}
+
+// Whether no airborne flight is canceled, or lands behind a slot that it could reach and that a
+// flight on the ground holds.
+spec fn serves_airborne_first(slots: [Slot], bookings: [Booking]) -> Bool {
+  slots.size == bookings.size and every later, booking in bookings {
+    if booking.flight.is_airborne {
+      not booking.is_canceled and every earlier in 0..later {
+        bookings[earlier].flight.is_airborne or not booking.flight.can_reach(slots[earlier].time)
+      }
+    }
   }
 }
 

@@ -7,6 +7,7 @@ pub fn Plan.swap(edit self, first_id: Str, second_id: Str) {
   claim never panics
   claim @capacity == old @capacity and @slots == old @slots
   claim if fails { @bookings == old @bookings }
+  claim if succeeds { @has_flight(first_id) and @has_flight(second_id) }
   claim every first, one in old @bookings {
     every second, other in old @bookings {
       if one.flight.id == first_id and other.flight.id == second_id {
@@ -41,6 +42,8 @@ pub fn Plan.swap(edit self, first_id: Str, second_id: Str) {
 
   @bookings.swap(first, second)
 }
+
+spec fn Plan.has_flight(self, id: Str) -> Bool { @bookings.any(booking => booking.flight.id == id) }
 
 // Whether `taker` may have the slot that `holder` has now.
 spec fn may_take(taker: Booking, holder: Booking, slot: Slot) -> Bool {
