@@ -44,20 +44,30 @@ test "a file that can't be read exits with 2" with scenarios {
   })
 }
 
+test "an unknown option exits with 2" with scenarios {
+  with_tool(() => {
+    expect run_command("--x")
+      == CommandResult { exit_code: 2, stderr: "slots: unknown option --x (see --help)\n" }
+  })
+}
+
 test "a day without flights has nothing to report" {
   request = `{"capacity": {"start": "2027-01-07 08:00", "per_hour": [6]}, "flights": []}`
   expect plan_and_report(request)
     == "Arrivals on 2027-01-07: none\n\nMoves: none\n\nDelay by airline, in minutes: none\n"
 }
 
-test "each chain is shown whole, and runs on past midnight" {
-  flights = ["A1", "B1", "C1", "C2", "C3"].map(
+// A request whose flights are all due at 23:30. The first letter of an id is its airline.
+fn late_night(ids: [Str], more_fields: Str) -> Text {
+  flights = ids.map(
     id => "\{\"id\": \"{id}\", \"airline\": \"{id[..1]}\", \"scheduled\": \"2027-01-07 23:30\"}"
   )
-  request = `{"capacity": {"start": "2027-01-07 23:30", "per_hour": [6]}, `
-    + `"cancellations": ["B1", "A1"], "flights": [`
-    + flights.join(",")
-    + "]}"
+  `{"capacity": {"start": "2027-01-07 23:30", "per_hour": [6]}, `
+    + "\"flights\": [{flights.join(",")}], {more_fields}}"
+}
+
+test "each chain is shown whole, and runs on past midnight" {
+  request = late_night(["A1", "B1", "C1", "C2", "C3"], `"cancellations": ["B1", "A1"]`)
   expect plan_and_report(request).contains("""
     Moves
     Canceled  Flight  From     To     Why
@@ -65,6 +75,27 @@ test "each chain is shown whole, and runs on past midnight" {
               C3      00:10+1  23:50  A can't use it
     B1        C2      00:00+1  23:40  B can't use it
     """)
+}
+
+test "swaps are made in order, and before the cancellations" {
+  request = late_night(
+    ["A1", "A2", "A3", "B1"],
+    `"cancellations": ["A1"], "swaps": [["A1", "A2"], ["A1", "A3"]]`,
+  )
+  expect plan_and_report(request).starts_with("""
+    Arrivals on 2027-01-07
+    Slot     Flight  Airline  Scheduled  Rationed  Delay
+    23:30    A2      A        23:30      23:40         0
+    23:40    A3      A        23:30      23:50        10
+    23:50    B1      B        23:30      00:00+1      20
+    00:00+1  -       A                                    empty, as A1 is canceled
+    """)
+}
+
+test "a line break in an id can't add a row to the report" {
+  report_of_one = plan_and_report(late_night([`A1\n23:40 B1`], `"swaps": []`))
+  expect report_of_one.lines()[2]
+    == "23:30  A1\u{fffd}23:40 B1  A        23:30      23:30         0"
 }
 
 test "a damaged request is planned or refused, and never panics" (position: u16, new_byte: u8?) {

@@ -34,6 +34,8 @@ test "a mistake is refused, and located" {
     == `"flights[1]": line 6: earlist isn't allowed here. Did you mean earliest?`
   expect error_after("0000-01-01 01:05", "01:05")
     == `"flights[0].scheduled": must be a date and time, such as 2027-01-07 08:30`
+  expect error_after(`"airborne": true`, `"earliest": "0000-01-01 01:10"`)
+    == `"flights[1].earliest": appears twice`
   expect error_after("[6, 12]", "[]") == `"capacity.per_hour": needs a rate for at least one hour`
   expect error_after("[6, 12]", "[6, -1]") == `"capacity.per_hour[1]": must be 0 to 4294967295`
   expect error_after(`"B",`, `" ",`) == `"flights[1].airline": can't be blank`

@@ -9,8 +9,9 @@ import random
 import subprocess
 import sys
 import time
-from collections import Counter
+from collections import Counter, defaultdict
 from datetime import datetime, timedelta
+from decimal import ROUND_HALF_UP, Decimal
 
 FLIGHTS = int(sys.argv[1]) if len(sys.argv) > 1 else 10_000
 START = datetime(2027, 1, 7)
@@ -81,7 +82,33 @@ for row in moves:
     replayed[name], gap = gap, replayed[name]
 assert moves and replayed == after
 
-delays = Counter()
-for name, minute in after.items():
-    delays[flights[name]["airline"]] += minute - flights[name]["scheduled"]
-assert Counter({row[0]: int(row[4]) for row in shares}) == delays
+# Along every chain, another airline only gets a slot if the one that canceled can't use it.
+by_airline = defaultdict(list)
+for name, flight in flights.items():
+    by_airline[flight["airline"]].append(name)
+for row in moves:
+    if len(row) == 8:
+        owner = flights[row[0]]["airline"]
+    name, why = row[-7], " ".join(row[-4:])
+    if flights[name]["airline"] == owner:
+        assert why == f"{owner} has first claim", row
+        continue
+    assert why == f"{owner} can't use it", row
+    for own in by_airline[owner]:
+        assert own not in after or not flights[own]["earliest"] <= after[name] < after[own], (row, own)
+
+
+def delay_of(names):
+    return sum(after[name] - flights[name]["scheduled"] for name in names)
+
+
+def share_row(airline):
+    landing = [name for name in by_airline[airline] if name in after]
+    saved = sum(before[name] - after[name] for name in landing)
+    percent = (Decimal(100 * delay_of(landing)) / total_delay).quantize(Decimal("0.1"), ROUND_HALF_UP)
+    counts = [len(landing), len(by_airline[airline]) - len(landing), saved, delay_of(landing)]
+    return [airline, *map(str, counts), f"{percent}%"]
+
+
+total_delay = delay_of(after)
+assert shares == [share_row(airline) for airline in sorted(by_airline)]
