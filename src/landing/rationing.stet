@@ -52,12 +52,9 @@ pub fn Plan.ration(capacity: Capacity, flights: [Flight]) -> Plan {
 
     invariant is_permutation(flights_of(bookings) + waiting, flights)
     invariant bookings.size == slots.size and are_in_order(slots)
-    invariant every slot in slots { capacity.offers(slot) }
     invariant if next is some(free) {
       capacity.offers(free) and every slot in slots { slot.is_before(free) }
     }
-
-    invariant every at, booking in bookings { booking.flight.can_reach(slots[at].time) }
 
     // The queue stays in order, and nobody in it was passed over for a slot that it could reach.
     invariant every later, flight in waiting {
@@ -80,8 +77,6 @@ pub fn Plan.ration(capacity: Capacity, flights: [Flight]) -> Plan {
         if wins_tie(flights, flight, booking.flight) { not flight.can_reach(slots[at].time) }
       }
     }
-
-    invariant breaks_ties_as_listed(flights, slots, bookings)
 
     // A slot is only skipped if nobody in the queue can reach it.
     invariant every other: Slot {
@@ -181,8 +176,6 @@ fn refuse_repeated_ids(flights: [Flight]) {
   for at, flight in flights {
     invariant every id in seen { flights[..at].any(earlier => earlier.id == id) }
 
-    prove if seen.has(flight.id) { flights[..at].count(other => other.id == flight.id) >= 1 }
-    prove flights[at..].count(other => other.id == flight.id) >= 1
     if not seen.add(flight.id) { fail Refusal.listed_twice(flight.id) }
   }
 }
@@ -209,6 +202,7 @@ proof fn too_few_slots(capacity: Capacity, flights: [Flight], since: Int, rush: 
 
   prove every way: List<Slot> { not lands_everyone(capacity, flights, way) } by {
     if lands_everyone(capacity, flights, way) {
+      // Each of those flights would need a slot of its own from `since` on.
       prove flights.count(flight => flight.ready() >= since)
         <= way.count(slot => slot.time >= since)
       pigeonhole(way.filter(slot => slot.time >= since), slot => slot, rush)

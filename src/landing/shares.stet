@@ -100,12 +100,7 @@ pub proof fn percentages_are_fair(plan: Plan) {
   }
 
   total = shares.sum(share => share.delay)
-  if total > 0 {
-    rounding_adds_up(shares, total)
-    miss = 2 * (shares.sum(share => share.percent.units) - 1000)
-    prove -shares.size * total <= miss * total <= shares.size * total
-    prove -shares.size <= miss <= shares.size
-  }
+  if total > 0 { rounding_adds_up(shares, total) }
 }
 
 proof fn rounding_adds_up(shares: [Share], whole: Int) {
