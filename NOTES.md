@@ -11,17 +11,21 @@
 3. No flight is lost from the plan, or lands twice.
 4. Slots go out in original schedule order, after the flights that are already airborne. A flight is only passed over for a slot that it can't reach.
 5. Filling gaps never makes a flight later.
-6. A released slot is offered first to the airline that released it.
+6. A released slot is offered first to the airline that released it. So is each slot that's left behind along its chain.
 7. An airline can swap only its own flights, and a swap moves nobody else.
+8. Rationing refuses a day only if an id is repeated, or there's no way to land every flight.
+9. The reported moves are exactly the changes that a refill made.
+10. An airline's share counts the delay of all its own flights, and of no others.
 
 ## Other rules
 - Flights that are scheduled for the same minute are served in the order in which they're listed.
 - A flight on the ground never lands ahead of its schedule, even if its earliest time would allow that. An airborne flight may, and its delay is then 0.
-- An airborne flight can't be swapped or canceled.
+- An airborne flight can't be swapped or canceled, and a refill never moves it.
 - A canceled flight is rationed like any other, by its scheduled and earliest times. If no later flight can reach its slot, that stays empty, and its airline gets no reward. Canceling it again changes nothing.
 - When several slots are released, the earliest is filled first, whatever the order of the cancellations. A flight moves at most once in each refill.
 - A flight that's already canceled can't be swapped. To choose which flight benefits, an airline swaps first and then cancels.
-- An hour's slots are rounded down to the minute, so above 60 an hour some share a minute.
-- A canceled flight adds no delay. Each share is rounded to a tenth of a percent, so they may not add up to exactly 100.
+- An hour's slots are rounded down to the minute, so above 60 an hour some share a minute. There are none after the year 9999.
+- A canceled flight adds no delay. Each share is rounded to a tenth of a percent, with a half rounded up, so they may not add up to exactly 100. An airline that has canceled all its flights is still listed.
 - Ids and airline names are compared exactly, so `aa` and `AA` are different airlines.
-- The command refuses the whole request for one bad swap, bad cancellation or unknown field.
+- The command refuses the whole request for one bad swap, bad cancellation, or unknown or repeated field.
+- The report shows a control character in an id or an airline's name as �.

@@ -77,24 +77,52 @@ You can go on swapping, canceling and refilling as news comes in. A call that's 
 a `Refusal`, and changes nothing.
 
 ## What's proved, and what's tested
-Proved of the library, for any input and any order of calls:
+All of this is proved of the library, for any input and any order of calls.
+
+**Every plan**
 - No two flights get the same slot, and none of the capacity's hours has more landings than its rate.
 - No flight is given a time that it can't reach.
 - No flight is lost, or has two slots.
-- Rationing serves airborne flights first, and each group in schedule order. It only passes a flight
-  over for a slot that it can't reach, and leaves no slot unused that a waiting flight could reach.
-- A swap of two flights goes through just when they're one airline's, neither is airborne or
-  canceled, and each can reach the other's slot. It moves nobody else.
-- Filling gaps never makes a flight later, and leaves no released slot empty that a later flight
-  could reach.
-- A released slot only goes to another airline if its own has no later flight that can reach it.
-  The same holds for the slot of each move that's reported.
+- No flight waits past a slot that it could reach and that was never handed out.
+- No airborne flight is canceled, or waits behind a flight on the ground whose slot it could reach.
 
-Only tested, against a plain model or on examples:
-- That rationing only refuses for a repeated id or for lack of capacity, and how it breaks ties.
-- Which flight moves when several could, and that the reported moves are complete and name the
-  right cancellation.
-- The shares of the delay.
-- The command: reading the request, its dates, and the printed report.
+**Rationing**
+- It accepts every day on which there's any way to land all the flights, unless an id is repeated.
+  A refusal says which of the two went wrong.
+- It serves airborne flights first, each group in schedule order, and ties as listed. It only passes
+  a flight over for a slot that it can't reach.
 
-Indexes and sums that the compiler couldn't prove safe are checked at run time.
+**Swapping and canceling**
+- A swap goes through just when both flights are in the plan, they're one airline's, neither is
+  airborne or canceled, and each can reach the other's slot. It moves nobody else.
+- Any of the plan's flights on the ground can be canceled, and that changes no other flight.
+
+**Filling gaps**
+- It never makes a flight later or moves an airborne one, and leaves no released slot empty that a
+  later flight could reach.
+- At every link of a chain, the slot goes to the next flight of the airline that canceled, of those
+  that can reach it. Only if there's none does it go to the next of any airline's that can.
+- The reported moves are true and complete. Each names the slot that its flight had, and the canceled
+  flight that held the gap. Made in order, they turn the old plan into the new one.
+- The earliest gap is filled first, no flight moves twice in one refill, and each link of a chain
+  fills the slot that the last one left.
+
+**Shares**
+- Each airline in the plan has one share, in order of name. Its counts, its delay and what it saved
+  are those of its own flights, and the airlines' delays add up to the plan's.
+- Its percentage is its part of all the delay, to the nearest tenth, with a half rounded up. So it's
+  from 0 to 100, it's 0 without any delay, and more delay never shows as less. If anyone is delayed,
+  the percentages miss 100 by at most 0.05 for each airline.
+
+**Where the proofs stop**
+- Each of the six calls above ends, and all but `shares.by_airline` never panic. That one checks its
+  sums at run time, and it would take over a billion flights to overflow one. Nothing is proved about
+  time or memory.
+- Which flight is named when the capacity runs out, and which reason is given for a refused swap or
+  cancellation, are only tested.
+- The command is only tested: reading the request and its dates, making the swaps before the
+  cancellations, the printed report and the exit codes. Its indexes and sums are checked at run time
+  where the compiler couldn't prove them safe.
+
+The tests also compare the library with a plain model on generated days, and a script checks the
+rules on what the built program prints for 10,000 flights.

@@ -29,6 +29,7 @@ pub fn by_airline(plan: Plan) -> List<Share> {
   claim every share in result { is_tally(share, plan, plan.bookings.size) }
   claim result.sum(share => share.delay) == total_delay(plan, plan.bookings.size)
 
+  // Its percentage is its part of all the delay.
   claim every share in result { share.delay >= 0 and 0 <= share.percent <= 100 }
   claim every share in result {
     is_rounded_part(share.percent, share.delay, total_delay(plan, plan.bookings.size))
