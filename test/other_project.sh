@@ -1,0 +1,30 @@
+#!/bin/sh
+# Another project can add the library, and make each of its calls.
+set -eu
+
+library="$(cd "$(dirname "$0")/../src/landing" && pwd)"
+project="$(mktemp -d)"
+trap 'rm -rf "$project"' EXIT
+cd "$project"
+stet new tower tool empty
+cd tower
+stet add "$library" fog/landing
+
+cat > src/main.stet <<'END'
+import fog/landing { Capacity, Flight, Move, Plan, Share }
+
+fn main() {
+  flights = ["A1", "B1", "A2", "A3"]
+    .map(id => Flight { id, airline: id[..1], scheduled: 0, earliest: 0 })
+  var plan = Plan.ration(Capacity { start: 0, per_hour: [6] }, flights)
+  plan.swap("A2", "A3")
+  plan.cancel("A1")
+  plan.cancel("C1") catch :unknown_flight(id) { Console.print("no {id}") }
+  moves: List<Move> = plan.fill_gaps()
+  shares: List<Share> = landing.shares_by_airline(plan)
+  Console.print("{moves[0].flight.id} {plan.arrival("A2") else 0} {shares[0].percent}")
+}
+END
+
+[ "$(stet run src/main.stet)" = "no C1
+A3 20 66.7" ]
