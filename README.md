@@ -62,7 +62,8 @@ flights, to about 25 s for 100,000.
 
 ## The library
 It's in src/landing/, and does no input or output. [examples/demo.stet](examples/demo.stet) is a
-short program that uses it.
+short program that uses it. Another project adds it with `stet add PATH/src/landing fog/landing`, and
+then writes `import fog/landing { Capacity, Flight, Plan }`.
 
 | Call | What it does |
 |-|-|
@@ -71,7 +72,7 @@ short program that uses it.
 | `plan.cancel(id)` | Releases a flight's slot. |
 | `plan.fill_gaps()` | Refills the released slots, and returns the moves. |
 | `plan.arrival(id)` | Returns a flight's time. `plan.slots` and `plan.bookings` list them all. |
-| `shares.by_airline(plan)` | Returns each airline's share of the delay. |
+| `landing.shares_by_airline(plan)` | Returns each airline's share of the delay. |
 
 You can go on swapping, canceling and refilling as news comes in. A call that's refused fails with
 a `Refusal`, and changes nothing.
@@ -115,7 +116,7 @@ All of this is proved of the library, for any input and any order of calls.
   the percentages miss 100 by at most 0.05 for each airline.
 
 **Where the proofs stop**
-- Each of the six calls above ends, and all but `shares.by_airline` never panic. That one checks its
+- Each of the six calls above ends, and all but `shares_by_airline` never panic. That one checks its
   sums at run time, and it would take over a billion flights to overflow one. Nothing is proved about
   time or memory.
 - Which flight is named when the capacity runs out, and which reason is given for a refused swap or

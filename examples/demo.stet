@@ -1,8 +1,5 @@
 // The library on its own. Times are minutes from any origin, here midnight.
-import /src/landing/capacity { Capacity }
-import /src/landing/flight { Flight }
-import /src/landing/plan { Plan }
-import /src/landing/shares
+import /src/landing/landing { Capacity, Flight, Plan }
 
 fn main() {
   var plan = Plan.ration(Capacity { start: 480, per_hour: [6] }, [
@@ -17,7 +14,7 @@ fn main() {
     Console.print("{move.flight.id} moves from {move.from.time} to {move.to.time}")
   }
 
-  for share in shares.by_airline(plan) {
+  for share in landing.shares_by_airline(plan) {
     Console.print("{share.airline} has {share.percent}% of the delay")
   }
 }

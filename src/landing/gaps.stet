@@ -7,7 +7,7 @@ pub data Move { flight: Flight, from: Slot, to: Slot, canceled: Flight }
 
 // Releases a flight's slot, which stays with its airline. Nobody moves until `fill_gaps`, so cancel
 // all that you know of first. Canceling a flight again changes nothing.
-pub fn Plan.cancel(edit self, id: Str) {
+pub fn Plan.cancel(edit self, id: Str) fails Refusal {
   claim terminates
   claim never panics
   claim @capacity == old @capacity and @slots == old @slots

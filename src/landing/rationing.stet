@@ -3,7 +3,7 @@ part of plan
 
 // Gives each slot in turn to the first flight in the queue that can reach it. Include the flights
 // that will be canceled, since the slots that they earn are their airlines' reward.
-pub fn Plan.ration(capacity: Capacity, flights: [Flight]) -> Plan {
+pub fn Plan.ration(capacity: Capacity, flights: [Flight]) -> Plan fails Refusal {
   claim terminates
   claim never panics
 

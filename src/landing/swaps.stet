@@ -2,7 +2,7 @@
 part of plan
 
 // Gives each of two flights the other's slot. If that's refused, nothing changes.
-pub fn Plan.swap(edit self, first_id: Str, second_id: Str) {
+pub fn Plan.swap(edit self, first_id: Str, second_id: Str) fails Refusal {
   claim terminates
   claim never panics
   claim @capacity == old @capacity and @slots == old @slots
