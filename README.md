@@ -97,6 +97,7 @@ All of this is proved of the library, for any input and any order of calls.
 - A swap goes through just when both flights are in the plan, they're one airline's, neither is
   airborne or canceled, and each can reach the other's slot. It moves nobody else.
 - Any of the plan's flights on the ground can be canceled, and that changes no other flight.
+- The reason that's given for refusing either is true, and is about a flight that was asked for.
 
 **Filling gaps**
 - It never makes a flight later or moves an airborne one, and leaves no released slot empty that a
@@ -119,8 +120,7 @@ All of this is proved of the library, for any input and any order of calls.
 - Each of the six calls above ends, and all but `shares_by_airline` never panic. That one checks its
   sums at run time, and it would take over a billion flights to overflow one. Nothing is proved about
   time or memory.
-- Which flight is named when the capacity runs out, and which reason is given for a refused swap or
-  cancellation, are only tested.
+- Which flight is named when the capacity runs out is only tested.
 - The command is only tested: reading the request and its dates, making the swaps before the
   cancellations, the printed report and the exit codes. Its indexes and sums are checked at run time
   where the compiler couldn't prove them safe.

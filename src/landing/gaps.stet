@@ -13,6 +13,14 @@ pub fn Plan.cancel(edit self, id: Str) fails Refusal {
   claim @capacity == old @capacity and @slots == old @slots
   claim succeeds
     == (old @bookings).any(booking => booking.flight.id == id and not booking.flight.is_airborne)
+  claim if fails {
+    if @has_flight(id) {
+      fails :airborne(named) and named == id
+    } else {
+      fails :unknown_flight(named) and named == id
+    }
+  }
+
   claim if fails { @bookings == old @bookings }
   claim if succeeds {
     every at, was in old @bookings {

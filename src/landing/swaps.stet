@@ -19,6 +19,9 @@ pub fn Plan.swap(edit self, first_id: Str, second_id: Str) fails Refusal {
     }
   }
 
+  // A refusal gives a reason that's true, of these flights.
+  claim succeeds or (fails refusal and @explains_swap(refusal, [first_id, second_id]))
+
   // No airline loses a slot to another, and nobody else is moved.
   claim every at, booking in old @bookings {
     @bookings[at].flight.airline == booking.flight.airline
@@ -44,6 +47,26 @@ pub fn Plan.swap(edit self, first_id: Str, second_id: Str) fails Refusal {
 }
 
 spec fn Plan.has_flight(self, id: Str) -> Bool { @bookings.any(booking => booking.flight.id == id) }
+
+spec fn Plan.explains_swap(self, refusal: Refusal, ids: [Str]) -> Bool {
+  if refusal is :unknown_flight(id) { return ids.has(id) and not @has_flight(id) }
+  any one in @bookings {
+    any at, other in @bookings {
+      ids.has(one.flight.id) and ids.has(other.flight.id) and match refusal {
+        :airborne(id) => id == one.flight.id and one.flight.is_airborne
+        :canceled(id) => id == one.flight.id and one.is_canceled
+        :different_airlines(id, other_id) => id == one.flight.id
+          and other_id == other.flight.id
+          and one.flight.airline != other.flight.airline
+        :cannot_reach(id, holder) => id == one.flight.id
+          and holder == other.flight.id
+          and @slots.get(at) is some(slot)
+          and not one.flight.can_reach(slot.time)
+        else => false
+      }
+    }
+  }
+}
 
 // Whether `taker` may have the slot that `holder` has now.
 spec fn may_take(taker: Booking, holder: Booking, slot: Slot) -> Bool {
