@@ -92,6 +92,45 @@ test "swaps are made in order, and before the cancellations" {
     """)
 }
 
+// The same, but there are just three slots before the airport closes.
+fn before_closing(ids: [Str], more_fields: Str) -> Text {
+  late_night(ids, more_fields).replace("[6]", "[3, 0]")
+}
+
+test "a canceled flight needs no slot before the airport closes" {
+  request = before_closing(["A1", "B1", "B2", "A2"], `"cancellations": ["A2"]`)
+  expect plan_and_report(request) == """
+    Arrivals on 2027-01-07
+    Slot     Flight  Airline  Scheduled  Rationed  Delay
+    23:30    A1      A        23:30      23:30         0
+    23:50    B1      B        23:30      23:50        20
+    00:10+1  B2      B        23:30      00:10+1      40
+
+    Moves: none
+
+    Delay by airline, in minutes
+    Airline  Landing  Canceled  Saved  Delay   Share
+    A              1         1      0      0    0.0%
+    B              2         0      0     60  100.0%
+
+    """
+}
+
+test "a cancellation makes room before the airport closes, for its own airline first" {
+  request = before_closing(["A1", "B1", "B2", "A2"], `"cancellations": ["A1"]`)
+  expect plan_and_report(request).starts_with("""
+    Arrivals on 2027-01-07
+    Slot     Flight  Airline  Scheduled  Rationed  Delay
+    23:30    A2      A        23:30      none          0
+    23:50    B1      B        23:30      23:50        20
+    00:10+1  B2      B        23:30      00:10+1      40
+
+    Moves
+    Canceled  Flight  From  To     Why
+    A1        A2      none  23:30  A has first claim
+    """)
+}
+
 test "a line break in an id can't add a row to the report" {
   report_of_one = plan_and_report(late_night([`A1\n23:40 B1`], `"swaps": []`))
   expect report_of_one.lines()[2]
