@@ -15,10 +15,8 @@ Options is cli.Cli { file as "FILE" }
 
 fn plan_and_report(source: [u8]) -> Text {
   request = Request.parse(source)
-  var plan = Plan.ration(request.capacity, request.flights)
-  for (first, second) in request.swaps { plan.swap(first, second) }
-  for id in request.cancellations { plan.cancel(id) }
-  moves = plan.fill_gaps()
+  (plan, moves) =
+    Plan.for_day(request.capacity, request.flights, request.swaps, request.cancellations)
   report.render(plan, moves)
 }
 

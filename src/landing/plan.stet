@@ -1,5 +1,5 @@
 // A landing plan: which flight has which slot.
-part rationing, swaps, gaps, chains
+part rationing, swaps, gaps, chains, day
 
 import ./capacity { Capacity, Minute, Slot, is_no_later }
 import ./flight { Flight }
