@@ -13,7 +13,7 @@
 5. Filling gaps never makes a flight later.
 6. A released slot is offered first to the airline that released it. So is each slot that's left behind along its chain.
 7. An airline can swap only its own flights, and a swap moves nobody else.
-8. Rationing refuses a day only if an id is repeated, or there's no way to land every flight.
+8. Rationing refuses a day only if an id is repeated, or there's no way to land every flight. When the cancellations are given with the day, the canceled flights don't need to land.
 9. The reported moves are exactly the changes that a refill made.
 10. An airline's share counts the delay of all its own flights, and of no others.
 
@@ -22,6 +22,7 @@
 - A flight on the ground never lands ahead of its schedule, even if its earliest time would allow that. An airborne flight may, and its delay is then 0.
 - An airborne flight can't be swapped or canceled, and a refill never moves it.
 - A canceled flight is rationed like any other, by its scheduled and earliest times. If no later flight can reach its slot, that stays empty, and its airline gets no reward. Canceling it again changes nothing.
+- If the slots run out before the airport closes, the flights that are left wait in the same order, behind the last slot. They can be swapped, canceled or moved up like any other. The day is refused if one that isn't canceled is still waiting after the refill. A canceled flight that holds no slot has no row in the arrivals.
 - When several slots are released, the earliest is filled first, whatever the order of the cancellations. A flight moves at most once in each refill.
 - A flight that's already canceled can't be swapped. To choose which flight benefits, an airline swaps first and then cancels.
 - An hour's slots are rounded down to the minute, so above 60 an hour some share a minute. There are none after the year 9999.

@@ -43,7 +43,9 @@ prints
     UA             1         1     30      0   0.0%
 
 "Rationed" is a flight's time before any swap or refill, and "Saved" is the delay that an airline's
-flights have shed since then. A time on the next day is written as `00:20+1`.
+flights have shed since then. A time on the next day is written as `00:20+1`. If the airport closes,
+a flight may only get a slot through a cancellation. Its earlier time is then `none`, and it adds
+nothing to "Saved".
 
 The request is JSON, in a file or on standard input. [examples/fog.json](examples/fog.json) has
 every field. Times are written as `2027-01-07 08:30`, all on one clock.
@@ -67,7 +69,8 @@ then writes `import fog/landing { Capacity, Flight, Plan }`.
 
 | Call | What it does |
 |-|-|
-| `Plan.ration(capacity, flights)` | Makes a plan. |
+| `Plan.for_day(capacity, flights, swaps, cancellations)` | Takes all three steps, and returns the plan and the moves. |
+| `Plan.ration(capacity, flights)` | Makes a plan with a slot for every flight, for the steps below. |
 | `plan.swap(id, other_id)` | Swaps two of an airline's flights. |
 | `plan.cancel(id)` | Releases a flight's slot. |
 | `plan.fill_gaps()` | Refills the released slots, and returns the moves. |
@@ -83,7 +86,7 @@ All of this is proved of the library, for any input and any order of calls.
 **Every plan**
 - No two flights get the same slot, and none of the capacity's hours has more landings than its rate.
 - No flight is given a time that it can't reach.
-- No flight is lost, or has two slots.
+- No flight is lost or has two slots, and each one that isn't canceled has a slot.
 - No flight waits past a slot that it could reach and that was never handed out.
 - No airborne flight is canceled, or waits behind a flight on the ground whose slot it could reach.
 
@@ -92,6 +95,10 @@ All of this is proved of the library, for any input and any order of calls.
   A refusal says which of the two went wrong.
 - It serves airborne flights first, each group in schedule order, and ties as listed. It only passes
   a flight over for a slot that it can't reach.
+
+**A whole day**
+- It's only refused for lack of capacity if there's no way to land the flights that aren't canceled,
+  and the refusal names one of those.
 
 **Swapping and canceling**
 - A swap goes through just when both flights are in the plan, they're one airline's, neither is
@@ -117,13 +124,14 @@ All of this is proved of the library, for any input and any order of calls.
   the percentages miss 100 by at most 0.05 for each airline.
 
 **Where the proofs stop**
-- Each of the six calls above ends, and all but `shares_by_airline` never panic. That one checks its
-  sums at run time, and it would take over a billion flights to overflow one. Nothing is proved about
-  time or memory.
-- Which flight is named when the capacity runs out is only tested.
-- The command is only tested: reading the request and its dates, making the swaps before the
-  cancellations, the printed report and the exit codes. Its indexes and sums are checked at run time
-  where the compiler couldn't prove them safe.
+- Each of the seven calls above ends, and all but `shares_by_airline` never panic. That one checks its
+  sums and one index at run time, and it would take over a billion flights to overflow a sum. Nothing
+  is proved about time or memory.
+- That the flight named when the capacity runs out is the first one left waiting is only tested.
+- Each step of `Plan.for_day` is proved, but that it makes every swap, in order and before the
+  cancellations, and returns the refill's moves, is only tested.
+- The command is only tested: reading the request and its dates, the printed report and the exit
+  codes. Its indexes and sums are checked at run time where the compiler couldn't prove them safe.
 
 The tests also compare the library with a plain model on generated days, and a script checks the
 rules on what the built program prints for 10,000 flights.

@@ -10,9 +10,7 @@ fn main() {
   ])
   plan.swap("UA1", "UA2")
   plan.cancel("AA1")
-  for move in plan.fill_gaps() {
-    Console.print("{move.flight.id} moves from {move.from.time} to {move.to.time}")
-  }
+  for move in plan.fill_gaps() { Console.print("{move.flight.id} moves up to {move.to.time}") }
 
   for share in landing.shares_by_airline(plan) {
     Console.print("{share.airline} has {share.percent}% of the delay")

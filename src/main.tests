@@ -24,7 +24,7 @@ test "the example is read from a file, or from standard input" with scenarios {
 test "a request that can't be met says why" with scenarios {
   with_tool(() => {
     expect_refusal(`"DL3"`, `"DL2"`, "flight DL2 is listed twice")
-    expect_refusal("[6, 12]", "[6, 0]", "the capacity runs out before flight UA2 can land")
+    expect_refusal("[6, 12]", "[6, 0]", "the capacity runs out before flight AA3 can land")
     expect_refusal(`["UA1"]`, `["UA9"]`, "there's no flight UA9")
     expect_refusal(`["UA1"]`, `["BA1"]`, "flight BA1 is already airborne")
     expect_refusal(

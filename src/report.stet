@@ -11,9 +11,10 @@ pub fn render(plan: Plan, moves: [Move]) -> Text {
 
 fn arrivals_section(plan: Plan) -> Text {
   var rows: List<List<Text>> = [["Slot", "Flight", "Airline", "Scheduled", "Rationed", "Delay"]]
-  for at, booking in plan.bookings {
+  for at, slot in plan.slots {
+    booking = plan.bookings[at]
     flight = booking.flight
-    time = plan.slots[at].time
+    time = slot.time
     if booking.is_canceled {
       rows.push([
         clock(plan, time),
@@ -51,7 +52,7 @@ fn moves_section(plan: Plan, moves: [Move]) -> Text {
       rows.push([
         if link == 0 { canceled_id } else { "" },
         move.flight.id,
-        clock(plan, move.from.time),
+        clock(plan, move.from?.time),
         clock(plan, move.to.time),
         reason(move),
       ])
@@ -88,4 +89,8 @@ fn section(title: Str, rows: [List<Text>], alignments: [unicode.Align]) -> Text 
   "{title}\n{unicode.format_table(rows, alignments)}"
 }
 
-fn clock(plan: Plan, time: Minute) -> Text { calendar.timetable_time(time, plan.capacity.start) }
+// A flight has no earlier time to show if the slots ran out before its turn.
+fn clock(plan: Plan, time: Minute?) -> Text {
+  minute = time else return "none"
+  calendar.timetable_time(minute, plan.capacity.start)
+}

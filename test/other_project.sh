@@ -16,15 +16,19 @@ import fog/landing { Capacity, Flight, Move, Plan, Share }
 fn main() {
   flights = ["A1", "B1", "A2", "A3"]
     .map(id => Flight { id, airline: id[..1], scheduled: 0, earliest: 0 })
-  var plan = Plan.ration(Capacity { start: 0, per_hour: [6] }, flights)
+  capacity = Capacity { start: 0, per_hour: [6] }
+  var plan = Plan.ration(capacity, flights)
   plan.swap("A2", "A3")
   plan.cancel("A1")
   plan.cancel("C1") catch :unknown_flight(id) { Console.print("no {id}") }
   moves: List<Move> = plan.fill_gaps()
   shares: List<Share> = landing.shares_by_airline(plan)
   Console.print("{moves[0].flight.id} {plan.arrival("A2") else 0} {shares[0].percent}")
+  (whole_day, _) = Plan.for_day(capacity, flights, [("A2", "A3")], ["A1"])
+  Console.print("{whole_day.bookings == plan.bookings}")
 }
 END
 
 [ "$(stet run src/main.stet)" = "no C1
-A3 20 66.7" ]
+A3 20 66.7
+true" ]

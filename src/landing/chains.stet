@@ -1,9 +1,9 @@
 // The terms in which `fill_gaps` claims that its moves can be followed, link by link.
 part of plan
 
-spec fn lands_in(slots: [Slot], bookings: [Booking], flight: Flight, slot: Slot) -> Bool {
-  slots.size == bookings.size and any at, booking in bookings {
-    booking.flight == flight and not booking.is_canceled and slots[at] == slot
+spec fn lands_in(slots: [Slot], bookings: [Booking], flight: Flight, slot: Slot?) -> Bool {
+  any at, booking in bookings {
+    booking.flight == flight and not booking.is_canceled and slots.get(at) == slot
   }
 }
 
@@ -35,7 +35,7 @@ spec fn is_chain_end(
     return is_chain_end(slots, start, moves[..moves.size - 1], canceled, slot)
   }
 
-  slots.size == start.size and any at, booking in start {
-    booking.flight == canceled and booking.is_canceled and slots[at] == slot
+  any at, booking in start {
+    booking.flight == canceled and booking.is_canceled and slots.get(at) == slot
   }
 }

@@ -1,7 +1,8 @@
 // Plans a whole day, from all that the planners know of it.
 part of plan
 
-// Rations the slots, makes the swaps in order, cancels, and fills the gaps.
+// Rations the slots, makes the swaps in order, cancels, and fills the gaps. Unlike `ration`, it
+// accepts a day that only fits before the airport closes once the cancellations have made room.
 pub fn Plan.for_day(
   capacity: Capacity,
   flights: [Flight],
@@ -10,14 +11,60 @@ pub fn Plan.for_day(
 ) -> (Plan, List<Move>) fails Refusal {
   spec flying = flights.filter(flight => not cancellations.has(flight.id))
 
+  claim terminates
+  claim never panics
+
   // The capacity only runs out if there's no way at all to land the flights that aren't canceled.
   claim every way: List<Slot> {
     if lands_everyone(capacity, flying, way) { never fails :no_slot(_) }
   }
 
-  var plan = Plan.ration(capacity, flights)
-  for (first, second) in swaps { plan.swap(first, second) }
-  for id in cancellations { plan.cancel(id) }
+  // Nothing else is refused but a repeated id, a bad swap or a bad cancellation.
+  claim if flights.all_distinct(flight => flight.id)
+      and swaps.is_empty()
+      and cancellations.all(
+        id => flights.any(flight => flight.id == id and not flight.is_airborne)
+      ) {
+    succeeds or fails :no_slot(_)
+  }
+
+  // A canceled flight is never blamed for the lack of a slot.
+  claim if fails :no_slot(id) { flying.any(flight => flight.id == id) }
+
+  // Every flight is in the plan, and has a slot unless it's one of the cancellations. No gap is
+  // left that a flight could use.
+  claim if succeeds {
+    result.0.capacity == capacity
+      and result.0.is_complete()
+      and is_permutation(flights_of(result.0.bookings), flights)
+      and result.0.cancels_just(cancellations)
+      and result.0.has_no_usable_gap()
+  }
+
+  var plan = hand_out_slots(capacity, flights)
+  for (first, second) in swaps {
+    invariant plan.capacity == capacity and is_permutation(flights_of(plan.bookings), flights)
+    invariant plan.cancels_just([])
+
+    plan.swap(first, second)
+  }
+
+  for done, id in cancellations {
+    invariant plan.capacity == capacity and is_permutation(flights_of(plan.bookings), flights)
+    invariant plan.cancels_just(cancellations[..done])
+
+    plan.cancel(id)
+  }
+
   moves = plan.fill_gaps()
+  prove plan.cancels_just(cancellations)
+  prove plan.flying()
+    == flights_of(plan.bookings).filter(flight => not cancellations.has(flight.id))
+  proof stranded_only_if_too_few(plan, flying)
+  plan.refuse_if_incomplete()
   (plan, moves)
+}
+
+spec fn Plan.cancels_just(self, ids: [Text]) -> Bool {
+  every booking in @bookings { booking.is_canceled == ids.has(booking.flight.id) }
 }

@@ -3,7 +3,8 @@ part of plan
 
 // One link in the chain that follows a cancellation: `flight` takes the slot that `canceled` holds,
 // and `canceled` holds the slot that it leaves. So the next link is its airline's to use as well.
-pub data Move { flight: Flight, from: Slot, to: Slot, canceled: Flight }
+// `from` is none if the flight had no slot before the airport closed, and then the chain ends.
+pub data Move { flight: Flight, from: Slot?, to: Slot, canceled: Flight }
 
 // Releases a flight's slot, which stays with its airline. Nobody moves until `fill_gaps`, so cancel
 // all that you know of first. Canceling a flight again changes nothing.
@@ -43,8 +44,8 @@ pub fn Plan.fill_gaps(edit self) -> List<Move> {
   // Nobody lands later than before.
   claim every now, booking in @bookings {
     every was, same in old @bookings {
-      if booking.flight.id == same.flight.id and not same.is_canceled {
-        @slots[now].time <= @slots[was].time
+      if booking.flight.id == same.flight.id and not same.is_canceled and was < @slots.size {
+        now < @slots.size and @slots[now].time <= @slots[was].time
       }
     }
   }
@@ -56,12 +57,14 @@ pub fn Plan.fill_gaps(edit self) -> List<Move> {
 
   // A released slot only goes to another airline if its own has no later flight that can reach it.
   claim every gap, released in old @bookings {
-    if released.is_canceled { was_offered(@slots, @bookings, gap, released.flight.airline) }
+    if released.is_canceled and gap < @slots.size {
+      was_offered(@slots, @bookings, gap, released.flight.airline)
+    }
   }
 
   // The same goes for each slot that's left behind along the chain.
   claim every move in result {
-    move.to.is_before(move.from) and any gap in 0..@slots.size {
+    move.is_forward() and any gap in 0..@slots.size {
       @slots[gap] == move.to
         and @bookings[gap].flight == move.flight
         and was_offered(@slots, @bookings, gap, move.canceled.airline)
@@ -82,13 +85,7 @@ pub fn Plan.fill_gaps(edit self) -> List<Move> {
   claim are_chained(@slots, old @bookings, result)
 
   // No slot is left empty that a later flight could reach.
-  claim every gap, released in @bookings {
-    every later in gap + 1..@bookings.size {
-      if released.is_canceled and not @bookings[later].is_canceled {
-        not @bookings[later].flight.can_reach(@slots[gap].time)
-      }
-    }
-  }
+  claim @has_no_usable_gap()
 
   var moves = List<Move>()
   for gap in 0..@slots.size {
@@ -105,7 +102,7 @@ pub fn Plan.fill_gaps(edit self) -> List<Move> {
     }
 
     invariant every move in moves {
-      move.to.is_before(move.from) and any at in 0..gap {
+      move.is_forward() and any at in 0..gap {
         @slots[at] == move.to
           and @bookings[at].flight == move.flight
           and was_offered(@slots, @bookings, at, move.canceled.airline)
@@ -115,7 +112,7 @@ pub fn Plan.fill_gaps(edit self) -> List<Move> {
     // The moves so far lead here, and no flight from `gap` on has moved unless it's canceled.
     invariant replay(@slots, old @bookings, moves) is some(replayed) and replayed == @bookings
     invariant are_in_order(moves.map(move => move.to))
-    invariant every at in gap..@slots.size {
+    invariant every at in gap..@bookings.size {
       @bookings[at].is_canceled or @bookings[at] == (old @bookings)[at]
     }
 
@@ -137,7 +134,7 @@ pub fn Plan.fill_gaps(edit self) -> List<Move> {
     mover = choose_mover(@bookings, gap, @slots[gap]) else continue
     moves.push(Move {
       flight: @bookings[mover].flight,
-      from: @slots[mover],
+      from: @slots.get(mover),
       to: @slots[gap],
       canceled: @bookings[gap].flight,
     })
@@ -164,10 +161,24 @@ fn Booking.can_move_to(self, slot: Slot) -> Bool {
   not @is_canceled and @flight.can_reach(slot.time)
 }
 
+spec fn Plan.has_no_usable_gap(self) -> Bool {
+  every gap, slot in @slots {
+    every later in gap + 1..@bookings.size {
+      if @bookings[gap].is_canceled and not @bookings[later].is_canceled {
+        not @bookings[later].flight.can_reach(slot.time)
+      }
+    }
+  }
+}
+
+spec fn Move.is_forward(self) -> Bool {
+  if @from is some(slot) { @to.is_before(slot) }
+}
+
 // Whether one of this airline's flights lands in the slot at `gap`, or else none that lands later
 // could reach it.
 spec fn was_offered(slots: [Slot], bookings: [Booking], gap: Int, airline: Str) -> Bool {
-  if not (0 <= gap < bookings.size and bookings.size == slots.size) { return false }
+  if not (0 <= gap < slots.size <= bookings.size) { return false }
   if bookings[gap].flight.airline == airline and not bookings[gap].is_canceled { return true }
   every later in gap + 1..bookings.size {
     if bookings[later].flight.airline == airline and not bookings[later].is_canceled {
@@ -182,11 +193,11 @@ spec fn replay(slots: [Slot], start: [Booking], moves: [Move]) -> [Booking]? {
   move = moves.last() else return start
   bookings = try replay(slots, start, moves[..moves.size - 1])
   gap = try slots.find(move.to)
-  from = try slots.find(move.from)
+  from = try bookings.find_where(booking => booking.flight == move.flight)
   released = try bookings.get(gap)
   mover = try bookings.get(from)
   if not released.is_canceled or released.flight != move.canceled { return none }
-  if mover.flight != move.flight or not is_next_in_line(bookings, from, gap, move.to) {
+  if slots.get(from) != move.from or not is_next_in_line(bookings, from, gap, move.to) {
     return none
   }
 

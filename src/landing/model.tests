@@ -1,14 +1,18 @@
 // Compares the library with a slow, plain model, which shares none of its logic. The model lists
 // every slot, even those that nobody gets, and lets each flight choose in turn.
+import random
 import ./capacity { Capacity }
 import ./flight { Flight }
 import ./plan { Plan }
-import ./samples { Day }
+import ./samples { Day, describe }
 
 data Cell { time: Int, flight: Flight? = none, released_by: Flight? = none }
 
 // More than a generated day can fill.
 const hours = 12
+
+// The time of a cell that isn't a slot, where a flight can wait in the hope of a cancellation.
+const after_closing = 9999
 
 fn empty_cells(capacity: Capacity) -> List<Cell> {
   var cells = List<Cell>(), rate = 0
@@ -27,8 +31,8 @@ fn reaches(flight: Flight, cell: Cell) -> Bool {
 }
 
 // Returns none if some flight finds no slot.
-fn rationed(capacity: Capacity, flights: [Flight]) -> List<Cell>? {
-  var cells = empty_cells(capacity)
+fn rationed(capacity: Capacity, flights: [Flight], waiting_room: Size = 0) -> List<Cell>? {
+  var cells = empty_cells(capacity) + List.filled(waiting_room, Cell { time: after_closing })
   for is_airborne in [true, false] {
     for minute in 0..=90 {
       for flight in flights {
@@ -84,7 +88,7 @@ fn locate(cells: [Cell], id: Str) -> (Int, Flight)? {
 fn fill_one_cell(edit cells: List<Cell>) -> Text? {
   flying = range_of(cells).filter(at => cells[at].flight is not none)
   for gap in 0..(flying.last() else 0) {
-    if cells[gap].flight is not none { continue }
+    if cells[gap].flight is not none or cells[gap].time == after_closing { continue }
     able = flying.filter(at => at > gap and cells[at].flight is some(f) and reaches(f, cells[gap]))
     if able.is_empty() { continue }
     canceled = cells[gap].released_by else panic("a flight can reach a slot that nobody was given")
@@ -135,12 +139,54 @@ test "swaps, cancellations and refills match the model, in any order" (
         var expected = List<Text>()
         while fill_one_cell(edit cells) is some(move) { expected.push(move) }
         moves = plan.fill_gaps()
-        expect moves.map(m => "{m.flight.id} {m.from.time}>{m.to.time} for {m.canceled.id}")
-          == expected
+        expect moves.map(describe) == expected
         expect moves.all(move => not move.flight.is_airborne)
       }
     }
 
     expect_same(plan, cells)
+  }
+}
+
+test "a whole day matches the model, when the airport closes after two hours" (
+  day: Day,
+  pairs: List<(u8, u8)>,
+  seed: u32,
+) {
+  capacity = Capacity { start: day.start, per_hour: [day.first_rate.per_hour, each(2, 7), 0] }
+  flights = day.schedule()
+  if flights.is_empty() { return }
+  var cells = rationed(capacity, flights, flights.size) else panic("there's room for all to wait")
+
+  var swaps = List<(Text, Text)>()
+  for (first, second) in pairs {
+    one = flights[Int(first) % flights.size].id
+    other = flights[Int(second) % flights.size].id
+    if swap_cells(edit cells, one, other) { swaps.push((one, other)) }
+  }
+
+  // Flights are canceled one by one, so that the day goes from overfull to just fitting.
+  var on_ground = flights.filter(flight => not flight.is_airborne), cancellations = List<Text>()
+  var rng = random.new(seed)
+  rng.shuffle(edit on_ground)
+  for flight in on_ground {
+    (at, _) = locate(cells, flight.id) else panic("it isn't canceled yet")
+    cells[at] = Cell { time: cells[at].time, released_by: flight }
+    cancellations.push(flight.id)
+
+    var filled = copy cells, expected = List<Text>()
+    while fill_one_cell(edit filled) is some(move) {
+      expected.push(move.replace("{after_closing}", "none"))
+    }
+
+    waiting = filled.filter(cell => cell.time == after_closing).filter_map(cell => cell.flight)
+    if waiting.first() is some(stranded) {
+      expect Plan.for_day(capacity, flights, swaps, cancellations) fails :no_slot(id)
+        and id == stranded.id
+    } else {
+      (plan, moves) = Plan.for_day(capacity, flights, swaps, cancellations)
+      expect moves.map(describe) == expected
+      expect_same(plan, filled)
+    }
   }
 }

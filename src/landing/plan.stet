@@ -1,35 +1,50 @@
 // A landing plan: which flight has which slot.
-part rationing, swaps, gaps, chains, day
+part rationing, swaps, gaps, chains, day, shortage
 
 import ./capacity { Capacity, Minute, Slot, is_no_later }
 import ./flight { Flight }
 
-// `bookings[i]` holds `slots[i]`, and the slots are in time order.
+// `bookings[i]` holds `slots[i]`, and the slots are in time order. If the airport closes, there may
+// be more bookings than slots. In a plan that a caller is given, those extra ones are all canceled.
 pub type Plan {
   pub readonly capacity: Capacity,
   pub readonly slots: List<Slot>,
   pub readonly bookings: List<Booking>,
 }
   // Each slot is one of the airport's, is listed once, and has one booking.
-  claim @bookings.size == @slots.size
+  claim @slots.size <= @bookings.size
   claim every slot in @slots { @capacity.offers(slot) }
   claim are_in_order(@slots)
   // No flight has two slots.
   claim @bookings.all_distinct(booking => booking.flight.id)
   // No flight has a time that it can't reach.
-  claim every at, booking in @bookings { booking.flight.can_reach(@slots[at].time) }
+  claim every at, slot in @slots { @bookings[at].flight.can_reach(slot.time) }
   // No flight waits past a slot that it could reach, and that was never handed out.
   claim wastes_no_slot(@capacity, @slots, @bookings)
   // Swaps and refills never cost an airborne flight its place.
   claim serves_airborne_first(@slots, @bookings)
+  // Once every flight that isn't canceled has a slot, no call leaves one without.
+  claim every pub method {
+    if (old self).is_complete() { @is_complete() }
+  }
 
 pub data Booking {
   flight: Flight,
-  rationed: Minute,           // The time that the flight was first given.
+  rationed: Minute?,          // The time that the flight was first given, if a slot was left.
   is_canceled: Bool = false,  // If so, its slot is empty, and belongs to its airline.
 }
 
+// Whether every flight that isn't canceled has a slot.
+pub spec fn Plan.is_complete(self) -> Bool {
+  every at, booking in @bookings { booking.is_canceled or at < @slots.size }
+}
+
 spec fn flights_of(bookings: [Booking]) -> [Flight] { bookings.map(booking => booking.flight) }
+
+// The flights that aren't canceled.
+spec fn Plan.flying(self) -> [Flight] {
+  flights_of(@bookings.filter(booking => not booking.is_canceled))
+}
 
 spec fn are_in_order(slots: [Slot]) -> Bool {
   every later in 0..slots.size {
@@ -40,9 +55,9 @@ spec fn are_in_order(slots: [Slot]) -> Bool {
 // Whether no airborne flight is canceled, or lands behind a slot that it could reach and that a
 // flight on the ground holds.
 spec fn serves_airborne_first(slots: [Slot], bookings: [Booking]) -> Bool {
-  slots.size == bookings.size and every later, booking in bookings {
+  slots.size <= bookings.size and every later, booking in bookings {
     if booking.flight.is_airborne {
-      not booking.is_canceled and every earlier in 0..later {
+      not booking.is_canceled and every earlier in 0..min(later, slots.size) {
         bookings[earlier].flight.is_airborne or not booking.flight.can_reach(slots[earlier].time)
       }
     }
@@ -87,14 +102,27 @@ Refusal is Shown {
 pub fn Plan.arrival(self, id: Str) -> Minute? {
   claim terminates
   claim never panics
-  claim (result is not none)
-    == @bookings.any(booking => booking.flight.id == id and not booking.is_canceled)
+  claim if @is_complete() {
+    (result is not none)
+      == @bookings.any(booking => booking.flight.id == id and not booking.is_canceled)
+  }
+
   claim every at, booking in @bookings {
-    if booking.flight.id == id and not booking.is_canceled { result == @slots[at].time }
+    if booking.flight.id == id and not booking.is_canceled { result == @slots.get(at)?.time }
   }
 
   at = try @find(id)
-  if @bookings[at].is_canceled { none } else { @slots[at].time }
+  if @bookings[at].is_canceled { none } else { @slots.get(at)?.time }
+}
+
+// Fails if a flight that isn't canceled has no slot, and names the first that's waiting for one.
+fn Plan.refuse_if_incomplete(self) {
+  claim succeeds == @is_complete()
+  claim succeeds or (fails :no_slot(id) and @flying().any(flight => flight.id == id))
+
+  if @bookings[@slots.size..].first_where(booking => not booking.is_canceled) is some(stranded) {
+    fail Refusal.no_slot(stranded.flight.id)
+  }
 }
 
 fn Plan.find(self, id: Str) -> Int? { @bookings.find_where(booking => booking.flight.id == id) }

@@ -1,4 +1,4 @@
-import ./samples { airborne, due, six_an_hour }
+import ./samples { airborne, describe, due, six_an_hour }
 
 // The plan on one line, such as "A1@0 (B1)@10", where B1 is canceled.
 fn Plan.outline(self) -> Text {
@@ -84,11 +84,10 @@ test "a swap that's refused changes nothing" {
   expect plan.outline() == "A1@0 B1@10 A2@20 A3@30"
 }
 
-// Cancels these flights and fills the gaps. Returns each move, as in "B1 10>0 for A1".
+// Cancels these flights and fills the gaps. Returns the moves.
 fn Plan.refill(edit self, canceled: [Str]) -> List<Text> {
   for id in canceled { @cancel(id) }
-  @fill_gaps()
-    .map(move => "{move.flight.id} {move.from.time}>{move.to.time} for {move.canceled.id}")
+  @fill_gaps().map(describe)
 }
 
 test "a released slot goes to its own airline, ahead of flights that have waited longer" {
@@ -132,4 +131,21 @@ test "only a flight on the ground can be canceled, and then it can't be swapped"
   expect plan.swap("A2", "A3") fails :canceled("A2")
   expect plan.swap("A3", "A2") fails :canceled("A2")
   expect plan.outline() == "A1@0 (A2)@10 A3@20"
+}
+
+fn three_slots() -> Capacity { Capacity { start: 0, per_hour: [3, 0] } }
+
+test "a flight that's too late to land at all can be canceled" {
+  flights = [due("A1", 0, earliest: 900), due("B1", 0)]
+  (plan, _) = Plan.for_day(three_slots(), flights, [], ["A1"])
+  expect (plan.arrival("A1"), plan.arrival("B1")) == (none, 0)
+  expect Plan.for_day(three_slots(), flights, [], ["B1"]) fails :no_slot("A1")
+}
+
+test "a plan that only fits because of a cancellation can go on taking news" {
+  flights = ["A1", "B1", "B2", "A2"].map(id => due(id, 0))
+  var plan = Plan.for_day(three_slots(), flights, [], ["A1"]).0
+  expect plan.swap("A2", "A1") fails :canceled("A1")
+  expect plan.refill(["A1", "B1"]) == ["B2 40>20 for B1"]
+  expect plan.arrival("A2") == 0
 }

@@ -21,7 +21,7 @@ pub fn Plan.ration(capacity: Capacity, flights: [Flight]) -> Plan fails Refusal 
     fails :listed_twice(id) and flights.count(flight => flight.id == id) > 1
   }
 
-  claim if succeeds { result.capacity == capacity }
+  claim if succeeds { result.capacity == capacity and result.is_complete() }
   claim if succeeds { is_permutation(flights_of(result.bookings), flights) }
   claim if succeeds {
     every at, booking in result.bookings {
@@ -36,13 +36,31 @@ pub fn Plan.ration(capacity: Capacity, flights: [Flight]) -> Plan fails Refusal 
 
   claim if succeeds { wastes_no_slot(capacity, result.slots, result.bookings) }
 
+  plan = hand_out_slots(capacity, flights)
+  proof stranded_only_if_too_few(plan, flights)
+  plan.refuse_if_incomplete()
+  plan
+}
+
+// Rations the slots until they run out. The flights that are left stay in the plan without one.
+fn hand_out_slots(capacity: Capacity, flights: [Flight]) -> Plan {
+  claim terminates
+  claim never panics
+  claim succeeds == flights.all_distinct(flight => flight.id)
+  claim succeeds or (fails :listed_twice(id) and flights.count(flight => flight.id == id) > 1)
+  claim if succeeds {
+    result.capacity == capacity
+      and is_permutation(flights_of(result.bookings), flights)
+      and is_by_schedule(result.slots, result.bookings)
+      and breaks_ties_as_listed(flights, result.slots, result.bookings)
+      and every at, booking in result.bookings {
+        not booking.is_canceled and booking.rationed == result.slots.get(at)?.time
+      }
+  }
+
   refuse_repeated_ids(flights)
   var waiting = flights.sorted_by(flight => flight.priority())
   var slots = List<Slot>(), bookings = List<Booking>(), next = capacity.first_slot(0)
-
-  // For the proof: when the queue last had to wait for a flight, and the slots handed out since.
-  spec var since = 0
-  spec var rush: [Slot] = []
   while not waiting.is_empty() {
     // Each turn lands a flight, or skips to a slot that one of them can reach.
     decreases (
@@ -79,6 +97,7 @@ pub fn Plan.ration(capacity: Capacity, flights: [Flight]) -> Plan fails Refusal 
     }
 
     // A slot is only skipped if nobody in the queue can reach it.
+    invariant wastes_no_slot(capacity, slots, bookings)
     invariant every other: Slot {
       every flight in waiting {
         if capacity.offers(other) and flight.can_reach(other.time) {
@@ -87,52 +106,27 @@ pub fn Plan.ration(capacity: Capacity, flights: [Flight]) -> Plan fails Refusal 
       }
     }
 
-    // Every slot since then has gone to a flight that couldn't have landed before then.
-    invariant every flight in waiting { flight.ready() >= since }
-    invariant flights.count(flight => flight.ready() >= since) >= rush.size + waiting.size
-    invariant every other: Slot {
-      if capacity.offers(other) and other.time >= since {
-        rush.has(other) or is_no_later(next, other)
-      }
-    }
-
-    slot = next else {
-      proof too_few_slots(capacity, flights, since, rush)
-      fail Refusal.no_slot(waiting[0].id)
-    }
-
+    slot = next else break
     if waiting.find_where(flight => flight.can_reach(slot.time)) is some(at) {
       slots.push(slot)
-      spec rush = rush + [slot]
       bookings.push(Booking { flight: waiting.remove(at), rationed: slot.time })
       next = capacity.slot_after(slot)
     } else {
       next = capacity.first_slot(first_ready(waiting))
-      spec since = first_ready(waiting)
-      spec rush = []
-      prove waiting.count(flight => flight.ready() >= since) == waiting.size
-      prove flights.count(flight => flight.ready() >= since)
-        == (flights_of(bookings) + waiting).count(flight => flight.ready() >= since)
     }
   }
 
+  bookings.append(waiting.map(flight => Booking { flight, rationed: none }))
   proof permutation_distinct(flights_of(bookings), flights, flight => flight.id)
   Plan { capacity, slots, bookings }
 }
 
-// Whether all the flights could land by giving `way[i]` to `flights[i]`, fairly or not.
-spec fn lands_everyone(capacity: Capacity, flights: [Flight], way: [Slot]) -> Bool {
-  way.size == flights.size
-    and way.all_distinct(slot => slot)
-    and every at, flight in flights { capacity.offers(way[at]) and flight.can_reach(way[at].time) }
-}
-
 // Whether every slot that a flight could reach, ahead of its own, was given to some flight.
 spec fn wastes_no_slot(capacity: Capacity, slots: [Slot], bookings: [Booking]) -> Bool {
-  slots.size == bookings.size and every other: Slot {
+  slots.size <= bookings.size and every other: Slot {
     every at, booking in bookings {
       if capacity.offers(other)
-          and other.is_before(slots[at])
+          and (at >= slots.size or other.is_before(slots[at]))
           and booking.flight.can_reach(other.time) {
         slots.has(other)
       }
@@ -142,8 +136,8 @@ spec fn wastes_no_slot(capacity: Capacity, slots: [Slot], bookings: [Booking]) -
 
 // Whether no flight lands behind one that it outranks, unless it couldn't reach that one's slot.
 spec fn is_by_schedule(slots: [Slot], bookings: [Booking]) -> Bool {
-  slots.size == bookings.size and every later, booking in bookings {
-    every earlier in 0..later {
+  slots.size <= bookings.size and every later, booking in bookings {
+    every earlier in 0..min(later, slots.size) {
       if booking.flight.outranks(bookings[earlier].flight) {
         not booking.flight.can_reach(slots[earlier].time)
       }
@@ -153,8 +147,8 @@ spec fn is_by_schedule(slots: [Slot], bookings: [Booking]) -> Bool {
 
 // The same, between two flights of which neither outranks the other.
 spec fn breaks_ties_as_listed(flights: [Flight], slots: [Slot], bookings: [Booking]) -> Bool {
-  slots.size == bookings.size and every later, booking in bookings {
-    every earlier in 0..later {
+  slots.size <= bookings.size and every later, booking in bookings {
+    every earlier in 0..min(later, slots.size) {
       if wins_tie(flights, booking.flight, bookings[earlier].flight) {
         not booking.flight.can_reach(slots[earlier].time)
       }
@@ -188,24 +182,4 @@ fn first_ready(flights: [Flight]) -> Minute {
 
   first = flights.min_by(flight => flight.ready()) else panic("there's a flight")
   first.ready()
-}
-
-// If the flights that can't land before `since` outnumber all the slots from then on, no way of
-// handing out the slots lands them all.
-proof fn too_few_slots(capacity: Capacity, flights: [Flight], since: Int, rush: [Slot]) {
-  require every slot: Slot {
-    if capacity.offers(slot) and slot.time >= since { rush.has(slot) }
-  }
-
-  require flights.count(flight => flight.ready() >= since) > rush.size
-  claim every way: List<Slot> { not lands_everyone(capacity, flights, way) }
-
-  prove every way: List<Slot> { not lands_everyone(capacity, flights, way) } by {
-    if lands_everyone(capacity, flights, way) {
-      // Each of those flights would need a slot of its own from `since` on.
-      prove flights.count(flight => flight.ready() >= since)
-        <= way.count(slot => slot.time >= since)
-      pigeonhole(way.filter(slot => slot.time >= since), slot => slot, rush)
-    }
-  }
 }

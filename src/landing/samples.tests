@@ -1,6 +1,7 @@
 // Flights and capacities for the library's tests.
 import ./capacity { Capacity, Minute }
 import ./flight { Flight }
+import ./plan { Move }
 
 // A slot every ten minutes, from minute 0.
 pub fn six_an_hour() -> Capacity { Capacity { start: 0, per_hour: [6] } }
@@ -12,6 +13,12 @@ pub fn due(id: Str, scheduled: Minute, earliest: Minute = 0) -> Flight {
 
 pub fn airborne(id: Str, scheduled: Minute, earliest: Minute) -> Flight {
   Flight { ..due(id, scheduled, earliest), is_airborne: true }
+}
+
+// A move, as in "B1 10>0 for A1".
+pub fn describe(move: Move) -> Text {
+  from = move.from.map(slot => "{slot.time}") else "none"
+  "{move.flight.id} {from}>{move.to.time} for {move.canceled.id}"
 }
 
 // A generated day is small and crowded, so that flights tie and compete for slots.

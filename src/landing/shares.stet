@@ -3,7 +3,8 @@ import ./plan { Plan }
 
 pub type Percent = Decimal(1)
 
-// Canceled flights count in `canceled` alone. Times are in minutes.
+// Canceled flights count in `canceled` alone. A flight that was rationed no slot adds nothing to
+// `saved`. Times are in minutes.
 pub data Share {
   airline: Text,
   landing: Int = 0,
@@ -53,7 +54,7 @@ pub fn by_airline(plan: Plan) -> List<Share> {
       delay = flight.delay(plan.slots[at].time)
       share.landing += 1
       share.delay += delay
-      share.saved += flight.delay(booking.rationed) - delay
+      if booking.rationed is some(time) { share.saved += flight.delay(time) - delay }
     }
   }
 
@@ -146,10 +147,15 @@ spec fn is_landing(plan: Plan, at: Int) -> Bool {
 }
 
 spec fn delay_at(plan: Plan, at: Int) -> Int {
-  if is_landing(plan, at) { plan.bookings[at].flight.delay(plan.slots[at].time) } else { 0 }
+  if is_landing(plan, at) and at < plan.slots.size {
+    plan.bookings[at].flight.delay(plan.slots[at].time)
+  } else {
+    0
+  }
 }
 
 spec fn saved_at(plan: Plan, at: Int) -> Int {
   if not is_landing(plan, at) { return 0 }
-  plan.bookings[at].flight.delay(plan.bookings[at].rationed) - delay_at(plan, at)
+  rationed = plan.bookings[at].rationed else return 0
+  plan.bookings[at].flight.delay(rationed) - delay_at(plan, at)
 }

@@ -72,3 +72,9 @@ test "each airline answers for just its own flights" (day: Day, cancels_every_th
     expect "{share.percent}" == "{tenths / 10}.{tenths % 10}"
   }
 }
+
+test "a flight that was rationed no slot counts its delay, and has saved none" {
+  flights = ["A1", "A2", "B1"].map(id => due(id, 0))
+  (plan, _) = Plan.for_day(Capacity { start: 0, per_hour: [2, 0] }, flights, [], ["A2"])
+  expect by_airline(plan)[1] == Share { airline: "B", landing: 1, delay: 30, percent: 100 }
+}

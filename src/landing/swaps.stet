@@ -11,7 +11,9 @@ pub fn Plan.swap(edit self, first_id: Str, second_id: Str) fails Refusal {
   claim every first, one in old @bookings {
     every second, other in old @bookings {
       if one.flight.id == first_id and other.flight.id == second_id {
-        succeeds == (may_take(one, other, @slots[second]) and may_take(other, one, @slots[first]))
+        succeeds
+            == (may_take(one, other, @slots.get(second))
+              and may_take(other, one, @slots.get(first)))
           and if succeeds {
             @bookings == (old @bookings).with_item_at(first, other).with_item_at(second, one)
           }
@@ -40,8 +42,13 @@ pub fn Plan.swap(edit self, first_id: Str, second_id: Str) fails Refusal {
   one = @bookings[first].flight
   other = @bookings[second].flight
   if one.airline != other.airline { fail Refusal.different_airlines(one.id, other.id) }
-  if not one.can_reach(@slots[second].time) { fail Refusal.cannot_reach(one.id, other.id) }
-  if not other.can_reach(@slots[first].time) { fail Refusal.cannot_reach(other.id, one.id) }
+  if @slots.get(second) is some(slot) and not one.can_reach(slot.time) {
+    fail Refusal.cannot_reach(one.id, other.id)
+  }
+
+  if @slots.get(first) is some(slot) and not other.can_reach(slot.time) {
+    fail Refusal.cannot_reach(other.id, one.id)
+  }
 
   @bookings.swap(first, second)
 }
@@ -68,10 +75,10 @@ spec fn Plan.explains_swap(self, refusal: Refusal, ids: [Str]) -> Bool {
   }
 }
 
-// Whether `taker` may have the slot that `holder` has now.
-spec fn may_take(taker: Booking, holder: Booking, slot: Slot) -> Bool {
+// Whether `taker` may have the slot that `holder` has now, which may be none.
+spec fn may_take(taker: Booking, holder: Booking, slot: Slot?) -> Bool {
   taker.flight.airline == holder.flight.airline
     and not taker.flight.is_airborne
     and not taker.is_canceled
-    and taker.flight.can_reach(slot.time)
+    and if slot is some(held) { taker.flight.can_reach(held.time) }
 }
