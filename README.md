@@ -128,7 +128,7 @@ All of this is proved of the library, for any input and any order of calls.
   sums and one index at run time, and it would take over a billion flights to overflow a sum. Nothing
   is proved about time or memory.
 - That the flight named when the capacity runs out is the first one left waiting is only tested.
-- Each step of `Plan.for_day` is proved, but that it makes every swap, in order and before the
+- Each step of `Plan.for_day` is proved, but that it makes every valid swap, in order and before the
   cancellations, and returns the refill's moves, is only tested.
 - The command is only tested: reading the request and its dates, the printed report and the exit
   codes. Its indexes and sums are checked at run time where the compiler couldn't prove them safe.

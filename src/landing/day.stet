@@ -19,7 +19,7 @@ pub fn Plan.for_day(
     if lands_everyone(capacity, flying, way) { never fails :no_slot(_) }
   }
 
-  // Nothing else is refused but a repeated id, a bad swap or a bad cancellation.
+  // Without swaps, nothing else is refused but a repeated id or a bad cancellation.
   claim if flights.all_distinct(flight => flight.id)
       and swaps.is_empty()
       and cancellations.all(
