@@ -35,36 +35,44 @@ pub fn Plan.for_day(
   // left that a flight could use.
   claim if succeeds {
     result.0.capacity == capacity
-      and result.0.is_complete()
       and is_permutation(flights_of(result.0.bookings), flights)
-      and result.0.cancels_just(cancellations)
-      and result.0.has_no_usable_gap()
+      and cancels_just(result.0.bookings, cancellations)
+      and has_no_usable_gap(result.0.slots, result.0.bookings)
   }
 
-  var plan = hand_out_slots(capacity, flights)
+  var draft = hand_out_slots(capacity, flights)
   for (first, second) in swaps {
-    invariant plan.capacity == capacity and is_permutation(flights_of(plan.bookings), flights)
-    invariant plan.cancels_just([])
+    invariant draft.capacity == capacity and is_permutation(flights_of(draft.bookings), flights)
+    invariant cancels_just(draft.bookings, [])
 
-    plan.swap(first, second)
+    draft.swap(first, second)
   }
 
   for done, id in cancellations {
-    invariant plan.capacity == capacity and is_permutation(flights_of(plan.bookings), flights)
-    invariant plan.cancels_just(cancellations[..done])
+    invariant draft.capacity == capacity and is_permutation(flights_of(draft.bookings), flights)
+    invariant cancels_just(draft.bookings, cancellations[..done])
 
-    plan.cancel(id)
+    draft.cancel(id)
   }
 
-  moves = plan.fill_gaps()
-  prove plan.cancels_just(cancellations)
-  prove plan.flying()
-    == flights_of(plan.bookings).filter(flight => not cancellations.has(flight.id))
-  proof stranded_only_if_too_few(plan, flying)
-  plan.refuse_if_incomplete()
-  (plan, moves)
+  spec before = draft.bookings
+  moves = draft.fill_gaps()
+  prove is_permutation(draft.bookings, before)
+  prove is_permutation(flights_of(draft.bookings), flights)
+  prove cancels_just(draft.bookings, cancellations)
+  proof the_rest_are_flying(draft, flights, cancellations)
+  proof stranded_only_if_too_few(draft, flying)
+  (draft.finish(), moves)
 }
 
-spec fn Plan.cancels_just(self, ids: [Text]) -> Bool {
-  every booking in @bookings { booking.is_canceled == ids.has(booking.flight.id) }
+spec fn cancels_just(bookings: [Booking], ids: [Text]) -> Bool {
+  every booking in bookings { booking.is_canceled == ids.has(booking.flight.id) }
+}
+
+proof fn the_rest_are_flying(draft: Draft, flights: [Flight], canceled: [Text]) {
+  require is_permutation(flights_of(draft.bookings), flights),
+    cancels_just(draft.bookings, canceled)
+  claim is_permutation(draft.flying(), flights.filter(flight => not canceled.has(flight.id)))
+
+  prove draft.flying() == flights_of(draft.bookings).filter(flight => not canceled.has(flight.id))
 }

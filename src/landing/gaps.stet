@@ -15,7 +15,7 @@ pub fn Plan.cancel(edit self, id: Str) fails Refusal {
   claim succeeds
     == (old @bookings).any(booking => booking.flight.id == id and not booking.flight.is_airborne)
   claim if fails {
-    if @has_flight(id) {
+    if has_flight(@bookings, id) {
       fails :airborne(named) and named == id
     } else {
       fails :unknown_flight(named) and named == id
@@ -29,7 +29,13 @@ pub fn Plan.cancel(edit self, id: Str) fails Refusal {
     }
   }
 
-  at = @find_on_ground(id)
+  at = find_on_ground(@bookings, id)
+  @bookings[at].is_canceled = true
+}
+
+// The same, for a flight that may still be waiting for a slot.
+fn Draft.cancel(edit self, id: Str) {
+  at = find_on_ground(@bookings, id)
   @bookings[at].is_canceled = true
 }
 
@@ -39,53 +45,75 @@ pub fn Plan.fill_gaps(edit self) -> List<Move> {
   claim terminates
   claim never panics
   claim @capacity == old @capacity and @slots == old @slots
-  claim is_permutation(@bookings, old @bookings)
+  claim is_refill(@slots, old @bookings, @bookings, result)
 
-  // Nobody lands later than before.
-  claim every now, booking in @bookings {
-    every was, same in old @bookings {
-      if booking.flight.id == same.flight.id and not same.is_canceled and was < @slots.size {
-        now < @slots.size and @slots[now].time <= @slots[was].time
+  var draft = Draft {
+    capacity: copy @capacity,
+    slots: copy @slots,
+    bookings: replace(edit @bookings, []),
+  }
+
+  moves = draft.fill_gaps()
+  @bookings = take draft.bookings
+  moves
+}
+
+// Whether these moves fill the gaps in `before` by the rules, and leave `after`.
+spec fn is_refill(slots: [Slot], before: [Booking], after: [Booking], moves: [Move]) -> Bool {
+  if not (slots.size <= before.size == after.size) { return false }
+
+  nobody_is_later = every now, booking in after {
+    every was, same in before {
+      if booking.flight.id == same.flight.id and not same.is_canceled and was < slots.size {
+        now < slots.size and slots[now].time <= slots[was].time
       }
     }
   }
 
-  // An airborne flight keeps its slot.
-  claim every at, was in old @bookings {
-    if was.flight.is_airborne { @bookings[at] == was }
+  airborne_stay = every at, was in before {
+    if was.flight.is_airborne { after[at] == was }
   }
 
   // A released slot only goes to another airline if its own has no later flight that can reach it.
-  claim every gap, released in old @bookings {
-    if released.is_canceled and gap < @slots.size {
-      was_offered(@slots, @bookings, gap, released.flight.airline)
+  gaps_were_offered = every gap, released in before {
+    if released.is_canceled and gap < slots.size {
+      was_offered(slots, after, gap, released.flight.airline)
     }
   }
 
   // The same goes for each slot that's left behind along the chain.
-  claim every move in result {
-    move.is_forward() and any gap in 0..@slots.size {
-      @slots[gap] == move.to
-        and @bookings[gap].flight == move.flight
-        and was_offered(@slots, @bookings, gap, move.canceled.airline)
+  links_were_offered = every move in moves {
+    move.is_forward() and any gap in 0..slots.size {
+      slots[gap] == move.to
+        and after[gap].flight == move.flight
+        and was_offered(slots, after, gap, move.canceled.airline)
     }
   }
 
-  // The moves are the whole story: each is by the rules when its turn comes, and together they turn
-  // the old plan into the new one.
-  claim replay(@slots, old @bookings, result) is some(replayed) and replayed == @bookings
-  claim are_in_order(result.map(move => move.to))
+  is_permutation(after, before)
+    and nobody_is_later
+    and airborne_stay
+    and gaps_were_offered
+    and links_were_offered
+    // The moves are the whole story: each is by the rules when its turn comes, and together they
+    // turn the old plan into the new one.
+    and (replay(slots, before, moves) is some(replayed) and replayed == after)
+    and are_in_order(moves.map(move => move.to))
+    // A move starts from the slot that its flight had, and no flight's slot changes without a move.
+    and (every move in moves { lands_in(slots, before, move.flight, move.from) })
+    and (every at, booking in before { after[at] == booking or is_named(booking, moves) })
+    // No flight moves twice, and each cancellation's moves form one unbroken chain.
+    and moves.all_distinct(move => move.flight.id)
+    and are_chained(slots, before, moves)
+    // No slot is left empty that a later flight could reach.
+    and has_no_usable_gap(slots, after)
+}
 
-  // A move starts from the slot that its flight had, and no flight's slot changes without a move.
-  claim every move in result { lands_in(@slots, old @bookings, move.flight, move.from) }
-  claim every at, booking in old @bookings { @bookings[at] == booking or is_named(booking, result) }
-
-  // No flight moves twice, and each cancellation's moves form one unbroken chain.
-  claim result.all_distinct(move => move.flight.id)
-  claim are_chained(@slots, old @bookings, result)
-
-  // No slot is left empty that a later flight could reach.
-  claim @has_no_usable_gap()
+fn Draft.fill_gaps(edit self) -> List<Move> {
+  claim terminates
+  claim never panics
+  claim @capacity == old @capacity and @slots == old @slots
+  claim is_refill(@slots, old @bookings, @bookings, result)
 
   var moves = List<Move>()
   for gap in 0..@slots.size {
@@ -161,11 +189,11 @@ fn Booking.can_move_to(self, slot: Slot) -> Bool {
   not @is_canceled and @flight.can_reach(slot.time)
 }
 
-spec fn Plan.has_no_usable_gap(self) -> Bool {
-  every gap, slot in @slots {
-    every later in gap + 1..@bookings.size {
-      if @bookings[gap].is_canceled and not @bookings[later].is_canceled {
-        not @bookings[later].flight.can_reach(slot.time)
+spec fn has_no_usable_gap(slots: [Slot], bookings: [Booking]) -> Bool {
+  every gap, slot in slots {
+    every later in gap + 1..bookings.size {
+      if bookings[gap].is_canceled and not bookings[later].is_canceled {
+        not bookings[later].flight.can_reach(slot.time)
       }
     }
   }

@@ -5,28 +5,19 @@ import ./capacity { Capacity, Minute, Slot, is_no_later }
 import ./flight { Flight }
 
 // `bookings[i]` holds `slots[i]`, and the slots are in time order. If the airport closes, there may
-// be more bookings than slots. In a plan that a caller is given, those extra ones are all canceled.
+// be more bookings than slots, but those extra ones are all canceled.
 pub type Plan {
   pub readonly capacity: Capacity,
   pub readonly slots: List<Slot>,
   pub readonly bookings: List<Booking>,
 }
-  // Each slot is one of the airport's, is listed once, and has one booking.
-  claim @slots.size <= @bookings.size
-  claim every slot in @slots { @capacity.offers(slot) }
-  claim are_in_order(@slots)
-  // No flight has two slots.
-  claim @bookings.all_distinct(booking => booking.flight.id)
-  // No flight has a time that it can't reach.
-  claim every at, slot in @slots { @bookings[at].flight.can_reach(slot.time) }
-  // No flight waits past a slot that it could reach, and that was never handed out.
-  claim wastes_no_slot(@capacity, @slots, @bookings)
-  // Swaps and refills never cost an airborne flight its place.
-  claim serves_airborne_first(@slots, @bookings)
-  // Once every flight that isn't canceled has a slot, no call leaves one without.
-  claim every pub method {
-    if (old self).is_complete() { @is_complete() }
-  }
+  claim is_sound(@capacity, @slots, @bookings)
+  claim is_complete(@slots, @bookings)
+
+// A plan in the making, in which a flight may still be waiting for a slot. Its fields and methods
+// are private, so that callers only see what `finish` has accepted.
+type Draft { capacity: Capacity, slots: List<Slot>, bookings: List<Booking> }
+  claim is_sound(@capacity, @slots, @bookings)
 
 pub data Booking {
   flight: Flight,
@@ -34,15 +25,30 @@ pub data Booking {
   is_canceled: Bool = false,  // If so, its slot is empty, and belongs to its airline.
 }
 
+spec fn is_sound(capacity: Capacity, slots: [Slot], bookings: [Booking]) -> Bool {
+  // Each slot is one of the airport's, is listed once, and has one booking.
+  slots.size <= bookings.size
+    and (every slot in slots { capacity.offers(slot) })
+    and are_in_order(slots)
+    // No flight has two slots.
+    and bookings.all_distinct(booking => booking.flight.id)
+    // No flight has a time that it can't reach.
+    and (every at, slot in slots { bookings[at].flight.can_reach(slot.time) })
+    // No flight waits past a slot that it could reach, and that was never handed out.
+    and wastes_no_slot(capacity, slots, bookings)
+    // Swaps and refills never cost an airborne flight its place.
+    and serves_airborne_first(slots, bookings)
+}
+
 // Whether every flight that isn't canceled has a slot.
-pub spec fn Plan.is_complete(self) -> Bool {
-  every at, booking in @bookings { booking.is_canceled or at < @slots.size }
+spec fn is_complete(slots: [Slot], bookings: [Booking]) -> Bool {
+  every at, booking in bookings { booking.is_canceled or at < slots.size }
 }
 
 spec fn flights_of(bookings: [Booking]) -> [Flight] { bookings.map(booking => booking.flight) }
 
 // The flights that aren't canceled.
-spec fn Plan.flying(self) -> [Flight] {
+spec fn Draft.flying(self) -> [Flight] {
   flights_of(@bookings.filter(booking => not booking.is_canceled))
 }
 
@@ -102,34 +108,47 @@ Refusal is Shown {
 pub fn Plan.arrival(self, id: Str) -> Minute? {
   claim terminates
   claim never panics
-  claim if @is_complete() {
-    (result is not none)
-      == @bookings.any(booking => booking.flight.id == id and not booking.is_canceled)
-  }
-
+  claim (result is not none)
+    == @bookings.any(booking => booking.flight.id == id and not booking.is_canceled)
   claim every at, booking in @bookings {
     if booking.flight.id == id and not booking.is_canceled { result == @slots.get(at)?.time }
   }
 
-  at = try @find(id)
+  at = try find(@bookings, id)
   if @bookings[at].is_canceled { none } else { @slots.get(at)?.time }
 }
 
 // Fails if a flight that isn't canceled has no slot, and names the first that's waiting for one.
-fn Plan.refuse_if_incomplete(self) {
-  claim succeeds == @is_complete()
-  claim succeeds or (fails :no_slot(id) and @flying().any(flight => flight.id == id))
+fn Draft.finish(take self) -> Plan {
+  claim succeeds == is_complete(old @slots, old @bookings)
+  claim succeeds or (fails :no_slot(id) and (old self).flying().any(flight => flight.id == id))
+  claim if succeeds {
+    result.capacity == old @capacity
+      and result.slots == old @slots
+      and result.bookings == old @bookings
+  }
 
   if @bookings[@slots.size..].first_where(booking => not booking.is_canceled) is some(stranded) {
     fail Refusal.no_slot(stranded.flight.id)
   }
+
+  Plan { capacity: @capacity, slots: @slots, bookings: @bookings }
 }
 
-fn Plan.find(self, id: Str) -> Int? { @bookings.find_where(booking => booking.flight.id == id) }
+fn find(bookings: [Booking], id: Str) -> Int? {
+  bookings.find_where(booking => booking.flight.id == id)
+}
 
 // Finds a flight that its airline can still hold at the gate.
-fn Plan.find_on_ground(self, id: Str) -> Int {
-  at = @find(id) else fail Refusal.unknown_flight(id)
-  if @bookings[at].flight.is_airborne { fail Refusal.airborne(id) }
+fn find_on_ground(bookings: [Booking], id: Str) -> Int {
+  claim succeeds
+    or if has_flight(bookings, id) {
+      fails :airborne(named) and named == id
+    } else {
+      fails :unknown_flight(named) and named == id
+    }
+
+  at = find(bookings, id) else fail Refusal.unknown_flight(id)
+  if bookings[at].flight.is_airborne { fail Refusal.airborne(id) }
   at
 }

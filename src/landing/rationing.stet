@@ -21,7 +21,7 @@ pub fn Plan.ration(capacity: Capacity, flights: [Flight]) -> Plan fails Refusal 
     fails :listed_twice(id) and flights.count(flight => flight.id == id) > 1
   }
 
-  claim if succeeds { result.capacity == capacity and result.is_complete() }
+  claim if succeeds { result.capacity == capacity }
   claim if succeeds { is_permutation(flights_of(result.bookings), flights) }
   claim if succeeds {
     every at, booking in result.bookings {
@@ -36,14 +36,13 @@ pub fn Plan.ration(capacity: Capacity, flights: [Flight]) -> Plan fails Refusal 
 
   claim if succeeds { wastes_no_slot(capacity, result.slots, result.bookings) }
 
-  plan = hand_out_slots(capacity, flights)
-  proof stranded_only_if_too_few(plan, flights)
-  plan.refuse_if_incomplete()
-  plan
+  draft = hand_out_slots(capacity, flights)
+  proof stranded_only_if_too_few(draft, flights)
+  draft.finish()
 }
 
-// Rations the slots until they run out. The flights that are left stay in the plan without one.
-fn hand_out_slots(capacity: Capacity, flights: [Flight]) -> Plan {
+// Rations the slots until they run out. The flights that are left stay in the draft without one.
+fn hand_out_slots(capacity: Capacity, flights: [Flight]) -> Draft {
   claim terminates
   claim never panics
   claim succeeds == flights.all_distinct(flight => flight.id)
@@ -118,7 +117,7 @@ fn hand_out_slots(capacity: Capacity, flights: [Flight]) -> Plan {
 
   bookings.append(waiting.map(flight => Booking { flight, rationed: none }))
   proof permutation_distinct(flights_of(bookings), flights, flight => flight.id)
-  Plan { capacity, slots, bookings }
+  Draft { capacity, slots, bookings }
 }
 
 // Whether every slot that a flight could reach, ahead of its own, was given to some flight.

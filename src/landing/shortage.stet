@@ -8,49 +8,49 @@ spec fn lands_everyone(capacity: Capacity, flights: [Flight], way: [Slot]) -> Bo
     and every at, flight in flights { capacity.offers(way[at]) and flight.can_reach(way[at].time) }
 }
 
-// If a plan with no gap left to fill still strands a flight, no way of handing out the slots lands
+// If a draft with no gap left to fill still strands a flight, no way of handing out the slots lands
 // all of `flying`, its flights that aren't canceled.
-proof fn stranded_only_if_too_few(plan: Plan, flying: [Flight]) {
-  require plan.has_no_usable_gap()
-  require is_permutation(plan.flying(), flying)
+proof fn stranded_only_if_too_few(draft: Draft, flying: [Flight]) {
+  require has_no_usable_gap(draft.slots, draft.bookings)
+  require is_permutation(draft.flying(), flying)
   claim every way: List<Slot> {
-    plan.is_complete() or not lands_everyone(plan.capacity, flying, way)
+    is_complete(draft.slots, draft.bookings) or not lands_everyone(draft.capacity, flying, way)
   }
 
-  if plan.bookings[plan.slots.size..].first_where(booking => not booking.is_canceled)
+  if draft.bookings[draft.slots.size..].first_where(booking => not booking.is_canceled)
       is some(stranded) {
-    trace_rush(plan, flying, plan.slots.size, stranded.flight.ready())
+    trace_rush(draft, flying, draft.slots.size, stranded.flight.ready())
   }
 }
 
 // Walks back through the last rush: the slots from `first` on, which are too few for their flights,
 // none of which can land before `since`. If one could reach the slot before, that's in use too.
-proof fn trace_rush(plan: Plan, flying: [Flight], first: Int, since: Int) {
-  require plan.has_no_usable_gap(), 0 <= first <= plan.slots.size
-  require is_permutation(plan.flying(), flying)
+proof fn trace_rush(draft: Draft, flying: [Flight], first: Int, since: Int) {
+  require has_no_usable_gap(draft.slots, draft.bookings), 0 <= first <= draft.slots.size
+  require is_permutation(draft.flying(), flying)
   require every slot: Slot {
-    if plan.capacity.offers(slot) and slot.time >= since { plan.slots.has(slot) }
+    if draft.capacity.offers(slot) and slot.time >= since { draft.slots.has(slot) }
   }
 
-  require any at in first..plan.bookings.size {
-    not plan.bookings[at].is_canceled and plan.bookings[at].flight.ready() == since
+  require any at in first..draft.bookings.size {
+    not draft.bookings[at].is_canceled and draft.bookings[at].flight.ready() == since
   }
 
-  require count_ready_from(plan.bookings[first..], since) > plan.slots.size - first
-  claim every way: List<Slot> { not lands_everyone(plan.capacity, flying, way) }
+  require count_ready_from(draft.bookings[first..], since) > draft.slots.size - first
+  claim every way: List<Slot> { not lands_everyone(draft.capacity, flying, way) }
 
-  if first > 0 and plan.slots[first - 1].time >= since {
-    sooner = min(since, plan.bookings[first - 1].flight.ready())
-    prove not plan.bookings[first - 1].is_canceled
-    prove count_ready_from(plan.bookings[first..], sooner)
-      >= count_ready_from(plan.bookings[first..], since)
-    trace_rush(plan, flying, first - 1, sooner)
+  if first > 0 and draft.slots[first - 1].time >= since {
+    sooner = min(since, draft.bookings[first - 1].flight.ready())
+    prove not draft.bookings[first - 1].is_canceled
+    prove count_ready_from(draft.bookings[first..], sooner)
+      >= count_ready_from(draft.bookings[first..], since)
+    trace_rush(draft, flying, first - 1, sooner)
   } else {
     prove flying.count(flight => flight.ready() >= since)
-      == plan.flying().count(flight => flight.ready() >= since)
-    prove plan.flying().count(flight => flight.ready() >= since)
-      == count_ready_from(plan.bookings, since)
-    too_few_slots(plan.capacity, flying, since, plan.slots[first..])
+      == draft.flying().count(flight => flight.ready() >= since)
+    prove draft.flying().count(flight => flight.ready() >= since)
+      == count_ready_from(draft.bookings, since)
+    too_few_slots(draft.capacity, flying, since, draft.slots[first..])
   }
 }
 

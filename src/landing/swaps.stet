@@ -7,7 +7,10 @@ pub fn Plan.swap(edit self, first_id: Str, second_id: Str) fails Refusal {
   claim never panics
   claim @capacity == old @capacity and @slots == old @slots
   claim if fails { @bookings == old @bookings }
-  claim if succeeds { @has_flight(first_id) and @has_flight(second_id) }
+  claim if succeeds {
+    has_flight(@bookings, first_id) and has_flight(@bookings, second_id)
+  }
+
   claim every first, one in old @bookings {
     every second, other in old @bookings {
       if one.flight.id == first_id and other.flight.id == second_id {
@@ -22,7 +25,8 @@ pub fn Plan.swap(edit self, first_id: Str, second_id: Str) fails Refusal {
   }
 
   // A refusal gives a reason that's true, of these flights.
-  claim succeeds or (fails refusal and @explains_swap(refusal, [first_id, second_id]))
+  claim succeeds
+    or (fails refusal and explains_swap(@slots, @bookings, refusal, [first_id, second_id]))
 
   // No airline loses a slot to another, and nobody else is moved.
   claim every at, booking in old @bookings {
@@ -34,31 +38,66 @@ pub fn Plan.swap(edit self, first_id: Str, second_id: Str) fails Refusal {
 
   claim is_permutation(@bookings, old @bookings)
 
-  first = @find_on_ground(first_id)
-  second = @find_on_ground(second_id)
-  if @bookings[first].is_canceled { fail Refusal.canceled(first_id) }
-  if @bookings[second].is_canceled { fail Refusal.canceled(second_id) }
-
-  one = @bookings[first].flight
-  other = @bookings[second].flight
-  if one.airline != other.airline { fail Refusal.different_airlines(one.id, other.id) }
-  if @slots.get(second) is some(slot) and not one.can_reach(slot.time) {
-    fail Refusal.cannot_reach(one.id, other.id)
-  }
-
-  if @slots.get(first) is some(slot) and not other.can_reach(slot.time) {
-    fail Refusal.cannot_reach(other.id, one.id)
-  }
-
+  (first, second) = find_swap(@slots, @bookings, first_id, second_id)
   @bookings.swap(first, second)
 }
 
-spec fn Plan.has_flight(self, id: Str) -> Bool { @bookings.any(booking => booking.flight.id == id) }
+// The same, where either flight may still be waiting for a slot.
+fn Draft.swap(edit self, first_id: Str, second_id: Str) {
+  claim @capacity == old @capacity and @slots == old @slots
+  claim is_permutation(@bookings, old @bookings)
 
-spec fn Plan.explains_swap(self, refusal: Refusal, ids: [Str]) -> Bool {
-  if refusal is :unknown_flight(id) { return ids.has(id) and not @has_flight(id) }
-  any one in @bookings {
-    any at, other in @bookings {
+  (first, second) = find_swap(@slots, @bookings, first_id, second_id)
+  @bookings.swap(first, second)
+}
+
+// Returns the places of the two flights, if they may trade them.
+fn find_swap(slots: [Slot], bookings: [Booking], first_id: Str, second_id: Str) -> (Int, Int) {
+  proved require bookings.all_distinct(booking => booking.flight.id)
+  claim if succeeds {
+    has_flight(bookings, first_id) and has_flight(bookings, second_id)
+  }
+
+  claim every first, one in bookings {
+    every second, other in bookings {
+      if one.flight.id == first_id and other.flight.id == second_id {
+        succeeds
+            == (may_take(one, other, slots.get(second)) and may_take(other, one, slots.get(first)))
+          and if succeeds { result == (first, second) }
+      }
+    }
+  }
+
+  claim succeeds
+    or (fails refusal and explains_swap(slots, bookings, refusal, [first_id, second_id]))
+
+  first = find_on_ground(bookings, first_id)
+  second = find_on_ground(bookings, second_id)
+  if bookings[first].is_canceled { fail Refusal.canceled(first_id) }
+  if bookings[second].is_canceled { fail Refusal.canceled(second_id) }
+
+  one = bookings[first].flight
+  other = bookings[second].flight
+  if one.airline != other.airline { fail Refusal.different_airlines(one.id, other.id) }
+  if slots.get(second) is some(slot) and not one.can_reach(slot.time) {
+    fail Refusal.cannot_reach(one.id, other.id)
+  }
+
+  if slots.get(first) is some(slot) and not other.can_reach(slot.time) {
+    fail Refusal.cannot_reach(other.id, one.id)
+  }
+
+  (first, second)
+}
+
+spec fn has_flight(bookings: [Booking], id: Str) -> Bool {
+  bookings.any(booking => booking.flight.id == id)
+}
+
+spec fn explains_swap(slots: [Slot], bookings: [Booking], refusal: Refusal, ids: [Str]) -> Bool {
+  if refusal is :unknown_flight(id) { return ids.has(id) and not has_flight(bookings, id) }
+  any one in bookings {
+    any at, other in bookings {
       ids.has(one.flight.id) and ids.has(other.flight.id) and match refusal {
         :airborne(id) => id == one.flight.id and one.flight.is_airborne
         :canceled(id) => id == one.flight.id and one.is_canceled
@@ -67,7 +106,7 @@ spec fn Plan.explains_swap(self, refusal: Refusal, ids: [Str]) -> Bool {
           and one.flight.airline != other.flight.airline
         :cannot_reach(id, holder) => id == one.flight.id
           and holder == other.flight.id
-          and @slots.get(at) is some(slot)
+          and slots.get(at) is some(slot)
           and not one.flight.can_reach(slot.time)
         else => false
       }
