@@ -131,6 +131,31 @@ test "a cancellation makes room before the airport closes, for its own airline f
     """)
 }
 
+// A1, B1, B2 and A2, of which A1 can't land before `earliest`.
+fn first_is_late(earliest: Str, more_fields: Str) -> Text {
+  late_night(["A1", "B1", "B2", "A2"], more_fields)
+    .replace(`"id": "A1"`, "\"id\": \"A1\", \"earliest\": \"{earliest}\"")
+}
+
+test "using a late flight's turn is no move, and saves nothing" {
+  expect plan_and_report(first_is_late("2027-01-08 00:00", `"swaps": []`)) == """
+    Arrivals on 2027-01-07
+    Slot     Flight  Airline  Scheduled  Rationed  Delay
+    23:30    A2      A        23:30      23:30         0
+    23:40    B1      B        23:30      23:40        10
+    23:50    B2      B        23:30      23:50        20
+    00:00+1  A1      A        23:30      00:00+1      30
+
+    Moves: none
+
+    Delay by airline, in minutes
+    Airline  Landing  Canceled  Saved  Delay  Share
+    A              2         0      0     30  50.0%
+    B              2         0      0     30  50.0%
+
+    """
+}
+
 test "a line break in an id can't add a row to the report" {
   report_of_one = plan_and_report(late_night([`A1\n23:40 B1`], `"swaps": []`))
   expect report_of_one.lines()[2]

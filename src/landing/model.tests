@@ -1,5 +1,5 @@
 // Compares the library with a slow, plain model, which shares none of its logic. The model lists
-// every slot, even those that nobody gets, and lets each flight choose in turn.
+// every slot, even those that nobody gets, and offers each to every turn.
 import random
 import ./capacity { Capacity }
 import ./flight { Flight }
@@ -30,17 +30,51 @@ fn reaches(flight: Flight, cell: Cell) -> Bool {
   cell.time >= flight.earliest and (flight.is_airborne or cell.time >= flight.scheduled)
 }
 
-// Returns none if some flight finds no slot.
-fn rationed(capacity: Capacity, flights: [Flight], waiting_room: Size = 0) -> List<Cell>? {
-  var cells = empty_cells(capacity) + List.filled(waiting_room, Cell { time: after_closing })
-  for is_airborne in [true, false] {
-    for minute in 0..=90 {
-      for flight in flights {
-        if flight.is_airborne != is_airborne or flight.scheduled != minute { continue }
-        at = try cells.find_where(cell => cell.flight is none and reaches(flight, cell))
-        cells[at].flight = flight
-      }
+fn in_schedule_order(flights: [Flight], is_airborne: Bool) -> List<Flight> {
+  var ordered = List<Flight>()
+  for minute in 0..=90 {
+    ordered.append(
+      flights.filter(flight => flight.is_airborne == is_airborne and flight.scheduled == minute)
+    )
+  }
+
+  ordered
+}
+
+// The flights that find no slot follow the last, in cells of their own.
+fn rationed(capacity: Capacity, flights: [Flight]) -> List<Cell> {
+  var cells = empty_cells(capacity)
+  var in_air = in_schedule_order(flights, true), on_ground = in_schedule_order(flights, false)
+  var turns = on_ground.map(flight => flight.airline)
+  for edit cell in cells {
+    if in_air.find_where(flight => reaches(flight, cell)) is some(at) {
+      cell.flight = in_air.remove(at)
+      continue
     }
+
+    for turn in 0..turns.size {
+      at = on_ground.find_where(flight => flight.airline == turns[turn] and reaches(flight, cell))
+        else continue
+      cell.flight = on_ground.remove(at)
+      _ = turns.remove(turn)
+      break
+    }
+  }
+
+  cells + (in_air + on_ground).map(flight => Cell { time: after_closing, flight })
+}
+
+fn strands_a_flight(cells: [Cell]) -> Bool {
+  cells.any(cell => cell.time == after_closing and cell.flight is not none)
+}
+
+// Rationing as it was before there were turns, when each flight took the first free slot that it
+// could reach. Returns none if some flight finds no slot.
+fn rationed_without_turns(capacity: Capacity, flights: [Flight]) -> List<Cell>? {
+  var cells = empty_cells(capacity)
+  for flight in in_schedule_order(flights, true) + in_schedule_order(flights, false) {
+    at = try cells.find_where(cell => cell.flight is none and reaches(flight, cell))
+    cells[at].flight = flight
   }
 
   cells
@@ -57,11 +91,45 @@ fn expect_same(plan: Plan, cells: [Cell]) {
 }
 
 test "rationing matches the model" (day: Day) {
-  if rationed(day.capacity(), day.schedule()) is some(cells) {
-    expect_same(Plan.ration(day.capacity(), day.schedule()), cells)
-  } else {
+  cells = rationed(day.capacity(), day.schedule())
+  if strands_a_flight(cells) {
     expect Plan.ration(day.capacity(), day.schedule()) fails :no_slot(_)
+  } else {
+    expect_same(Plan.ration(day.capacity(), day.schedule()), cells)
   }
+}
+
+test "turns change nothing if no flight on the ground is late" (day: Day) {
+  flights = day.schedule().map(flight => if flight.is_airborne {
+    flight
+  } else {
+    Flight { ..flight, earliest: min(flight.earliest, flight.scheduled) }
+  })
+
+  if rationed_without_turns(day.capacity(), flights) is some(cells) {
+    expect_same(Plan.ration(day.capacity(), flights), cells)
+  } else {
+    expect Plan.ration(day.capacity(), flights) fails :no_slot(_)
+  }
+}
+
+test "turns don't change which days are accepted, or which slots have a landing" (
+  day: Day,
+  picks: u32,
+) {
+  capacity =
+    each(day.capacity(), Capacity { start: day.start, per_hour: [day.first_rate.per_hour, 7, 0] })
+  flights = day.schedule()
+  cancellations = day.cancellations(each(0, picks))
+  flying = flights.filter(flight => not cancellations.has(flight.id))
+  cells = rationed_without_turns(capacity, flying) else {
+    expect Plan.for_day(capacity, flights, [], cancellations) fails :no_slot(_)
+    return
+  }
+
+  (plan, _) = Plan.for_day(capacity, flights, [], cancellations)
+  expect flying.filter_map(flight => plan.arrival(flight.id)).map(time => Int(time)).sorted()
+    == cells.filter(cell => cell.flight is not none).map(cell => cell.time)
 }
 
 // Returns whether the swap is allowed.
@@ -112,7 +180,8 @@ test "swaps, cancellations and refills match the model, in any order" (
   steps: List<Step>,
 ) {
   flights = day.schedule()
-  var cells = rationed(day.capacity(), flights) else return
+  var cells = rationed(day.capacity(), flights)
+  if strands_a_flight(cells) { return }
   var plan = Plan.ration(day.capacity(), flights)
   if flights.is_empty() { return }
 
@@ -156,7 +225,7 @@ test "a whole day matches the model, when the airport closes after two hours" (
   capacity = Capacity { start: day.start, per_hour: [day.first_rate.per_hour, each(2, 7), 0] }
   flights = day.schedule()
   if flights.is_empty() { return }
-  var cells = rationed(capacity, flights, flights.size) else panic("there's room for all to wait")
+  var cells = rationed(capacity, flights)
 
   var swaps = List<(Text, Text)>()
   for (first, second) in pairs {

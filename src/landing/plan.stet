@@ -3,6 +3,7 @@ part rationing, swaps, gaps, chains, day, shortage
 
 import ./capacity { Capacity, Minute, Slot, is_no_later }
 import ./flight { Flight }
+import ./queue { Queue }
 
 // `bookings[i]` holds `slots[i]`, and the slots are in time order. If the airport closes, there may
 // be more bookings than slots, but those extra ones are all canceled.

@@ -33,9 +33,36 @@ test "only an airborne flight may land ahead of its schedule" {
   expect plan.outline() == "B1@10 A1@30"
 }
 
-test "a late flight lets others by, and keeps its place in the queue" {
+test "a turn that its airline can't use yet keeps its place" {
   plan = ration([due("A1", 0, earliest: 15), due("B1", 0), due("B2", 0), due("B3", 0)])
   expect plan.outline() == "B1@0 B2@10 A1@20 B3@30"
+}
+
+test "a late flight's turn goes to its airline's next flight" {
+  plan = ration([due("A1", 0, earliest: 30), due("B1", 0), due("B2", 0), due("A2", 0)])
+  expect plan.outline() == "A2@0 B1@10 B2@20 A1@30"
+}
+
+test "a turn waits for a flight that isn't due yet" {
+  plan =
+    ration([due("A1", 0, earliest: 30), due("B1", 0), due("B2", 0), due("B3", 0), due("A2", 5)])
+  expect plan.outline() == "B1@0 A2@10 B2@20 B3@30 A1@40"
+}
+
+test "a late flight gets its airline's next turn, ahead of its later flights" {
+  plan =
+    ration([due("A1", 0, earliest: 10), due("B1", 0), due("A2", 0), due("B2", 0), due("A3", 0)])
+  expect plan.outline() == "A2@0 B1@10 A1@20 B2@30 A3@40"
+}
+
+test "an airborne flight goes ahead of every turn" {
+  plan = ration([due("A1", 0, earliest: 10), due("B1", 0), due("A2", 0), airborne("C1", 20, 10)])
+  expect plan.outline() == "A2@0 C1@10 B1@20 A1@30"
+}
+
+test "an airborne flight neither earns nor uses a turn of its airline's" {
+  expect ration([airborne("A1", 0, 20), due("B1", 0), due("A2", 0)]).outline() == "B1@0 A2@10 A1@20"
+  expect ration([due("A1", 0), due("B1", 0), airborne("A2", 0, 0)]).outline() == "A2@0 A1@10 B1@20"
 }
 
 test "a flight far in the future doesn't hold up the plan" {
@@ -134,6 +161,17 @@ test "only a flight on the ground can be canceled, and then it can't be swapped"
 }
 
 fn three_slots() -> Capacity { Capacity { start: 0, per_hour: [3, 0] } }
+
+test "a late flight can be left without a slot, once its turn has been used" {
+  flights = [due("A1", 0, earliest: 20), due("B1", 0), due("B2", 0), due("A2", 0)]
+  expect Plan.ration(three_slots(), flights) fails :no_slot("A1")
+  expect Plan.for_day(three_slots(), flights, [], []) fails :no_slot("A1")
+}
+
+test "the flights that are left wait by their own schedule, and not by their airlines' turns" {
+  flights = [due("A1", 0, earliest: 20), due("B1", 0), due("B2", 0), due("B3", 0), due("A2", 0)]
+  expect Plan.ration(three_slots(), flights) fails :no_slot("A1")
+}
 
 test "a flight that's too late to land at all can be canceled" {
   flights = [due("A1", 0, earliest: 900), due("B1", 0)]

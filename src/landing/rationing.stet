@@ -1,8 +1,9 @@
-// Hands out the slots by original schedule.
+// Hands out the slots to the airlines, by original schedule.
 part of plan
 
-// Gives each slot in turn to the first flight in the queue that can reach it. Include the flights
-// that will be canceled, since the slots that they earn are their airlines' reward.
+// Gives each slot to the first airborne flight that can reach it, or else to the airline with the
+// first turn that can be used. Include the flights that will be canceled, since the turns that they
+// earn are their airlines' reward.
 pub fn Plan.ration(capacity: Capacity, flights: [Flight]) -> Plan fails Refusal {
   claim terminates
   claim never panics
@@ -29,7 +30,7 @@ pub fn Plan.ration(capacity: Capacity, flights: [Flight]) -> Plan fails Refusal 
     }
   }
 
-  claim if succeeds { is_by_schedule(result.slots, result.bookings) }
+  claim if succeeds { is_by_schedule(flights, result.slots, result.bookings) }
   claim if succeeds {
     breaks_ties_as_listed(flights, result.slots, result.bookings)
   }
@@ -50,7 +51,7 @@ fn hand_out_slots(capacity: Capacity, flights: [Flight]) -> Draft {
   claim if succeeds {
     result.capacity == capacity
       and is_permutation(flights_of(result.bookings), flights)
-      and is_by_schedule(result.slots, result.bookings)
+      and is_by_schedule(flights, result.slots, result.bookings)
       and breaks_ties_as_listed(flights, result.slots, result.bookings)
       and every at, booking in result.bookings {
         not booking.is_canceled and booking.rationed == result.slots.get(at)?.time
@@ -58,65 +59,24 @@ fn hand_out_slots(capacity: Capacity, flights: [Flight]) -> Draft {
   }
 
   refuse_repeated_ids(flights)
-  var waiting = flights.sorted_by(flight => flight.priority())
+  var queue = Queue(flights.sorted_by(flight => flight.priority()))
   var slots = List<Slot>(), bookings = List<Booking>(), next = capacity.first_slot(0)
-  while not waiting.is_empty() {
-    // Each turn lands a flight, or skips to a slot that one of them can reach.
-    decreases (
-      waiting.size,
-      Int(next is some(free) and not waiting.any(flight => flight.can_reach(free.time))),
-    )
-
-    invariant is_permutation(flights_of(bookings) + waiting, flights)
-    invariant bookings.size == slots.size and are_in_order(slots)
-    invariant if next is some(free) {
-      capacity.offers(free) and every slot in slots { slot.is_before(free) }
-    }
-
-    // The queue stays in order, and nobody in it was passed over for a slot that it could reach.
-    invariant every later, flight in waiting {
-      every earlier in 0..later { not flight.outranks(waiting[earlier]) }
-    }
-
-    invariant every flight in waiting {
-      every at, booking in bookings {
-        if flight.outranks(booking.flight) { not flight.can_reach(slots[at].time) }
-      }
-    }
-
-    // The same goes for flights that tie.
-    invariant every later, flight in waiting {
-      every earlier in 0..later { not wins_tie(flights, flight, waiting[earlier]) }
-    }
-
-    invariant every flight in waiting {
-      every at, booking in bookings {
-        if wins_tie(flights, flight, booking.flight) { not flight.can_reach(slots[at].time) }
-      }
-    }
-
-    // A slot is only skipped if nobody in the queue can reach it.
-    invariant wastes_no_slot(capacity, slots, bookings)
-    invariant every other: Slot {
-      every flight in waiting {
-        if capacity.offers(other) and flight.can_reach(other.time) {
-          slots.has(other) or is_no_later(next, other)
-        }
-      }
-    }
-
+  while not queue.waiting.is_empty() {
     slot = next else break
-    if waiting.find_where(flight => flight.can_reach(slot.time)) is some(at) {
+    if queue.serve(slot.time) is some(place) {
       slots.push(slot)
-      bookings.push(Booking { flight: waiting.remove(at), rationed: slot.time })
+      bookings.push(Booking { flight: queue.flights[place], rationed: slot.time })
       next = capacity.slot_after(slot)
     } else {
-      next = capacity.first_slot(first_ready(waiting))
+      next = capacity.first_slot(queue.first_ready())
     }
   }
 
-  bookings.append(waiting.map(flight => Booking { flight, rationed: none }))
-  proof permutation_distinct(flights_of(bookings), flights, flight => flight.id)
+  bookings.append(queue.waiting.map(place => Booking {
+    flight: queue.flights[place],
+    rationed: none,
+  }))
+
   Draft { capacity, slots, bookings }
 }
 
@@ -133,11 +93,13 @@ spec fn wastes_no_slot(capacity: Capacity, slots: [Slot], bookings: [Booking]) -
   }
 }
 
-// Whether no flight lands behind one that it outranks, unless it couldn't reach that one's slot.
-spec fn is_by_schedule(slots: [Slot], bookings: [Booking]) -> Bool {
+// Whether no flight lands behind one that it outranks, unless it couldn't reach that one's slot, or
+// that one may have used a late flight's turn.
+spec fn is_by_schedule(flights: [Flight], slots: [Slot], bookings: [Booking]) -> Bool {
   slots.size <= bookings.size and every later, booking in bookings {
     every earlier in 0..min(later, slots.size) {
-      if booking.flight.outranks(bookings[earlier].flight) {
+      if booking.flight.outranks(bookings[earlier].flight)
+          and stay_in_order(flights, booking.flight, bookings[earlier].flight) {
         not booking.flight.can_reach(slots[earlier].time)
       }
     }
@@ -148,11 +110,21 @@ spec fn is_by_schedule(slots: [Slot], bookings: [Booking]) -> Bool {
 spec fn breaks_ties_as_listed(flights: [Flight], slots: [Slot], bookings: [Booking]) -> Bool {
   slots.size <= bookings.size and every later, booking in bookings {
     every earlier in 0..min(later, slots.size) {
-      if wins_tie(flights, booking.flight, bookings[earlier].flight) {
+      if wins_tie(flights, booking.flight, bookings[earlier].flight)
+          and stay_in_order(flights, booking.flight, bookings[earlier].flight) {
         not booking.flight.can_reach(slots[earlier].time)
       }
     }
   }
+}
+
+// Turns only reorder flights of different airlines on the ground, and only if some flight is late.
+spec fn stay_in_order(flights: [Flight], one: Flight, other: Flight) -> Bool {
+  one.is_airborne or other.is_airborne or one.airline == other.airline or none_is_late(flights)
+}
+
+spec fn none_is_late(flights: [Flight]) -> Bool {
+  every flight in flights { flight.is_airborne or flight.earliest <= flight.scheduled }
 }
 
 spec fn wins_tie(flights: [Flight], one: Flight, other: Flight) -> Bool {
@@ -171,14 +143,4 @@ fn refuse_repeated_ids(flights: [Flight]) {
 
     if not seen.add(flight.id) { fail Refusal.listed_twice(flight.id) }
   }
-}
-
-// The first minute at which any of these flights could land.
-fn first_ready(flights: [Flight]) -> Minute {
-  require not flights.is_empty()
-  claim every flight in flights { result <= flight.ready() }
-  claim any flight in flights { result == flight.ready() }
-
-  first = flights.min_by(flight => flight.ready()) else panic("there's a flight")
-  first.ready()
 }

@@ -62,3 +62,13 @@ pub fn Day.schedule(self) -> List<Flight> {
 
   flights
 }
+
+// The ids of some flights on the ground, with a bit of `picks` for each flight of the day.
+pub fn Day.cancellations(self, picks: u32) -> List<Text> {
+  var ids = List<Text>()
+  for at, flight in @schedule() {
+    if (picks >> at) % 2 == 1 and not flight.is_airborne { ids.push(flight.id) }
+  }
+
+  ids
+}
