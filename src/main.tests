@@ -156,6 +156,30 @@ test "using a late flight's turn is no move, and saves nothing" {
     """
 }
 
+test "an airline loses nothing by reporting that a flight which it cancels is late" {
+  reported = plan_and_report(first_is_late("2027-01-08 03:30", `"cancellations": ["A1"]`))
+  expect reported
+    == plan_and_report(late_night(["A1", "B1", "B2", "A2"], `"cancellations": ["A1"]`))
+  expect reported == """
+    Arrivals on 2027-01-07
+    Slot     Flight  Airline  Scheduled  Rationed  Delay
+    23:30    A2      A        23:30      00:00+1       0
+    23:40    B1      B        23:30      23:40        10
+    23:50    B2      B        23:30      23:50        20
+    00:00+1  -       A                                    empty, as A1 is canceled
+
+    Moves
+    Canceled  Flight  From     To     Why
+    A1        A2      00:00+1  23:30  A has first claim
+
+    Delay by airline, in minutes
+    Airline  Landing  Canceled  Saved  Delay   Share
+    A              1         1     30      0    0.0%
+    B              2         0      0     30  100.0%
+
+    """
+}
+
 test "a line break in an id can't add a row to the report" {
   report_of_one = plan_and_report(late_night([`A1\n23:40 B1`], `"swaps": []`))
   expect report_of_one.lines()[2]

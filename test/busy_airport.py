@@ -12,6 +12,7 @@ import time
 from collections import Counter, defaultdict
 from datetime import datetime, timedelta
 from decimal import ROUND_HALF_UP, Decimal
+from itertools import chain
 
 FLIGHTS = int(sys.argv[1]) if len(sys.argv) > 1 else 10_000
 START = datetime(2027, 1, 7)
@@ -62,8 +63,29 @@ for number in range(FLIGHTS):
     }
 canceled = [name for name, f in flights.items() if not f["airborne"] and rng.random() < 0.1]
 
-before, _, _ = run([])
 after, moves, shares = run(canceled)
+
+# The canceled flights are rationed as if they were on time.
+for name in canceled:
+    flights[name]["earliest"] = flights[name]["scheduled"]
+assert run(canceled) == (after, moves, shares)
+before, _, _ = run([])
+
+# Each slot goes to an airborne flight that can reach it, or else to the first turn that can be used.
+in_order = sorted(flights.values(), key=lambda f: f["scheduled"])
+in_air = [f for f in in_order if f["airborne"]]
+turns = [f["airline"] for f in in_order if not f["airborne"]]
+on_ground = defaultdict(list)
+for f in in_order:
+    if not f["airborne"]:
+        on_ground[f["airline"]].append(f)
+for name, minute in before.items():
+    queues = chain([in_air], (on_ground[airline] for airline in turns))
+    queue, first = next((q, f) for q in queues for f in q if f["earliest"] <= minute)
+    assert first["id"] == name, (name, first)
+    queue.remove(first)
+    if not first["airborne"]:
+        turns.remove(first["airline"])
 
 assert after.keys() == flights.keys() - set(canceled), "a flight was lost"
 for name, minute in after.items():

@@ -2,7 +2,8 @@
 part of plan
 
 // Rations the slots, makes the swaps in order, cancels, and fills the gaps. Unlike `ration`, it
-// accepts a day that only fits before the airport closes once the cancellations have made room.
+// accepts a day that only fits before the airport closes once the cancellations have made room. A
+// flight that's canceled here is planned as if it were on time.
 pub fn Plan.for_day(
   capacity: Capacity,
   flights: [Flight],
@@ -35,21 +36,22 @@ pub fn Plan.for_day(
   // left that a flight could use.
   claim if succeeds {
     result.0.capacity == capacity
-      and is_permutation(flights_of(result.0.bookings), flights)
+      and is_permutation(flights_of(result.0.bookings), as_planned(flights, cancellations))
       and cancels_just(result.0.bookings, cancellations)
       and has_no_usable_gap(result.0.slots, result.0.bookings)
   }
 
-  var draft = hand_out_slots(capacity, flights)
+  planned = as_planned(flights, cancellations)
+  var draft = hand_out_slots(capacity, planned)
   for (first, second) in swaps {
-    invariant draft.capacity == capacity and is_permutation(flights_of(draft.bookings), flights)
+    invariant draft.capacity == capacity and is_permutation(flights_of(draft.bookings), planned)
     invariant cancels_just(draft.bookings, [])
 
     draft.swap(first, second)
   }
 
   for done, id in cancellations {
-    invariant draft.capacity == capacity and is_permutation(flights_of(draft.bookings), flights)
+    invariant draft.capacity == capacity and is_permutation(flights_of(draft.bookings), planned)
     invariant cancels_just(draft.bookings, cancellations[..done])
 
     draft.cancel(id)
@@ -58,11 +60,22 @@ pub fn Plan.for_day(
   spec before = draft.bookings
   moves = draft.fill_gaps()
   prove is_permutation(draft.bookings, before)
-  prove is_permutation(flights_of(draft.bookings), flights)
+  prove is_permutation(flights_of(draft.bookings), planned)
   prove cancels_just(draft.bookings, cancellations)
-  proof the_rest_are_flying(draft, flights, cancellations)
+  proof the_rest_are_flying(draft, planned, cancellations)
   proof stranded_only_if_too_few(draft, flying)
   (draft.finish(), moves)
+}
+
+// Drops the earliest times of the canceled flights, so that reporting a delay doesn't cost an
+// airline its reward. An airborne flight is left as it is, since its cancellation will be refused.
+fn as_planned(flights: [Flight], cancellations: [Text]) -> List<Flight> {
+  canceled = Set.of(cancellations)
+  flights.map(flight => if canceled.has(flight.id) and not flight.is_airborne {
+    Flight { ..flight, earliest: flight.scheduled }
+  } else {
+    flight
+  })
 }
 
 spec fn cancels_just(bookings: [Booking], ids: [Text]) -> Bool {

@@ -225,37 +225,44 @@ test "a whole day matches the model, when the airport closes after two hours" (
   capacity = Capacity { start: day.start, per_hour: [day.first_rate.per_hour, each(2, 7), 0] }
   flights = day.schedule()
   if flights.is_empty() { return }
-  var cells = rationed(capacity, flights)
-
-  var swaps = List<(Text, Text)>()
-  for (first, second) in pairs {
-    one = flights[Int(first) % flights.size].id
-    other = flights[Int(second) % flights.size].id
-    if swap_cells(edit cells, one, other) { swaps.push((one, other)) }
-  }
 
   // Flights are canceled one by one, so that the day goes from overfull to just fitting.
   var on_ground = flights.filter(flight => not flight.is_airborne), cancellations = List<Text>()
   var rng = random.new(seed)
   rng.shuffle(edit on_ground)
-  for flight in on_ground {
-    (at, _) = locate(cells, flight.id) else panic("it isn't canceled yet")
-    cells[at] = Cell { time: cells[at].time, released_by: flight }
-    cancellations.push(flight.id)
+  for canceled in on_ground {
+    cancellations.push(canceled.id)
+    var cells = rationed(capacity, flights.map(flight => if cancellations.has(flight.id) {
+      Flight { ..flight, earliest: 0 }
+    } else {
+      flight
+    }))
 
-    var filled = copy cells, expected = List<Text>()
-    while fill_one_cell(edit filled) is some(move) {
+    var swaps = List<(Text, Text)>()
+    for (first, second) in pairs {
+      one = flights[Int(first) % flights.size].id
+      other = flights[Int(second) % flights.size].id
+      if swap_cells(edit cells, one, other) { swaps.push((one, other)) }
+    }
+
+    for id in cancellations {
+      (at, flight) = locate(cells, id) else panic("it isn't canceled yet")
+      cells[at] = Cell { time: cells[at].time, released_by: flight }
+    }
+
+    var expected = List<Text>()
+    while fill_one_cell(edit cells) is some(move) {
       expected.push(move.replace("{after_closing}", "none"))
     }
 
-    waiting = filled.filter(cell => cell.time == after_closing).filter_map(cell => cell.flight)
+    waiting = cells.filter(cell => cell.time == after_closing).filter_map(cell => cell.flight)
     if waiting.first() is some(stranded) {
       expect Plan.for_day(capacity, flights, swaps, cancellations) fails :no_slot(id)
         and id == stranded.id
     } else {
       (plan, moves) = Plan.for_day(capacity, flights, swaps, cancellations)
       expect moves.map(describe) == expected
-      expect_same(plan, filled)
+      expect_same(plan, cells)
     }
   }
 }

@@ -160,6 +160,43 @@ test "only a flight on the ground can be canceled, and then it can't be swapped"
   expect plan.outline() == "A1@0 (A2)@10 A3@20"
 }
 
+test "a late flight that's canceled with the day earns its scheduled slot" {
+  flights = [due("A1", 0, earliest: 240), due("B1", 0), due("B2", 0), due("A2", 0)]
+  (plan, moves) = Plan.for_day(six_an_hour(), flights, [], ["A1"])
+  expect plan.outline() == "A2@0 B1@10 B2@20 (A1)@30"
+  expect moves.map(describe) == ["A2 30>0 for A1"]
+}
+
+test "a flight that's canceled with the day is swapped by its scheduled time alone" {
+  flights = [due("A1", 0), due("B1", 0), due("A2", 0, earliest: 240)]
+  (plan, moves) = Plan.for_day(six_an_hour(), flights, [("A1", "A2")], ["A2"])
+  expect plan.outline() == "A1@0 B1@10 (A2)@20"
+  expect moves.map(describe) == ["A1 20>0 for A2"]
+
+  expect Plan.for_day(six_an_hour(), flights, [("A1", "A2")], []) fails :cannot_reach("A2", "A1")
+  expect Plan.for_day(
+    six_an_hour(),
+    [due("A1", 0), due("A2", 5)],
+    [("A1", "A2")],
+    ["A2"],
+  ) fails :cannot_reach("A2", "A1")
+}
+
+test "canceling in a plan that's already made doesn't ration again" {
+  var plan = ration([due("A1", 0, earliest: 240), due("B1", 0), due("B2", 0), due("A2", 0)])
+  expect plan.refill(["A1"]).is_empty()
+  expect plan.outline() == "A2@0 B1@10 B2@20 (A1)@240"
+}
+
+test "a late airborne flight can't be canceled with the day, and isn't taken to be on time" {
+  flights = [airborne("B1", 0, 240), due("A1", 0), due("A2", 10)]
+  expect Plan.for_day(six_an_hour(), flights, [], ["B1"]) fails :airborne("B1")
+  expect Plan.for_day(six_an_hour(), flights, [("A1", "A2")], ["B1"]) fails :cannot_reach(
+    "A2",
+    "A1",
+  )
+}
+
 fn three_slots() -> Capacity { Capacity { start: 0, per_hour: [3, 0] } }
 
 test "a late flight can be left without a slot, once its turn has been used" {

@@ -1,4 +1,5 @@
 import ./capacity { Capacity }
+import ./flight { Flight }
 import ./samples { Day, airborne, due, six_an_hour }
 
 test "the airline that cancels saves the most" {
@@ -77,4 +78,32 @@ test "a flight that was rationed no slot counts its delay, and has saved none" {
   flights = ["A1", "A2", "B1"].map(id => due(id, 0))
   (plan, _) = Plan.for_day(Capacity { start: 0, per_hour: [2, 0] }, flights, [], ["A2"])
   expect by_airline(plan)[1] == Share { airline: "B", landing: 1, delay: 30, percent: 100 }
+}
+
+test "a canceled flight's earliest time changes no slot, no move and no share" (
+  day: Day,
+  picks: u32,
+  earliest: u8,
+) {
+  cancellations = day.cancellations(picks)
+  reported = day.schedule().map(flight => if cancellations.has(flight.id) {
+    Flight { ..flight, earliest }
+  } else {
+    flight
+  })
+
+  (plan, moves) = Plan.for_day(
+    day.capacity(),
+    day.schedule(),
+    [],
+    cancellations,
+  ) catch :no_slot(id) {
+    expect Plan.for_day(day.capacity(), reported, [], cancellations) fails :no_slot(same)
+      and same == id
+    return
+  }
+
+  (other, other_moves) = Plan.for_day(day.capacity(), reported, [], cancellations)
+  expect (other.slots, other.bookings, other_moves) == (plan.slots, plan.bookings, moves)
+  expect by_airline(other) == by_airline(plan)
 }
