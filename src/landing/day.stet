@@ -23,9 +23,7 @@ pub fn Plan.for_day(
   // Without swaps, nothing else is refused but a repeated id or a bad cancellation.
   claim if flights.all_distinct(flight => flight.id)
       and swaps.is_empty()
-      and cancellations.all(
-        id => flights.any(flight => flight.id == id and not flight.is_airborne)
-      ) {
+      and are_on_ground(flights, cancellations) {
     succeeds or fails :no_slot(_)
   }
 
@@ -41,41 +39,107 @@ pub fn Plan.for_day(
       and has_no_usable_gap(result.0.slots, result.0.bookings)
   }
 
+  // The rationed times are those of the rationing that `ration` does.
+  claim if succeeds {
+    is_rationed_as(
+      result.0.bookings,
+      hand_out_slots(capacity, as_planned(flights, cancellations)).bookings,
+    )
+  }
+
   planned = as_planned(flights, cancellations)
-  var draft = hand_out_slots(capacity, planned)
+  (draft, moves) = draft_day(capacity, planned, swaps, cancellations)
+  proof the_rest_are_flying(draft, planned, cancellations)
+  proof the_rest_are_as_given(flights, planned, cancellations)
+  proof stranded_only_if_too_few(draft, flying)
+  (draft.finish(), moves)
+}
+
+fn draft_day(
+  capacity: Capacity,
+  flights: [Flight],
+  swaps: [(Text, Text)],
+  cancellations: [Text],
+) -> (Draft, List<Move>) {
+  claim terminates
+  claim never panics
+  claim never fails :no_slot(_)
+  claim if flights.all_distinct(flight => flight.id)
+      and swaps.is_empty()
+      and are_on_ground(flights, cancellations) {
+    succeeds
+  }
+
+  claim if succeeds {
+    result.0.capacity == capacity
+      and is_permutation(flights_of(result.0.bookings), flights)
+      and cancels_just(result.0.bookings, cancellations)
+      and has_no_usable_gap(result.0.slots, result.0.bookings)
+      and is_rationed_as(result.0.bookings, hand_out_slots(capacity, flights).bookings)
+  }
+
+  var draft = hand_out_slots(capacity, flights)
+  spec rationed = draft.bookings
   for (first, second) in swaps {
-    invariant draft.capacity == capacity and is_permutation(flights_of(draft.bookings), planned)
-    invariant cancels_just(draft.bookings, [])
+    invariant draft.capacity == capacity and is_permutation(flights_of(draft.bookings), flights)
+    invariant cancels_just(draft.bookings, []) and is_rationed_as(draft.bookings, rationed)
 
     draft.swap(first, second)
   }
 
   for done, id in cancellations {
-    invariant draft.capacity == capacity and is_permutation(flights_of(draft.bookings), planned)
+    invariant draft.capacity == capacity and is_permutation(flights_of(draft.bookings), flights)
     invariant cancels_just(draft.bookings, cancellations[..done])
+    invariant is_rationed_as(draft.bookings, rationed)
+
+    spec earlier = draft.bookings
+    prove if are_on_ground(flights, cancellations) {
+      flights_of(earlier).any(flight => flight.id == id and not flight.is_airborne)
+    }
 
     draft.cancel(id)
+    prove flights_of(draft.bookings) == flights_of(earlier)
+    prove cancellations[..done + 1] == cancellations[..done] + [id]
   }
 
   spec before = draft.bookings
   moves = draft.fill_gaps()
   prove is_permutation(draft.bookings, before)
-  prove is_permutation(flights_of(draft.bookings), planned)
+  prove is_permutation(flights_of(draft.bookings), flights)
   prove cancels_just(draft.bookings, cancellations)
-  proof the_rest_are_flying(draft, planned, cancellations)
-  proof stranded_only_if_too_few(draft, flying)
-  (draft.finish(), moves)
+  prove is_rationed_as(draft.bookings, rationed)
+  (draft, moves)
 }
 
 // Drops the earliest times of the canceled flights, so that reporting a delay doesn't cost an
 // airline its reward. An airborne flight is left as it is, since its cancellation will be refused.
 fn as_planned(flights: [Flight], cancellations: [Text]) -> List<Flight> {
+  claim result.size == flights.size and every at, flight in flights {
+    if cancellations.has(flight.id) and not flight.is_airborne {
+      result[at] == Flight { ..flight, earliest: flight.scheduled }
+    } else {
+      result[at] == flight
+    }
+  }
+
   canceled = Set.of(cancellations)
   flights.map(flight => if canceled.has(flight.id) and not flight.is_airborne {
     Flight { ..flight, earliest: flight.scheduled }
   } else {
     flight
   })
+}
+
+spec fn are_on_ground(flights: [Flight], ids: [Text]) -> Bool {
+  ids.all(id => flights.any(flight => flight.id == id and not flight.is_airborne))
+}
+
+spec fn is_rationed_as(bookings: [Booking], first: [Booking]) -> Bool {
+  every booking in bookings {
+    any was in first {
+      was.flight == booking.flight and was.rationed == booking.rationed
+    }
+  }
 }
 
 spec fn cancels_just(bookings: [Booking], ids: [Text]) -> Bool {
@@ -88,4 +152,38 @@ proof fn the_rest_are_flying(draft: Draft, flights: [Flight], canceled: [Text]) 
   claim is_permutation(draft.flying(), flights.filter(flight => not canceled.has(flight.id)))
 
   prove draft.flying() == flights_of(draft.bookings).filter(flight => not canceled.has(flight.id))
+}
+
+proof fn the_rest_are_as_given(flights: [Flight], planned: [Flight], canceled: [Text]) {
+  require planned.size == flights.size,
+    every at, flight in flights {
+      planned[at].id == flight.id and (canceled.has(flight.id) or planned[at] == flight)
+    }
+
+  claim planned.filter(flight => not canceled.has(flight.id))
+    == flights.filter(flight => not canceled.has(flight.id))
+}
+
+// An airline can't lose by reporting that a flight which it cancels is late, and nor can any other.
+pub proof fn canceled_lateness_changes_nothing(
+  capacity: Capacity,
+  flights: [Flight],
+  reported: [Flight],
+  swaps: [(Text, Text)],
+  cancellations: [Text],
+) {
+  require reported.size == flights.size,
+    every at, flight in flights {
+      reported[at] == flight
+        or (cancellations.has(flight.id)
+          and reported[at] == Flight { ..flight, earliest: reported[at].earliest })
+    }
+
+  claim if Plan.for_day(capacity, flights, swaps, cancellations) returns answer {
+    identical(Plan.for_day(capacity, reported, swaps, cancellations), answer)
+  }
+
+  if flights.all(flight => not (flight.is_airborne and cancellations.has(flight.id))) {
+    prove as_planned(flights, cancellations) == as_planned(reported, cancellations)
+  }
 }

@@ -40,3 +40,7 @@ pub fn Flight.priority(self) -> (Bool, Minute) { (not @is_airborne, @scheduled) 
 pub spec fn Flight.outranks(self, other: Flight) -> Bool {
   if @is_airborne == other.is_airborne { @scheduled < other.scheduled } else { @is_airborne }
 }
+
+pub spec fn Flight.shares_turns_with(self, other: Flight) -> Bool {
+  @airline == other.airline and not @is_airborne and not other.is_airborne
+}

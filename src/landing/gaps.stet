@@ -35,6 +35,15 @@ pub fn Plan.cancel(edit self, id: Str) fails Refusal {
 
 // The same, for a flight that may still be waiting for a slot.
 fn Draft.cancel(edit self, id: Str) {
+  claim @capacity == old @capacity and @slots == old @slots and @bookings.size == old @bookings.size
+  claim succeeds
+    == flights_of(old @bookings).any(flight => flight.id == id and not flight.is_airborne)
+  claim if succeeds {
+    every at, was in old @bookings {
+      @bookings[at] == Booking { ..was, is_canceled: was.is_canceled or was.flight.id == id }
+    }
+  }
+
   at = find_on_ground(@bookings, id)
   @bookings[at].is_canceled = true
 }

@@ -1,9 +1,9 @@
 // A landing plan: which flight has which slot.
-part rationing, swaps, gaps, chains, day, shortage
+part rationing, turns, swaps, gaps, chains, day, shortage
 
 import ./capacity { Capacity, Minute, Slot, is_no_later }
 import ./flight { Flight }
-import ./queue { Queue }
+import ./queue { Queue, Served, are_places, may_use, none_is_late, serves, stay_in_order }
 
 // `bookings[i]` holds `slots[i]`, and the slots are in time order. If the airport closes, there may
 // be more bookings than slots, but those extra ones are all canceled.

@@ -2,9 +2,9 @@
 import ./capacity { Minute }
 import ./flight { Flight }
 
-// A flight and the turn that it earned are both known by its place in `flights`, which is in order
-// of priority. An airborne flight is given a turn that no other flight can use. That puts it ahead
-// of the airlines' turns, and it neither adds to them nor uses one.
+// A flight and the turn that it earned are both known by its place in `flights`. An airborne flight
+// is given a turn that no other flight can use. That puts it ahead of the airlines' turns, and it
+// neither adds to them nor uses one.
 pub type Queue {
   pub readonly flights: List<Flight>,
   pub readonly waiting: List<Size>,
@@ -12,10 +12,27 @@ pub type Queue {
 
   // Each slot searches the whole queue, which is twice as slow if it reads the flights themselves.
   ready: List<Minute>,
-  owners: List<Size>,  // Two places have the same number just if their flights share turns.
+  owners: List<Size>,
 }
+  claim is_by_priority(@flights)
+  claim are_places(@waiting, @flights.size) and are_places(@turns, @flights.size)
+  claim @ready.size == @flights.size
+    and every place, flight in @flights { @ready[place] == flight.ready() }
+  claim are_owners(@owners, @flights)
+  // An airline has a turn for each flight that's waiting.
+  claim is_permutation(owners_of(@owners, @waiting), owners_of(@owners, @turns))
+  // Only a late flight lets another use its turn.
+  claim if none_is_late(@flights) { @turns == @waiting }
+
+// The places of the flight that gets a slot, and of the turn that it uses.
+pub data Served { place: Size, turn: Size }
 
 pub fn Queue.new(take flights: List<Flight>) -> Queue {
+  proved require is_by_priority(flights)
+  claim result.flights == old flights
+  claim result.waiting.size == result.flights.size and result.turns == result.waiting
+  claim every at, place in result.waiting { place == at }
+
   places = List.filled_by(flights.size, place => Size(place))
   Queue {
     ready: flights.map(flight => flight.ready()),
@@ -27,8 +44,23 @@ pub fn Queue.new(take flights: List<Flight>) -> Queue {
 }
 
 fn number_owners(flights: [Flight]) -> List<Size> {
+  claim are_owners(result, flights)
+
   var owners = List<Size>(), first_places = Map<Text, Size>()
   for place, flight in flights {
+    invariant owners.size == place
+    invariant every airline, first in first_places {
+      first < place and flights[first].airline == airline and not flights[first].is_airborne
+    }
+
+    invariant every at, owner in owners {
+      if flights[at].is_airborne {
+        owner == at
+      } else {
+        first_places.get(flights[at].airline) == owner
+      }
+    }
+
     owners.push(
       if flight.is_airborne { place } else { first_places.get_or_insert(flight.airline, place) }
     )
@@ -37,26 +69,185 @@ fn number_owners(flights: [Flight]) -> List<Size> {
   owners
 }
 
-// Uses the first turn whose airline has a waiting flight that can reach `time`, and returns the
-// place of the first such flight. If no flight can reach it, nothing changes.
-pub fn Queue.serve(edit self, time: Minute) -> Size? {
+// Uses the first turn whose airline has a waiting flight that can reach `time`, on the first such
+// flight. If no flight can reach it, nothing changes.
+pub fn Queue.serve(edit self, time: Minute) -> Served? {
+  claim terminates
+  claim never panics
+  claim @flights == old @flights
+  claim if result is none {
+    @waiting == old @waiting
+      and @turns == old @turns
+      and every place in @waiting { not @flights[place].can_reach(time) }
+  }
+
+  claim if result is some(served) { serves(old self, self, time, served) }
+
+  (turn, at) = try @next_in_line(time)
+  proof keeps_order(self, time, turn, at)
+  proof stay_matched(@owners, @waiting, @turns, at, turn)
+  proof stay_places(@waiting, @flights.size, at)
+  proof stay_places(@turns, @flights.size, turn)
+  Served { turn: @turns.remove(turn), place: @waiting.remove(at) }
+}
+
+// Whether this flight and turn were the right ones for a slot at `time`, and have left the queue.
+pub spec fn serves(before: Queue, after: Queue, time: Minute, served: Served) -> Bool {
+  flights = before.flights
+  after.flights == flights
+    and (any at, place in before.waiting {
+      place == served.place and after.waiting == before.waiting.without(at)
+    })
+    and (any at, turn in before.turns {
+      turn == served.turn and after.turns == before.turns.without(at)
+    })
+    and flights[served.place].can_reach(time)
+    and may_use(flights, served.place, served.turn)
+    and every place in before.waiting {
+      if flights[place].can_reach(time) {
+        (place >= served.place or not stay_in_order(flights, flights[place], flights[served.place]))
+          and every turn in before.turns {
+            turn >= served.turn or not may_use(flights, place, turn)
+          }
+      }
+    }
+}
+
+// Returns the positions in `turns` and in `waiting` of who gets a slot at `time`.
+fn Queue.next_in_line(self, time: Minute) -> (Int, Int)? {
+  claim terminates
+  claim never panics
+  claim if result is some((turn, at)) {
+    @is_next(time, turn, at)
+  } else {
+    every place in @waiting { @ready[place] > time }
+  }
+
   var can_use = List.filled(@flights.size, false)
-  for place in @waiting {
+  for done, place in @waiting {
+    invariant can_use.size == @flights.size
+    invariant every owner, is_able in can_use {
+      is_able == any other in @waiting[..done] { @owners[other] == owner and @ready[other] <= time }
+    }
+
     if @ready[place] <= time { can_use[@owners[place]] = true }
   }
 
+  proof all_have_turns(self)
   turn = try @turns.find_where(place => can_use[@owners[place]])
   owner = @owners[@turns[turn]]
   at = @waiting.find_where(place => @owners[place] == owner and @ready[place] <= time)
     else panic("a turn is only chosen if it can be used")
-  _ = @turns.remove(turn)
-  @waiting.remove(at)
+  (turn, at)
 }
 
 // The first minute at which any waiting flight could land.
 pub fn Queue.first_ready(self) -> Minute {
   require not @waiting.is_empty()
+  claim every place in @waiting { result <= @flights[place].ready() }
+  claim any place in @waiting { result == @flights[place].ready() }
 
   first = @waiting.min_by(place => @ready[place]) else panic("there's a flight")
   @ready[first]
+}
+
+pub spec fn Queue.can_fill(self, time: Minute) -> Bool {
+  any place in @waiting { @flights[place].can_reach(time) }
+}
+
+spec fn Queue.is_next(self, time: Int, turn: Int, at: Int) -> Bool {
+  0 <= turn < @turns.size
+    and 0 <= at < @waiting.size
+    and @owners[@waiting[at]] == @owners[@turns[turn]]
+    and @ready[@waiting[at]] <= time
+    and every rival, place in @waiting {
+      if @ready[place] <= time {
+        (rival >= at or @owners[place] != @owners[@turns[turn]])
+          and every earlier in 0..turn { @owners[@turns[earlier]] != @owners[place] }
+      }
+    }
+}
+
+proof fn all_have_turns(queue: Queue) {
+  claim every place in queue.waiting {
+    any turn in queue.turns { queue.owners[turn] == queue.owners[place] }
+  }
+
+  prove every at, place in queue.waiting {
+    any turn in queue.turns { queue.owners[turn] == queue.owners[place] }
+  } by {
+    prove owners_of(queue.owners, queue.waiting)[at] == queue.owners[place]
+    prove owners_of(queue.owners, queue.turns).has(queue.owners[place])
+  }
+}
+
+proof fn stay_matched(owners: [Size], waiting: [Size], turns: [Size], at: Int, turn: Int) {
+  require is_permutation(owners_of(owners, waiting), owners_of(owners, turns))
+  require 0 <= at < waiting.size, 0 <= turn < turns.size
+  require owners.get(waiting[at]) == owners.get(turns[turn])
+  claim is_permutation(
+    owners_of(owners, waiting.without(at)),
+    owners_of(owners, turns.without(turn)),
+  )
+
+  prove owners_of(owners, waiting.without(at)) == owners_of(owners, waiting).without(at)
+  prove owners_of(owners, turns.without(turn)) == owners_of(owners, turns).without(turn)
+  prove owners_of(owners, waiting)[at] == owners_of(owners, turns)[turn]
+}
+
+proof fn stay_places(places: [Size], size: Int, at: Int) {
+  require are_places(places, size), 0 <= at < places.size
+  claim are_places(places.without(at), size)
+}
+
+proof fn keeps_order(queue: Queue, time: Int, turn: Int, at: Int) {
+  require queue.is_next(time, turn, at)
+  claim if none_is_late(queue.flights) { turn == at }
+  claim every place in queue.waiting[..at] {
+    if stay_in_order(queue.flights, queue.flights[place], queue.flights[queue.waiting[at]]) {
+      queue.ready[place] > time
+    }
+  }
+
+  all_have_turns(queue)
+}
+
+// Whether the flight at `place` may use the turn of the one at `turn`.
+pub spec fn may_use(flights: [Flight], place: Int, turn: Int) -> Bool {
+  0 <= place < flights.size
+    and 0 <= turn < flights.size
+    and (place == turn or flights[place].shares_turns_with(flights[turn]))
+}
+
+// Turns only reorder flights of different airlines on the ground, and only if some flight is late.
+pub spec fn stay_in_order(flights: [Flight], one: Flight, other: Flight) -> Bool {
+  one.is_airborne or other.is_airborne or one.airline == other.airline or none_is_late(flights)
+}
+
+pub spec fn none_is_late(flights: [Flight]) -> Bool {
+  every flight in flights { flight.is_airborne or flight.earliest <= flight.scheduled }
+}
+
+pub spec fn is_by_priority(flights: [Flight]) -> Bool {
+  every later, flight in flights {
+    every earlier in 0..later { not flight.outranks(flights[earlier]) }
+  }
+}
+
+pub spec fn are_places(places: [Size], size: Int) -> Bool {
+  every later, place in places {
+    place < size and every earlier in 0..later { places[earlier] < place }
+  }
+}
+
+// Whether two places have the same number just if their flights may use each other's turns.
+spec fn are_owners(owners: [Size], flights: [Flight]) -> Bool {
+  owners.size == flights.size and every place, owner in owners {
+    owner < flights.size
+      and every turn, other in owners { (owner == other) == may_use(flights, place, turn) }
+  }
+}
+
+spec fn owners_of(owners: [Size], places: [Size]) -> [Int] {
+  places.map(place => Int(owners.get(place) else 0))
 }

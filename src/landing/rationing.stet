@@ -30,11 +30,8 @@ pub fn Plan.ration(capacity: Capacity, flights: [Flight]) -> Plan fails Refusal 
     }
   }
 
+  claim if succeeds { is_by_turns(flights, result.slots, result.bookings) }
   claim if succeeds { is_by_schedule(flights, result.slots, result.bookings) }
-  claim if succeeds {
-    breaks_ties_as_listed(flights, result.slots, result.bookings)
-  }
-
   claim if succeeds { wastes_no_slot(capacity, result.slots, result.bookings) }
 
   draft = hand_out_slots(capacity, flights)
@@ -52,7 +49,7 @@ fn hand_out_slots(capacity: Capacity, flights: [Flight]) -> Draft {
     result.capacity == capacity
       and is_permutation(flights_of(result.bookings), flights)
       and is_by_schedule(flights, result.slots, result.bookings)
-      and breaks_ties_as_listed(flights, result.slots, result.bookings)
+      and is_by_turns(flights, result.slots, result.bookings)
       and every at, booking in result.bookings {
         not booking.is_canceled and booking.rationed == result.slots.get(at)?.time
       }
@@ -60,15 +57,52 @@ fn hand_out_slots(capacity: Capacity, flights: [Flight]) -> Draft {
 
   refuse_repeated_ids(flights)
   var queue = Queue(flights.sorted_by(flight => flight.priority()))
+  spec in_order = queue.flights
+  prove is_in_order(flights, in_order)
+  proof permutation_distinct(in_order, flights, flight => flight.id)
+
   var slots = List<Slot>(), bookings = List<Booking>(), next = capacity.first_slot(0)
+  spec var landed: List<Size> = []
+  spec var used: List<Size> = []
   while not queue.waiting.is_empty() {
+    // Each pass lands a flight, or skips to a slot that one of them can reach.
+    decreases (queue.waiting.size, Int(next is some(free) and not queue.can_fill(free.time)))
+
+    invariant queue.flights == in_order
+    invariant has_come_to(queue, slots, landed, used)
+    invariant bookings.size == slots.size and every at, booking in bookings {
+      booking == Booking { flight: in_order[landed[at]], rationed: slots[at].time }
+    }
+
+    invariant are_in_order(slots) and every slot in slots { capacity.offers(slot) }
+    invariant if next is some(free) {
+      capacity.offers(free) and every slot in slots { slot.is_before(free) }
+    }
+
+    // A slot is only skipped if nobody in the queue can reach it.
+    invariant wastes_no_slot(capacity, slots, bookings)
+    invariant every other: Slot {
+      every place in queue.waiting {
+        if capacity.offers(other) and in_order[place].can_reach(other.time) {
+          slots.has(other) or is_no_later(next, other)
+        }
+      }
+    }
+
     slot = next else break
-    if queue.serve(slot.time) is some(place) {
+    spec before = queue
+    if queue.serve(slot.time) is some(served) {
+      proof one_more_lands(before, queue, slots, landed, used, slot, served)
+      spec landed = landed + [served.place]
+      spec used = used + [served.turn]
       slots.push(slot)
-      bookings.push(Booking { flight: queue.flights[place], rationed: slot.time })
+      bookings.push(Booking { flight: queue.flights[served.place], rationed: slot.time })
       next = capacity.slot_after(slot)
+      prove queue.waiting.size == before.waiting.size - 1
     } else {
       next = capacity.first_slot(queue.first_ready())
+      prove not queue.can_fill(slot.time)
+      prove if next is some(free) { queue.can_fill(free.time) }
     }
   }
 
@@ -77,6 +111,8 @@ fn hand_out_slots(capacity: Capacity, flights: [Flight]) -> Draft {
     rationed: none,
   }))
 
+  proof rules_were_kept(flights, queue, slots, bookings, landed, used)
+  proof permutation_distinct(flights_of(bookings), flights, flight => flight.id)
   Draft { capacity, slots, bookings }
 }
 
@@ -91,46 +127,6 @@ spec fn wastes_no_slot(capacity: Capacity, slots: [Slot], bookings: [Booking]) -
       }
     }
   }
-}
-
-// Whether no flight lands behind one that it outranks, unless it couldn't reach that one's slot, or
-// that one may have used a late flight's turn.
-spec fn is_by_schedule(flights: [Flight], slots: [Slot], bookings: [Booking]) -> Bool {
-  slots.size <= bookings.size and every later, booking in bookings {
-    every earlier in 0..min(later, slots.size) {
-      if booking.flight.outranks(bookings[earlier].flight)
-          and stay_in_order(flights, booking.flight, bookings[earlier].flight) {
-        not booking.flight.can_reach(slots[earlier].time)
-      }
-    }
-  }
-}
-
-// The same, between two flights of which neither outranks the other.
-spec fn breaks_ties_as_listed(flights: [Flight], slots: [Slot], bookings: [Booking]) -> Bool {
-  slots.size <= bookings.size and every later, booking in bookings {
-    every earlier in 0..min(later, slots.size) {
-      if wins_tie(flights, booking.flight, bookings[earlier].flight)
-          and stay_in_order(flights, booking.flight, bookings[earlier].flight) {
-        not booking.flight.can_reach(slots[earlier].time)
-      }
-    }
-  }
-}
-
-// Turns only reorder flights of different airlines on the ground, and only if some flight is late.
-spec fn stay_in_order(flights: [Flight], one: Flight, other: Flight) -> Bool {
-  one.is_airborne or other.is_airborne or one.airline == other.airline or none_is_late(flights)
-}
-
-spec fn none_is_late(flights: [Flight]) -> Bool {
-  every flight in flights { flight.is_airborne or flight.earliest <= flight.scheduled }
-}
-
-spec fn wins_tie(flights: [Flight], one: Flight, other: Flight) -> Bool {
-  one.is_airborne == other.is_airborne
-    and one.scheduled == other.scheduled
-    and (flights.find(one) else 0) < (flights.find(other) else 0)
 }
 
 fn refuse_repeated_ids(flights: [Flight]) {

@@ -1,0 +1,200 @@
+// The order in which rationing claims to hand out the slots, and the proof that the queue keeps it.
+part of plan
+
+// Whether each slot went by the first turn that could be used.
+spec fn is_by_turns(flights: [Flight], slots: [Slot], bookings: [Booking]) -> Bool {
+  any earners: List<Flight> { uses_turns(flights, slots, bookings, earners) }
+}
+
+// `earners[at]` is the flight that earned the turn for `slots[at]`. No turn is used twice, and none
+// is passed over while it's unused and a waiting flight of its airline can reach the slot. An
+// airborne flight stands for itself, so no other flight's turn depends on it.
+spec fn uses_turns(
+  flights: [Flight],
+  slots: [Slot],
+  bookings: [Booking],
+  earners: [Flight],
+) -> Bool {
+  earners.size == slots.size <= bookings.size and every at, earner in earners {
+    flights.has(earner)
+      and not earners[..at].has(earner)
+      and may_use_turn(bookings[at].flight, earner)
+      and every unused in flights {
+        every rival in at..bookings.size {
+          if is_ahead(flights, unused, earner)
+              and not earners[..at].has(unused)
+              and may_use_turn(bookings[rival].flight, unused) {
+            not bookings[rival].flight.can_reach(slots[at].time)
+          }
+        }
+      }
+  }
+}
+
+spec fn may_use_turn(flight: Flight, earner: Flight) -> Bool {
+  flight == earner or flight.shares_turns_with(earner)
+}
+
+// Whether no flight lands behind one that it's ahead of, unless it couldn't reach that one's slot,
+// or turns may reorder the two.
+spec fn is_by_schedule(flights: [Flight], slots: [Slot], bookings: [Booking]) -> Bool {
+  slots.size <= bookings.size and every later, booking in bookings {
+    every earlier in 0..min(later, slots.size) {
+      if is_ahead(flights, booking.flight, bookings[earlier].flight)
+          and stay_in_order(flights, booking.flight, bookings[earlier].flight) {
+        not booking.flight.can_reach(slots[earlier].time)
+      }
+    }
+  }
+}
+
+spec fn is_ahead(flights: [Flight], one: Flight, other: Flight) -> Bool {
+  one.outranks(other) or wins_tie(flights, one, other)
+}
+
+spec fn wins_tie(flights: [Flight], one: Flight, other: Flight) -> Bool {
+  one.is_airborne == other.is_airborne
+    and one.scheduled == other.scheduled
+    and (flights.find(one) else 0) < (flights.find(other) else 0)
+}
+
+spec fn is_in_order(flights: [Flight], sorted: [Flight]) -> Bool {
+  is_permutation(sorted, flights) and every later, flight in sorted {
+    every earlier in 0..later { not is_ahead(flights, flight, sorted[earlier]) }
+  }
+}
+
+// Whether the queue is what's left after giving `slots[at]` to the flight at `landed[at]` by the
+// turn at `used[at]`, each time by the rules.
+spec fn has_come_to(queue: Queue, slots: [Slot], landed: [Size], used: [Size]) -> Bool {
+  landed.size == slots.size
+    and used.size == slots.size
+    and are_split(landed, queue.waiting, queue.flights.size)
+    and are_split(used, queue.turns, queue.flights.size)
+    and every at, slot in slots {
+      was_due(queue.flights, landed[..at], used[..at], slot.time, landed[at], used[at])
+    }
+}
+
+// Whether each place is in just one of the two lists, once.
+spec fn are_split(gone: [Size], left: [Size], size: Int) -> Bool {
+  gone.size + left.size == size
+    and (every at, place in gone { place < size and not gone[..at].has(place) })
+    and every place: Size { left.has(place) == (place < size and not gone.has(place)) }
+}
+
+// Whether the flight at `place` was the one to get a slot at `time`, by the turn at `turn`.
+spec fn was_due(
+  flights: [Flight],
+  landed: [Size],
+  used: [Size],
+  time: Minute,
+  place: Size,
+  turn: Size,
+) -> Bool {
+  may_use(flights, place, turn) and flights[place].can_reach(time) and every rival: Size {
+    if rival < flights.size and not landed.has(rival) and flights[rival].can_reach(time) {
+      (rival >= place or not stay_in_order(flights, flights[rival], flights[place]))
+        and every earlier: Size {
+          earlier >= turn or used.has(earlier) or not may_use(flights, rival, earlier)
+        }
+    }
+  }
+}
+
+proof fn one_more_lands(
+  before: Queue,
+  after: Queue,
+  slots: [Slot],
+  landed: [Size],
+  used: [Size],
+  slot: Slot,
+  served: Served,
+) {
+  require has_come_to(before, slots, landed, used), serves(before, after, slot.time, served)
+  claim has_come_to(after, slots + [slot], landed + [served.place], used + [served.turn])
+
+  if before.waiting.find(served.place) is some(at) {
+    one_more_goes(landed, before.waiting, before.flights.size, at)
+  }
+
+  if before.turns.find(served.turn) is some(at) {
+    one_more_goes(used, before.turns, before.flights.size, at)
+  }
+
+  prove are_split(landed + [served.place], after.waiting, after.flights.size)
+  prove are_split(used + [served.turn], after.turns, after.flights.size)
+  prove was_due(before.flights, landed, used, slot.time, served.place, served.turn)
+  prove every at in 0..=slots.size {
+    (landed + [served.place])[..at] == landed[..at] and (used + [served.turn])[..at] == used[..at]
+  }
+}
+
+proof fn one_more_goes(gone: [Size], left: [Size], size: Int, at: Int) {
+  require are_split(gone, left, size), are_places(left, size), 0 <= at < left.size
+  claim are_split(gone + [left[at]], left.without(at), size)
+}
+
+proof fn rules_were_kept(
+  flights: [Flight],
+  queue: Queue,
+  slots: [Slot],
+  bookings: [Booking],
+  landed: [Size],
+  used: [Size],
+) {
+  spec places = landed + queue.waiting
+
+  require is_in_order(flights, queue.flights), queue.flights.all_distinct(flight => flight.id)
+  require has_come_to(queue, slots, landed, used)
+  require bookings.size == places.size,
+    every at, place in places { queue.flights.get(place) == bookings[at].flight }
+
+  claim is_permutation(flights_of(bookings), flights)
+  claim is_by_schedule(flights, slots, bookings)
+  claim is_by_turns(flights, slots, bookings)
+  claim serves_airborne_first(slots, bookings) or bookings.any(booking => booking.is_canceled)
+
+  prove every at, place in places {
+    place < queue.flights.size
+      and every earlier in 0..min(at + 1, landed.size + 1) { not landed[..earlier].has(place) }
+  }
+
+  prove flights_of(bookings).all_distinct(flight => flight)
+  prove every place, flight in queue.flights { flights_of(bookings).has(flight) } by {
+    prove places.has(Size(place))
+  }
+
+  prove every flight in flights_of(bookings) { queue.flights.has(flight) }
+  prove queue.flights.all_distinct(flight => flight)
+  same_members(flights_of(bookings), queue.flights)
+  prove is_permutation(flights_of(bookings), queue.flights)
+  prove none_is_late(flights) == none_is_late(queue.flights)
+  prove is_by_schedule(flights, slots, bookings)
+  earners = used.map(turn => queue.flights[turn])
+  prove every at, slot in slots {
+    every turn, unused in queue.flights {
+      every rival in at..bookings.size {
+        if is_ahead(flights, unused, earners[at])
+            and not earners[..at].has(unused)
+            and may_use_turn(bookings[rival].flight, unused) {
+          not bookings[rival].flight.can_reach(slot.time)
+        }
+      }
+    }
+  } by {
+    prove turn < used[at] and not used[..at].has(Size(turn))
+    prove may_use(queue.flights, places[rival], turn) and not landed[..at].has(places[rival])
+    prove was_due(queue.flights, landed[..at], used[..at], slot.time, landed[at], used[at])
+  }
+
+  prove uses_turns(flights, slots, bookings, earners)
+}
+
+proof fn same_members(one: [Flight], other: [Flight]) {
+  require one.all_distinct(flight => flight), other.all_distinct(flight => flight)
+  require every flight in one { other.has(flight) }, every flight in other { one.has(flight) }
+  claim is_permutation(one, other)
+
+  prove every flight: Flight { one.count_of(flight) == other.count_of(flight) }
+}
