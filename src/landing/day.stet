@@ -90,16 +90,8 @@ fn draft_day(
   for done, id in cancellations {
     invariant draft.capacity == capacity and is_permutation(flights_of(draft.bookings), flights)
     invariant cancels_just(draft.bookings, cancellations[..done])
-    invariant is_rationed_as(draft.bookings, rationed)
-
-    spec earlier = draft.bookings
-    prove if are_on_ground(flights, cancellations) {
-      flights_of(earlier).any(flight => flight.id == id and not flight.is_airborne)
-    }
 
     draft.cancel(id)
-    prove flights_of(draft.bookings) == flights_of(earlier)
-    prove cancellations[..done + 1] == cancellations[..done] + [id]
   }
 
   spec before = draft.bookings

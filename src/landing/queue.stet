@@ -86,8 +86,6 @@ pub fn Queue.serve(edit self, time: Minute) -> Served? {
   (turn, at) = try @next_in_line(time)
   proof keeps_order(self, time, turn, at)
   proof stay_matched(@owners, @waiting, @turns, at, turn)
-  proof stay_places(@waiting, @flights.size, at)
-  proof stay_places(@turns, @flights.size, turn)
   Served { turn: @turns.remove(turn), place: @waiting.remove(at) }
 }
 
@@ -125,7 +123,6 @@ fn Queue.next_in_line(self, time: Minute) -> (Int, Int)? {
 
   var can_use = List.filled(@flights.size, false)
   for done, place in @waiting {
-    invariant can_use.size == @flights.size
     invariant every owner, is_able in can_use {
       is_able == any other in @waiting[..done] { @owners[other] == owner and @ready[other] <= time }
     }
@@ -133,7 +130,6 @@ fn Queue.next_in_line(self, time: Minute) -> (Int, Int)? {
     if @ready[place] <= time { can_use[@owners[place]] = true }
   }
 
-  proof all_have_turns(self)
   turn = try @turns.find_where(place => can_use[@owners[place]])
   owner = @owners[@turns[turn]]
   at = @waiting.find_where(place => @owners[place] == owner and @ready[place] <= time)
@@ -168,19 +164,6 @@ spec fn Queue.is_next(self, time: Int, turn: Int, at: Int) -> Bool {
     }
 }
 
-proof fn all_have_turns(queue: Queue) {
-  claim every place in queue.waiting {
-    any turn in queue.turns { queue.owners[turn] == queue.owners[place] }
-  }
-
-  prove every at, place in queue.waiting {
-    any turn in queue.turns { queue.owners[turn] == queue.owners[place] }
-  } by {
-    prove owners_of(queue.owners, queue.waiting)[at] == queue.owners[place]
-    prove owners_of(queue.owners, queue.turns).has(queue.owners[place])
-  }
-}
-
 proof fn stay_matched(owners: [Size], waiting: [Size], turns: [Size], at: Int, turn: Int) {
   require is_permutation(owners_of(owners, waiting), owners_of(owners, turns))
   require 0 <= at < waiting.size, 0 <= turn < turns.size
@@ -189,17 +172,10 @@ proof fn stay_matched(owners: [Size], waiting: [Size], turns: [Size], at: Int, t
     owners_of(owners, waiting.without(at)),
     owners_of(owners, turns.without(turn)),
   )
-
-  prove owners_of(owners, waiting.without(at)) == owners_of(owners, waiting).without(at)
-  prove owners_of(owners, turns.without(turn)) == owners_of(owners, turns).without(turn)
-  prove owners_of(owners, waiting)[at] == owners_of(owners, turns)[turn]
 }
 
-proof fn stay_places(places: [Size], size: Int, at: Int) {
-  require are_places(places, size), 0 <= at < places.size
-  claim are_places(places.without(at), size)
-}
-
+// An airborne flight's turn is its own, and a flight that's on time can use its own as soon as a
+// later one could, so the first turn that can be used doesn't reorder those.
 proof fn keeps_order(queue: Queue, time: Int, turn: Int, at: Int) {
   require queue.is_next(time, turn, at)
   claim if none_is_late(queue.flights) { turn == at }
@@ -208,8 +184,6 @@ proof fn keeps_order(queue: Queue, time: Int, turn: Int, at: Int) {
       queue.ready[place] > time
     }
   }
-
-  all_have_turns(queue)
 }
 
 // Whether the flight at `place` may use the turn of the one at `turn`.

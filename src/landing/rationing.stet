@@ -58,8 +58,9 @@ fn hand_out_slots(capacity: Capacity, flights: [Flight]) -> Draft {
   refuse_repeated_ids(flights)
   var queue = Queue(flights.sorted_by(flight => flight.priority()))
   spec in_order = queue.flights
+
+  // The sort is stable, so flights that tie stay as listed.
   prove is_in_order(flights, in_order)
-  proof permutation_distinct(in_order, flights, flight => flight.id)
 
   var slots = List<Slot>(), bookings = List<Booking>(), next = capacity.first_slot(0)
   spec var landed: List<Size> = []
@@ -68,7 +69,6 @@ fn hand_out_slots(capacity: Capacity, flights: [Flight]) -> Draft {
     // Each pass lands a flight, or skips to a slot that one of them can reach.
     decreases (queue.waiting.size, Int(next is some(free) and not queue.can_fill(free.time)))
 
-    invariant queue.flights == in_order
     invariant has_come_to(queue, slots, landed, used)
     invariant bookings.size == slots.size and every at, booking in bookings {
       booking == Booking { flight: in_order[landed[at]], rationed: slots[at].time }
@@ -98,11 +98,8 @@ fn hand_out_slots(capacity: Capacity, flights: [Flight]) -> Draft {
       slots.push(slot)
       bookings.push(Booking { flight: queue.flights[served.place], rationed: slot.time })
       next = capacity.slot_after(slot)
-      prove queue.waiting.size == before.waiting.size - 1
     } else {
       next = capacity.first_slot(queue.first_ready())
-      prove not queue.can_fill(slot.time)
-      prove if next is some(free) { queue.can_fill(free.time) }
     }
   }
 

@@ -122,8 +122,6 @@ proof fn one_more_lands(
     one_more_goes(used, before.turns, before.flights.size, at)
   }
 
-  prove are_split(landed + [served.place], after.waiting, after.flights.size)
-  prove are_split(used + [served.turn], after.turns, after.flights.size)
   prove was_due(before.flights, landed, used, slot.time, served.place, served.turn)
   prove every at in 0..=slots.size {
     (landed + [served.place])[..at] == landed[..at] and (used + [served.turn])[..at] == used[..at]
@@ -135,6 +133,7 @@ proof fn one_more_goes(gone: [Size], left: [Size], size: Int, at: Int) {
   claim are_split(gone + [left[at]], left.without(at), size)
 }
 
+// Restates what's known of places in the queue in terms of the flights that were given.
 proof fn rules_were_kept(
   flights: [Flight],
   queue: Queue,
@@ -167,10 +166,6 @@ proof fn rules_were_kept(
 
   prove every flight in flights_of(bookings) { queue.flights.has(flight) }
   prove queue.flights.all_distinct(flight => flight)
-  same_members(flights_of(bookings), queue.flights)
-  prove is_permutation(flights_of(bookings), queue.flights)
-  prove none_is_late(flights) == none_is_late(queue.flights)
-  prove is_by_schedule(flights, slots, bookings)
   earners = used.map(turn => queue.flights[turn])
   prove every at, slot in slots {
     every turn, unused in queue.flights {
@@ -184,17 +179,7 @@ proof fn rules_were_kept(
     }
   } by {
     prove turn < used[at] and not used[..at].has(Size(turn))
-    prove may_use(queue.flights, places[rival], turn) and not landed[..at].has(places[rival])
-    prove was_due(queue.flights, landed[..at], used[..at], slot.time, landed[at], used[at])
   }
 
   prove uses_turns(flights, slots, bookings, earners)
-}
-
-proof fn same_members(one: [Flight], other: [Flight]) {
-  require one.all_distinct(flight => flight), other.all_distinct(flight => flight)
-  require every flight in one { other.has(flight) }, every flight in other { one.has(flight) }
-  claim is_permutation(one, other)
-
-  prove every flight: Flight { one.count_of(flight) == other.count_of(flight) }
 }
