@@ -2,12 +2,16 @@
 
 When fog cuts an airport's arrival rate, this library shares out the landing slots that are left.
 
-1. **Ration.** Airborne flights go first, and then the rest in original schedule order. Each gets
-   the first free slot that it can reach.
+1. **Ration.** Each flight on the ground gives its airline a turn, in original schedule order. A slot
+   goes to an airborne flight that can reach it, or else by the first unused turn whose airline has
+   a flight that can. So if a flight is late, its airline's next flight can have its place.
 2. **Swap.** An airline may trade slots between its own flights.
 3. **Cancel and refill.** A canceled flight's slot goes to its airline's next flight that can reach
    it, or failing that to anybody's. The slot that this leaves behind belongs to the airline that
    canceled, and so on down the chain. That's its reward for giving up the slot.
+
+A flight that's canceled with the day is rationed and swapped by its scheduled time alone, so its
+airline loses nothing by having reported it late.
 
 ## The command
 
@@ -60,7 +64,7 @@ every field. Times are written as `2027-01-07 08:30`, all on one clock.
 
 It exits with 1 if the request is malformed or refused, 2 if it can't be read, and 3 if the output
 was lost. A week of 10,000 flights takes 0.2 s. The time grows with the square of the number of
-flights, to about 25 s for 100,000.
+flights, to about 20 s for 100,000.
 
 ## The library
 It's in src/landing/, and does no input or output. [examples/demo.stet](examples/demo.stet) is a
@@ -77,28 +81,36 @@ then writes `import fog/landing { Capacity, Flight, Plan }`.
 | `plan.arrival(id)` | Returns a flight's time. `plan.slots` and `plan.bookings` list them all. |
 | `landing.shares_by_airline(plan)` | Returns each airline's share of the delay. |
 
-You can go on swapping, canceling and refilling as news comes in. A call that's refused fails with
-a `Refusal`, and changes nothing.
+You can go on swapping, canceling and refilling as news comes in, but that never rations again. A
+call that's refused fails with a `Refusal`, and changes nothing.
 
 ## What's proved, and what's tested
 All of this is proved of the library, for any input and any order of calls.
 
 **Every plan**
 - No two flights get the same slot, and none of the capacity's hours has more landings than its rate.
-- No flight is given a time that it can't reach.
-- No flight is lost or has two slots, and each one that isn't canceled has a slot.
+- No flight lands at a time that it can't reach.
+- No flight is lost or has two slots, and each one that isn't canceled has a slot. That last is a
+  claim of the `Plan` type, so it covers any call that's added later.
 - No flight waits past a slot that it could reach and that was never handed out.
 - No airborne flight is canceled, or waits behind a flight on the ground whose slot it could reach.
 
 **Rationing**
 - It accepts every day on which there's any way to land all the flights, unless an id is repeated.
   A refusal says which of the two went wrong.
-- It serves airborne flights first, each group in schedule order, and ties as listed. It only passes
-  a flight over for a slot that it can't reach.
+- An airborne flight that can reach a slot gets it, in schedule order, with ties as listed.
+- Each flight on the ground uses its airline's first unused turn. It never gets a slot while another
+  airline has an earlier unused turn and a waiting flight that can reach it.
+- An airline's flights on the ground are served in schedule order, with ties as listed, and one is
+  only passed over for a slot that it can't reach. If none on the ground is late, that holds across
+  airlines too.
 
 **A whole day**
 - It's only refused for lack of capacity if there's no way to land the flights that aren't canceled,
   and the refusal names one of those.
+- Its rationed times follow the rules above, with the canceled flights taken to be on time.
+- If it's accepted, it gets the same plan and moves, and so the same shares, whatever the canceled
+  flights' earliest times are.
 
 **Swapping and canceling**
 - A swap goes through just when both flights are in the plan, they're one airline's, neither is
@@ -127,11 +139,14 @@ All of this is proved of the library, for any input and any order of calls.
 - Each of the seven calls above ends, and all but `shares_by_airline` never panic. That one checks its
   sums and one index at run time, and it would take over a billion flights to overflow a sum. Nothing
   is proved about time or memory.
-- That the flight named when the capacity runs out is the first one left waiting is only tested.
+- That the flights left without a slot wait in schedule order, and that a refusal names the first of
+  them, is only tested.
+- That turns don't change which slots have a landing is only tested.
 - Each step of `Plan.for_day` is proved, but that it makes every valid swap, in order and before the
   cancellations, and returns the refill's moves, is only tested.
 - The command is only tested: reading the request and its dates, the printed report and the exit
   codes. Its indexes and sums are checked at run time where the compiler couldn't prove them safe.
 
 The tests also compare the library with a plain model on generated days, and a script checks the
-rules on what the built program prints for 10,000 flights.
+rules on what the built program prints for 10,000 flights. Another adds a call that would hand out an
+unfinished plan, and checks that it's refused.

@@ -55,6 +55,7 @@ pub fn Plan.for_day(
   (draft.finish(), moves)
 }
 
+// Takes all three steps, after which a flight may still be waiting for a slot.
 fn draft_day(
   capacity: Capacity,
   flights: [Flight],
