@@ -27,6 +27,18 @@ pub fn Capacity.rate(self, hour: Size) -> u32 {
   @per_hour[min(hour, @per_hour.size - 1)]
 }
 
+// Replaces all the rates from the first hour that starts at or after `time`.
+pub fn Capacity.with_rates_from(self, time: Minute, rates: Rates) -> Capacity {
+  hours_begun = max(time - @start, 0).ceil_div(60)
+  per_hour = List.filled_by(hours_begun + rates.size, hour => if hour < hours_begun {
+    @rate(hour)
+  } else {
+    rates[hour - hours_begun]
+  })
+
+  Capacity { start: @start, per_hour }
+}
+
 fn Capacity.hour_of(self, time: Minute) -> Size { max(time - @start, 0) / 60 }
 
 // Whether this is one of the airport's slots. An hour has as many as its rate, evenly spaced and

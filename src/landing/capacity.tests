@@ -43,3 +43,15 @@ test "the first slot from any time is the one that counting from the start finds
       == times.first_where(t => t >= time)
   }
 }
+
+test "new rates begin with the first hour that hasn't begun, and replace all that follow" {
+  capacity = Capacity { start: 25, per_hour: [1, 2, 3, 4] }
+  expect capacity.with_rates_from(each(0, 25), [9]) == Capacity { start: 25, per_hour: [9] }
+  expect capacity.with_rates_from(each(26, 60, 85), [9]).per_hour == [1, 9]
+  expect capacity.with_rates_from(86, [9, 0]).per_hour == [1, 2, 9, 0]
+}
+
+test "the old last rate goes on until the new rates begin" {
+  expect Capacity { start: 0, per_hour: [1, 2] }.with_rates_from(200, [9]).per_hour
+    == [1, 2, 2, 2, 9]
+}
