@@ -23,6 +23,6 @@ END
   fi
 }
 
-expect_refusal 'hand_out_slots(capacity, flights)' 'type-mismatch: Expected `Plan`'
-expect_refusal 'draft = hand_out_slots(capacity, flights)
+expect_refusal 'first_draft(capacity, flights)' 'type-mismatch: Expected `Plan`'
+expect_refusal 'draft = first_draft(capacity, flights)
   Plan { capacity, slots: draft.slots, bookings: draft.bookings }' '`is_complete(.*)` is false'

@@ -43,7 +43,7 @@ pub fn Plan.for_day(
   claim if succeeds {
     is_rationed_as(
       result.0.bookings,
-      hand_out_slots(capacity, as_planned(flights, cancellations)).bookings,
+      first_draft(capacity, as_planned(flights, cancellations)).bookings,
     )
   }
 
@@ -76,10 +76,10 @@ fn draft_day(
       and is_permutation(flights_of(result.0.bookings), flights)
       and cancels_just(result.0.bookings, cancellations)
       and has_no_usable_gap(result.0.slots, result.0.bookings)
-      and is_rationed_as(result.0.bookings, hand_out_slots(capacity, flights).bookings)
+      and is_rationed_as(result.0.bookings, first_draft(capacity, flights).bookings)
   }
 
-  var draft = hand_out_slots(capacity, flights)
+  var draft = first_draft(capacity, flights)
   spec rationed = draft.bookings
   for (first, second) in swaps {
     invariant draft.capacity == capacity and is_permutation(flights_of(draft.bookings), flights)

@@ -44,3 +44,8 @@ pub spec fn Flight.outranks(self, other: Flight) -> Bool {
 pub spec fn Flight.shares_turns_with(self, other: Flight) -> Bool {
   @airline == other.airline and not @is_airborne and not other.is_airborne
 }
+
+// Whether it's their airlines' turns that decide between these two.
+pub spec fn Flight.competes_with(self, other: Flight) -> Bool {
+  @airline != other.airline and not @is_airborne and not other.is_airborne
+}

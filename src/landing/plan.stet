@@ -3,7 +3,7 @@ part rationing, turns, swaps, gaps, chains, day, shortage
 
 import ./capacity { Capacity, Minute, Slot, is_no_later }
 import ./flight { Flight }
-import ./queue { Queue, Served, are_places, may_use, none_is_late, serves, stay_in_order }
+import ./queue { Queue, Served, are_places, are_ready_in_order, may_use, serves, stay_in_order }
 
 // `bookings[i]` holds `slots[i]`, and the slots are in time order. If the airport closes, there may
 // be more bookings than slots, but those extra ones are all canceled.

@@ -65,6 +65,13 @@ test "an airborne flight neither earns nor uses a turn of its airline's" {
   expect ration([due("A1", 0), due("B1", 0), airborne("A2", 0, 0)]).outline() == "A2@0 A1@10 B1@20"
 }
 
+test "slots can go out as the flights are listed, with the airborne ones still first" {
+  flights = [due("A2", 5), due("B1", 3), due("A1", 0), airborne("C2", 9, 0), airborne("C1", 0, 0)]
+  unserved = flights.map(flight => Booking { flight, rationed: none })
+  draft = hand_out_slots(six_an_hour(), unserved, :as_listed)
+  expect draft.finish().outline() == "C2@0 C1@10 A2@20 B1@30 A1@40"
+}
+
 test "a flight far in the future doesn't hold up the plan" {
   expect ration([due("A1", 5_000_000_001), due("B1", 0)]).outline() == "B1@0 A1@5000000010"
 }

@@ -14,21 +14,21 @@ pub type Queue {
   ready: List<Minute>,
   owners: List<Size>,
 }
-  claim is_by_priority(@flights)
+  claim has_airborne_first(@flights)
   claim are_places(@waiting, @flights.size) and are_places(@turns, @flights.size)
   claim @ready.size == @flights.size
     and every place, flight in @flights { @ready[place] == flight.ready() }
   claim are_owners(@owners, @flights)
   // An airline has a turn for each flight that's waiting.
   claim is_permutation(owners_of(@owners, @waiting), owners_of(@owners, @turns))
-  // Only a late flight lets another use its turn.
-  claim if none_is_late(@flights) { @turns == @waiting }
+  // A flight only lets another use its turn if some flight behind it is ready sooner.
+  claim if are_ready_in_order(@flights) { @turns == @waiting }
 
 // The places of the flight that gets a slot, and of the turn that it uses.
 pub data Served { place: Size, turn: Size }
 
 pub fn Queue.new(take flights: List<Flight>) -> Queue {
-  proved require is_by_priority(flights)
+  proved require has_airborne_first(flights)
   claim result.flights == old flights
   claim result.waiting.size == result.flights.size and result.turns == result.waiting
   claim every at, place in result.waiting { place == at }
@@ -178,7 +178,7 @@ proof fn stay_matched(owners: [Size], waiting: [Size], turns: [Size], at: Int, t
 // later one could, so the first turn that can be used doesn't reorder those.
 proof fn keeps_order(queue: Queue, time: Int, turn: Int, at: Int) {
   require queue.is_next(time, turn, at)
-  claim if none_is_late(queue.flights) { turn == at }
+  claim if are_ready_in_order(queue.flights) { turn == at }
   claim every place in queue.waiting[..at] {
     if stay_in_order(queue.flights, queue.flights[place], queue.flights[queue.waiting[at]]) {
       queue.ready[place] > time
@@ -193,18 +193,23 @@ pub spec fn may_use(flights: [Flight], place: Int, turn: Int) -> Bool {
     and (place == turn or flights[place].shares_turns_with(flights[turn]))
 }
 
-// Turns only reorder flights of different airlines on the ground, and only if some flight is late.
+// Turns only reorder flights of different airlines on the ground, and only if some flight is ready
+// sooner than one that's ahead of it.
 pub spec fn stay_in_order(flights: [Flight], one: Flight, other: Flight) -> Bool {
-  one.is_airborne or other.is_airborne or one.airline == other.airline or none_is_late(flights)
+  not one.competes_with(other) or are_ready_in_order(flights)
 }
 
-pub spec fn none_is_late(flights: [Flight]) -> Bool {
-  every flight in flights { flight.is_airborne or flight.earliest <= flight.scheduled }
-}
-
-pub spec fn is_by_priority(flights: [Flight]) -> Bool {
+pub spec fn are_ready_in_order(flights: [Flight]) -> Bool {
   every later, flight in flights {
-    every earlier in 0..later { not flight.outranks(flights[earlier]) }
+    every earlier in 0..later {
+      flights[earlier].is_airborne or flights[earlier].ready() <= flight.ready()
+    }
+  }
+}
+
+pub spec fn has_airborne_first(flights: [Flight]) -> Bool {
+  every later, flight in flights {
+    every earlier in 0..later { flights[earlier].is_airborne or not flight.is_airborne }
   }
 }
 

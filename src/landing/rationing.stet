@@ -1,5 +1,16 @@
-// Hands out the slots to the airlines, by original schedule.
+// Hands out the slots to the airlines, turn by turn.
 part of plan
+
+// A day is first rationed by schedule, with ties as listed. A revision keeps the plan's order.
+// Either way, airborne flights come first.
+type Order = by_schedule | as_listed
+
+fn Order.priority(self, flight: Flight) -> (Bool, Minute) {
+  match self {
+    :by_schedule => flight.priority()
+    :as_listed => (not flight.is_airborne, 0)
+  }
+}
 
 // Gives each slot to the first airborne flight that can reach it, or else to the airline with the
 // first turn that can be used. Include the flights that will be canceled, since the turns that they
@@ -30,17 +41,23 @@ pub fn Plan.ration(capacity: Capacity, flights: [Flight]) -> Plan fails Refusal 
     }
   }
 
-  claim if succeeds { is_by_turns(flights, result.slots, result.bookings) }
-  claim if succeeds { is_by_schedule(flights, result.slots, result.bookings) }
+  claim if succeeds {
+    is_by_turns(flights, :by_schedule, result.slots, flights_of(result.bookings))
+  }
+
+  claim if succeeds {
+    is_by_priority(flights, :by_schedule, result.slots, flights_of(result.bookings))
+  }
+
   claim if succeeds { wastes_no_slot(capacity, result.slots, result.bookings) }
 
-  draft = hand_out_slots(capacity, flights)
+  draft = first_draft(capacity, flights)
   proof stranded_only_if_too_few(draft, flights)
   draft.finish()
 }
 
-// Rations the slots until they run out. The flights that are left stay in the draft without one.
-fn hand_out_slots(capacity: Capacity, flights: [Flight]) -> Draft {
+// The day's first rationing, which gives each flight its `rationed` time.
+fn first_draft(capacity: Capacity, flights: [Flight]) -> Draft {
   claim terminates
   claim never panics
   claim succeeds == flights.all_distinct(flight => flight.id)
@@ -48,19 +65,38 @@ fn hand_out_slots(capacity: Capacity, flights: [Flight]) -> Draft {
   claim if succeeds {
     result.capacity == capacity
       and is_permutation(flights_of(result.bookings), flights)
-      and is_by_schedule(flights, result.slots, result.bookings)
-      and is_by_turns(flights, result.slots, result.bookings)
+      and is_by_priority(flights, :by_schedule, result.slots, flights_of(result.bookings))
+      and is_by_turns(flights, :by_schedule, result.slots, flights_of(result.bookings))
       and every at, booking in result.bookings {
         not booking.is_canceled and booking.rationed == result.slots.get(at)?.time
       }
   }
 
   refuse_repeated_ids(flights)
-  var queue = Queue(flights.sorted_by(flight => flight.priority()))
+  unserved = flights.map(flight => Booking { flight, rationed: none })
+  var draft = hand_out_slots(capacity, unserved, :by_schedule)
+  for at in 0..draft.slots.size { draft.bookings[at].rationed = draft.slots[at].time }
+
+  draft
+}
+
+// Rations the slots until they run out. The flights that are left stay in the draft without one.
+fn hand_out_slots(capacity: Capacity, unserved: [Booking], order: Order) -> Draft {
+  spec flights = flights_of(unserved)
+
+  proved require unserved.all_distinct(booking => booking.flight.id)
+  claim terminates
+  claim never panics
+  claim result.capacity == capacity and is_permutation(result.bookings, unserved)
+  claim is_by_priority(flights, order, result.slots, flights_of(result.bookings))
+  claim is_by_turns(flights, order, result.slots, flights_of(result.bookings))
+
+  line = unserved.sorted_by(booking => order.priority(booking.flight))
+  var queue = Queue(line.map(booking => booking.flight))
   spec in_order = queue.flights
 
   // The sort is stable, so flights that tie stay as listed.
-  prove is_in_order(flights, in_order)
+  prove is_in_order(flights, order, in_order)
 
   var slots = List<Slot>(), bookings = List<Booking>(), next = capacity.first_slot(0)
   spec var landed: List<Size> = []
@@ -70,9 +106,8 @@ fn hand_out_slots(capacity: Capacity, flights: [Flight]) -> Draft {
     decreases (queue.waiting.size, Int(next is some(free) and not queue.can_fill(free.time)))
 
     invariant has_come_to(queue, slots, landed, used)
-    invariant bookings.size == slots.size and every at, booking in bookings {
-      booking == Booking { flight: in_order[landed[at]], rationed: slots[at].time }
-    }
+    invariant bookings.size == slots.size
+      and every at, booking in bookings { booking == line[landed[at]] }
 
     invariant are_in_order(slots) and every slot in slots { capacity.offers(slot) }
     invariant if next is some(free) {
@@ -96,19 +131,15 @@ fn hand_out_slots(capacity: Capacity, flights: [Flight]) -> Draft {
       spec landed = landed + [served.place]
       spec used = used + [served.turn]
       slots.push(slot)
-      bookings.push(Booking { flight: queue.flights[served.place], rationed: slot.time })
+      bookings.push(line[served.place])
       next = capacity.slot_after(slot)
     } else {
       next = capacity.first_slot(queue.first_ready())
     }
   }
 
-  bookings.append(queue.waiting.map(place => Booking {
-    flight: queue.flights[place],
-    rationed: none,
-  }))
-
-  proof rules_were_kept(flights, queue, slots, bookings, landed, used)
+  bookings.append(queue.waiting.map(place => line[place]))
+  proof rules_were_kept(flights, order, queue, slots, flights_of(bookings), landed, used)
   proof permutation_distinct(flights_of(bookings), flights, flight => flight.id)
   Draft { capacity, slots, bookings }
 }

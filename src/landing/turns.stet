@@ -1,9 +1,9 @@
 // The order in which rationing claims to hand out the slots, and the proof that the queue keeps it.
 part of plan
 
-// Whether each slot went by the first turn that could be used.
-spec fn is_by_turns(flights: [Flight], slots: [Slot], bookings: [Booking]) -> Bool {
-  any earners: List<Flight> { uses_turns(flights, slots, bookings, earners) }
+// Whether each slot went by the first turn that could be used. `served[at]` got `slots[at]`.
+spec fn is_by_turns(flights: [Flight], order: Order, slots: [Slot], served: [Flight]) -> Bool {
+  any earners: List<Flight> { uses_turns(flights, order, slots, served, earners) }
 }
 
 // `earners[at]` is the flight that earned the turn for `slots[at]`. No turn is used twice, and none
@@ -11,20 +11,21 @@ spec fn is_by_turns(flights: [Flight], slots: [Slot], bookings: [Booking]) -> Bo
 // airborne flight stands for itself, so no other flight's turn depends on it.
 spec fn uses_turns(
   flights: [Flight],
+  order: Order,
   slots: [Slot],
-  bookings: [Booking],
+  served: [Flight],
   earners: [Flight],
 ) -> Bool {
-  earners.size == slots.size <= bookings.size and every at, earner in earners {
+  earners.size == slots.size <= served.size and every at, earner in earners {
     flights.has(earner)
       and not earners[..at].has(earner)
-      and may_use_turn(bookings[at].flight, earner)
+      and may_use_turn(served[at], earner)
       and every unused in flights {
-        every rival in at..bookings.size {
-          if is_ahead(flights, unused, earner)
+        every rival in at..served.size {
+          if is_ahead(flights, order, unused, earner)
               and not earners[..at].has(unused)
-              and may_use_turn(bookings[rival].flight, unused) {
-            not bookings[rival].flight.can_reach(slots[at].time)
+              and may_use_turn(served[rival], unused) {
+            not served[rival].can_reach(slots[at].time)
           }
         }
       }
@@ -36,31 +37,32 @@ spec fn may_use_turn(flight: Flight, earner: Flight) -> Bool {
 }
 
 // Whether no flight lands behind one that it's ahead of, unless it couldn't reach that one's slot,
-// or turns may reorder the two.
-spec fn is_by_schedule(flights: [Flight], slots: [Slot], bookings: [Booking]) -> Bool {
-  slots.size <= bookings.size and every later, booking in bookings {
+// or turns may reorder the two. They never reorder a schedule in which no flight is late.
+spec fn is_by_priority(flights: [Flight], order: Order, slots: [Slot], served: [Flight]) -> Bool {
+  is_on_schedule = order is :by_schedule and none_is_late(flights)
+  slots.size <= served.size and every later, flight in served {
     every earlier in 0..min(later, slots.size) {
-      if is_ahead(flights, booking.flight, bookings[earlier].flight)
-          and stay_in_order(flights, booking.flight, bookings[earlier].flight) {
-        not booking.flight.can_reach(slots[earlier].time)
+      if is_ahead(flights, order, flight, served[earlier])
+          and (is_on_schedule or not flight.competes_with(served[earlier])) {
+        not flight.can_reach(slots[earlier].time)
       }
     }
   }
 }
 
-spec fn is_ahead(flights: [Flight], one: Flight, other: Flight) -> Bool {
-  one.outranks(other) or wins_tie(flights, one, other)
+spec fn none_is_late(flights: [Flight]) -> Bool {
+  every flight in flights { flight.is_airborne or flight.earliest <= flight.scheduled }
 }
 
-spec fn wins_tie(flights: [Flight], one: Flight, other: Flight) -> Bool {
-  one.is_airborne == other.is_airborne
-    and one.scheduled == other.scheduled
-    and (flights.find(one) else 0) < (flights.find(other) else 0)
+spec fn is_ahead(flights: [Flight], order: Order, one: Flight, other: Flight) -> Bool {
+  if one.is_airborne != other.is_airborne { return one.is_airborne }
+  if order is :by_schedule and one.scheduled != other.scheduled { return one.outranks(other) }
+  (flights.find(one) else 0) < (flights.find(other) else 0)
 }
 
-spec fn is_in_order(flights: [Flight], sorted: [Flight]) -> Bool {
+spec fn is_in_order(flights: [Flight], order: Order, sorted: [Flight]) -> Bool {
   is_permutation(sorted, flights) and every later, flight in sorted {
-    every earlier in 0..later { not is_ahead(flights, flight, sorted[earlier]) }
+    every earlier in 0..later { not is_ahead(flights, order, flight, sorted[earlier]) }
   }
 }
 
@@ -136,44 +138,45 @@ proof fn one_more_goes(gone: [Size], left: [Size], size: Int, at: Int) {
 // Restates what's known of places in the queue in terms of the flights that were given.
 proof fn rules_were_kept(
   flights: [Flight],
+  order: Order,
   queue: Queue,
   slots: [Slot],
-  bookings: [Booking],
+  served: [Flight],
   landed: [Size],
   used: [Size],
 ) {
   spec places = landed + queue.waiting
 
-  require is_in_order(flights, queue.flights), queue.flights.all_distinct(flight => flight.id)
+  require is_in_order(flights, order, queue.flights),
+    queue.flights.all_distinct(flight => flight.id)
   require has_come_to(queue, slots, landed, used)
-  require bookings.size == places.size,
-    every at, place in places { queue.flights.get(place) == bookings[at].flight }
+  require served.size == places.size,
+    every at, place in places { queue.flights.get(place) == served[at] }
 
-  claim is_permutation(flights_of(bookings), flights)
-  claim is_by_schedule(flights, slots, bookings)
-  claim is_by_turns(flights, slots, bookings)
-  claim serves_airborne_first(slots, bookings) or bookings.any(booking => booking.is_canceled)
+  claim is_permutation(served, flights)
+  claim is_by_priority(flights, order, slots, served)
+  claim is_by_turns(flights, order, slots, served)
 
   prove every at, place in places {
     place < queue.flights.size
       and every earlier in 0..min(at + 1, landed.size + 1) { not landed[..earlier].has(place) }
   }
 
-  prove flights_of(bookings).all_distinct(flight => flight)
-  prove every place, flight in queue.flights { flights_of(bookings).has(flight) } by {
+  prove served.all_distinct(flight => flight)
+  prove every place, flight in queue.flights { served.has(flight) } by {
     prove places.has(Size(place))
   }
 
-  prove every flight in flights_of(bookings) { queue.flights.has(flight) }
+  prove every flight in served { queue.flights.has(flight) }
   prove queue.flights.all_distinct(flight => flight)
   earners = used.map(turn => queue.flights[turn])
   prove every at, slot in slots {
     every turn, unused in queue.flights {
-      every rival in at..bookings.size {
-        if is_ahead(flights, unused, earners[at])
+      every rival in at..served.size {
+        if is_ahead(flights, order, unused, earners[at])
             and not earners[..at].has(unused)
-            and may_use_turn(bookings[rival].flight, unused) {
-          not bookings[rival].flight.can_reach(slot.time)
+            and may_use_turn(served[rival], unused) {
+          not served[rival].can_reach(slot.time)
         }
       }
     }
@@ -181,5 +184,5 @@ proof fn rules_were_kept(
     prove turn < used[at] and not used[..at].has(Size(turn))
   }
 
-  prove uses_turns(flights, slots, bookings, earners)
+  prove uses_turns(flights, order, slots, served, earners)
 }
