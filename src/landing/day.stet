@@ -34,9 +34,10 @@ pub fn Plan.for_day(
   // left that a flight could use.
   claim if succeeds {
     result.0.capacity == capacity
+      and result.0.now == 0
       and is_permutation(flights_of(result.0.bookings), as_planned(flights, cancellations))
       and cancels_just(result.0.bookings, cancellations)
-      and has_no_usable_gap(result.0.slots, result.0.bookings)
+      and has_no_usable_gap(0, result.0.slots, result.0.bookings)
   }
 
   // The rationed times are those of the rationing that `ration` does.
@@ -73,35 +74,27 @@ fn draft_day(
 
   claim if succeeds {
     result.0.capacity == capacity
+      and result.0.now == 0
       and is_permutation(flights_of(result.0.bookings), flights)
       and cancels_just(result.0.bookings, cancellations)
-      and has_no_usable_gap(result.0.slots, result.0.bookings)
+      and has_no_usable_gap(0, result.0.slots, result.0.bookings)
       and is_rationed_as(result.0.bookings, first_draft(capacity, flights).bookings)
   }
 
   var draft = first_draft(capacity, flights)
-  spec rationed = draft.bookings
-  for (first, second) in swaps {
-    invariant draft.capacity == capacity and is_permutation(flights_of(draft.bookings), flights)
-    invariant cancels_just(draft.bookings, []) and is_rationed_as(draft.bookings, rationed)
-
-    draft.swap(first, second)
-  }
-
-  for done, id in cancellations {
-    invariant draft.capacity == capacity and is_permutation(flights_of(draft.bookings), flights)
-    invariant cancels_just(draft.bookings, cancellations[..done])
-
-    draft.cancel(id)
-  }
-
-  spec before = draft.bookings
-  moves = draft.fill_gaps()
-  prove is_permutation(draft.bookings, before)
-  prove is_permutation(flights_of(draft.bookings), flights)
-  prove cancels_just(draft.bookings, cancellations)
-  prove is_rationed_as(draft.bookings, rationed)
+  moves = draft.swap_cancel_and_refill(swaps, cancellations)
   (draft, moves)
+}
+
+// The steps that follow any rationing.
+fn Draft.swap_cancel_and_refill(
+  edit self,
+  swaps: [(Text, Text)],
+  cancellations: [Text],
+) -> List<Move> {
+  for (first, second) in swaps { @swap(first, second) }
+  for id in cancellations { @cancel(id) }
+  @fill_gaps()
 }
 
 // Drops the earliest times of the canceled flights, so that reporting a delay doesn't cost an

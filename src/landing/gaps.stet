@@ -11,17 +11,11 @@ pub data Move { flight: Flight, from: Slot?, to: Slot, canceled: Flight }
 pub fn Plan.cancel(edit self, id: Str) fails Refusal {
   claim terminates
   claim never panics
-  claim @capacity == old @capacity and @slots == old @slots
+  claim @capacity == old @capacity and @now == old @now and @slots == old @slots
   claim succeeds
-    == (old @bookings).any(booking => booking.flight.id == id and not booking.flight.is_airborne)
-  claim if fails {
-    if has_flight(@bookings, id) {
-      fails :airborne(named) and named == id
-    } else {
-      fails :unknown_flight(named) and named == id
-    }
-  }
-
+    == ((old @bookings).any(booking => booking.flight.id == id and not booking.flight.is_airborne)
+      and not has_landed(@now, @slots, old @bookings, id))
+  claim succeeds or (fails refusal and explains_absence(@now, @slots, @bookings, refusal, id))
   claim if fails { @bookings == old @bookings }
   claim if succeeds {
     every at, was in old @bookings {
@@ -29,35 +23,40 @@ pub fn Plan.cancel(edit self, id: Str) fails Refusal {
     }
   }
 
-  at = find_on_ground(@bookings, id)
+  at = find_on_ground(@now, @slots, @bookings, id)
   @bookings[at].is_canceled = true
 }
 
 // The same, for a flight that may still be waiting for a slot.
 fn Draft.cancel(edit self, id: Str) {
-  claim @capacity == old @capacity and @slots == old @slots and @bookings.size == old @bookings.size
+  claim @capacity == old @capacity
+    and @now == old @now
+    and @slots == old @slots
+    and @bookings.size == old @bookings.size
   claim succeeds
-    == flights_of(old @bookings).any(flight => flight.id == id and not flight.is_airborne)
+    == (flights_of(old @bookings).any(flight => flight.id == id and not flight.is_airborne)
+      and not has_landed(@now, @slots, old @bookings, id))
   claim if succeeds {
     every at, was in old @bookings {
       @bookings[at] == Booking { ..was, is_canceled: was.is_canceled or was.flight.id == id }
     }
   }
 
-  at = find_on_ground(@bookings, id)
+  at = find_on_ground(@now, @slots, @bookings, id)
   @bookings[at].is_canceled = true
 }
 
-// Fills the released slots, earliest first, and returns the moves in that order. A flight moves at
-// most once, since every slot that's filled later is behind it.
+// Fills the released slots that haven't passed, earliest first, and returns the moves in that
+// order. A flight moves at most once, since every slot that's filled later is behind it.
 pub fn Plan.fill_gaps(edit self) -> List<Move> {
   claim terminates
   claim never panics
-  claim @capacity == old @capacity and @slots == old @slots
-  claim is_refill(@slots, old @bookings, @bookings, result)
+  claim @capacity == old @capacity and @now == old @now and @slots == old @slots
+  claim is_refill(@now, @slots, old @bookings, @bookings, result)
 
   var draft = Draft {
     capacity: copy @capacity,
+    now: @now,
     slots: copy @slots,
     bookings: replace(edit @bookings, []),
   }
@@ -68,13 +67,19 @@ pub fn Plan.fill_gaps(edit self) -> List<Move> {
 }
 
 // Whether these moves fill the gaps in `before` by the rules, and leave `after`.
-spec fn is_refill(slots: [Slot], before: [Booking], after: [Booking], moves: [Move]) -> Bool {
+spec fn is_refill(
+  now: Minute,
+  slots: [Slot],
+  before: [Booking],
+  after: [Booking],
+  moves: [Move],
+) -> Bool {
   if not (slots.size <= before.size == after.size) { return false }
 
-  nobody_is_later = every now, booking in after {
+  nobody_is_later = every at, booking in after {
     every was, same in before {
       if booking.flight.id == same.flight.id and not same.is_canceled and was < slots.size {
-        now < slots.size and slots[now].time <= slots[was].time
+        at < slots.size and slots[at].time <= slots[was].time
       }
     }
   }
@@ -85,7 +90,7 @@ spec fn is_refill(slots: [Slot], before: [Booking], after: [Booking], moves: [Mo
 
   // A released slot only goes to another airline if its own has no later flight that can reach it.
   gaps_were_offered = every gap, released in before {
-    if released.is_canceled and gap < slots.size {
+    if released.is_canceled and gap < slots.size and slots[gap].time >= now {
       was_offered(slots, after, gap, released.flight.airline)
     }
   }
@@ -114,20 +119,20 @@ spec fn is_refill(slots: [Slot], before: [Booking], after: [Booking], moves: [Mo
     // No flight moves twice, and each cancellation's moves form one unbroken chain.
     and moves.all_distinct(move => move.flight.id)
     and are_chained(slots, before, moves)
-    // No slot is left empty that a later flight could reach.
-    and has_no_usable_gap(slots, after)
+    // No slot is left empty that a later flight could still reach.
+    and has_no_usable_gap(now, slots, after)
 }
 
 fn Draft.fill_gaps(edit self) -> List<Move> {
   claim terminates
   claim never panics
-  claim @capacity == old @capacity and @slots == old @slots
-  claim is_refill(@slots, old @bookings, @bookings, result)
+  claim @capacity == old @capacity and @now == old @now and @slots == old @slots
+  claim is_refill(@now, @slots, old @bookings, @bookings, result)
 
   var moves = List<Move>()
   for gap in 0..@slots.size {
     // The slots before `gap` are settled, and a canceled flight stays put until its turn comes.
-    invariant @capacity == old @capacity and @slots == old @slots
+    invariant @capacity == old @capacity and @now == old @now and @slots == old @slots
     invariant every at, released in old @bookings {
       if released.is_canceled {
         if at < gap {
@@ -167,7 +172,7 @@ fn Draft.fill_gaps(edit self) -> List<Move> {
       }
     }
 
-    if not @bookings[gap].is_canceled { continue }
+    if not @bookings[gap].is_canceled or @slots[gap].time < @now { continue }
     mover = choose_mover(@bookings, gap, @slots[gap]) else continue
     moves.push(Move {
       flight: @bookings[mover].flight,
@@ -198,10 +203,10 @@ fn Booking.can_move_to(self, slot: Slot) -> Bool {
   not @is_canceled and @flight.can_reach(slot.time)
 }
 
-spec fn has_no_usable_gap(slots: [Slot], bookings: [Booking]) -> Bool {
+spec fn has_no_usable_gap(now: Minute, slots: [Slot], bookings: [Booking]) -> Bool {
   every gap, slot in slots {
     every later in gap + 1..bookings.size {
-      if bookings[gap].is_canceled and not bookings[later].is_canceled {
+      if slot.time >= now and bookings[gap].is_canceled and not bookings[later].is_canceled {
         not bookings[later].flight.can_reach(slot.time)
       }
     }

@@ -14,6 +14,8 @@ pub type Flight = flight.Flight
 pub type Plan = plans.Plan
 pub type Booking = plans.Booking
 pub type Move = plans.Move
+pub type Revision = plans.Revision
+pub type Change = plans.Change
 pub type Refusal = plans.Refusal
 pub type Share = shares.Share
 pub type Percent = shares.Percent

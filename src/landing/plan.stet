@@ -1,7 +1,7 @@
 // A landing plan: which flight has which slot.
-part rationing, turns, swaps, gaps, chains, day, shortage
+part rationing, turns, swaps, gaps, chains, day, revision, shortage
 
-import ./capacity { Capacity, Minute, Slot, is_no_later }
+import ./capacity { Capacity, Minute, Rates, Slot, is_no_later }
 import ./flight { Flight }
 import ./queue { Queue, Served, are_places, are_ready_in_order, may_use, serves, stay_in_order }
 
@@ -9,16 +9,17 @@ import ./queue { Queue, Served, are_places, are_ready_in_order, may_use, serves,
 // be more bookings than slots, but those extra ones are all canceled.
 pub type Plan {
   pub readonly capacity: Capacity,
+  pub readonly now: Minute,  // When it was last revised, or 0. The slots before that have passed.
   pub readonly slots: List<Slot>,
   pub readonly bookings: List<Booking>,
 }
-  claim is_sound(@capacity, @slots, @bookings)
+  claim is_sound(@capacity, @now, @slots, @bookings)
   claim is_complete(@slots, @bookings)
 
 // A plan in the making, in which a flight may still be waiting for a slot. Its fields and methods
 // are private, so that callers only see what `finish` has accepted.
-type Draft { capacity: Capacity, slots: List<Slot>, bookings: List<Booking> }
-  claim is_sound(@capacity, @slots, @bookings)
+type Draft { capacity: Capacity, now: Minute, slots: List<Slot>, bookings: List<Booking> }
+  claim is_sound(@capacity, @now, @slots, @bookings)
 
 pub data Booking {
   flight: Flight,
@@ -26,7 +27,7 @@ pub data Booking {
   is_canceled: Bool = false,  // If so, its slot is empty, and belongs to its airline.
 }
 
-spec fn is_sound(capacity: Capacity, slots: [Slot], bookings: [Booking]) -> Bool {
+spec fn is_sound(capacity: Capacity, now: Minute, slots: [Slot], bookings: [Booking]) -> Bool {
   // Each slot is one of the airport's, is listed once, and has one booking.
   slots.size <= bookings.size
     and (every slot in slots { capacity.offers(slot) })
@@ -35,10 +36,10 @@ spec fn is_sound(capacity: Capacity, slots: [Slot], bookings: [Booking]) -> Bool
     and bookings.all_distinct(booking => booking.flight.id)
     // No flight has a time that it can't reach.
     and (every at, slot in slots { bookings[at].flight.can_reach(slot.time) })
-    // No flight waits past a slot that it could reach, and that was never handed out.
-    and wastes_no_slot(capacity, slots, bookings)
+    // No flight waits past a slot that it could still reach, and that was never handed out.
+    and wastes_no_slot(capacity, now, slots, bookings)
     // Swaps and refills never cost an airborne flight its place.
-    and serves_airborne_first(slots, bookings)
+    and serves_airborne_first(now, slots, bookings)
 }
 
 // Whether every flight that isn't canceled has a slot.
@@ -59,13 +60,15 @@ spec fn are_in_order(slots: [Slot]) -> Bool {
   }
 }
 
-// Whether no airborne flight is canceled, or lands behind a slot that it could reach and that a
-// flight on the ground holds.
-spec fn serves_airborne_first(slots: [Slot], bookings: [Booking]) -> Bool {
+// Whether no airborne flight is canceled, or lands behind a slot that it could still reach and
+// that a flight on the ground holds.
+spec fn serves_airborne_first(now: Minute, slots: [Slot], bookings: [Booking]) -> Bool {
   slots.size <= bookings.size and every later, booking in bookings {
     if booking.flight.is_airborne {
       not booking.is_canceled and every earlier in 0..min(later, slots.size) {
-        bookings[earlier].flight.is_airborne or not booking.flight.can_reach(slots[earlier].time)
+        slots[earlier].time < now
+          or bookings[earlier].flight.is_airborne
+          or not booking.flight.can_reach(slots[earlier].time)
       }
     }
   }
@@ -90,6 +93,8 @@ pub type Refusal =
   | canceled(Text)
   | different_airlines(Text, Text)
   | cannot_reach(flight: Text, holder: Text)
+  | landed(Text)
+  | before_last_revision
 
 Refusal is Shown {
   fn text(self) -> Text {
@@ -101,6 +106,8 @@ Refusal is Shown {
       :canceled(id) => "flight {id} is canceled"
       :different_airlines(one, other) => "flights {one} and {other} belong to different airlines"
       :cannot_reach(id, holder) => "flight {id} can't reach the slot of flight {holder}"
+      :landed(id) => "flight {id} has already landed"
+      :before_last_revision => "its time is before the previous revision's"
     }
   }
 }
@@ -125,6 +132,7 @@ fn Draft.finish(take self) -> Plan {
   claim succeeds or (fails :no_slot(id) and (old self).flying().any(flight => flight.id == id))
   claim if succeeds {
     result.capacity == old @capacity
+      and result.now == old @now
       and result.slots == old @slots
       and result.bookings == old @bookings
   }
@@ -133,23 +141,51 @@ fn Draft.finish(take self) -> Plan {
     fail Refusal.no_slot(stranded.flight.id)
   }
 
-  Plan { capacity: @capacity, slots: @slots, bookings: @bookings }
+  Plan { capacity: @capacity, now: @now, slots: @slots, bookings: @bookings }
 }
 
 fn find(bookings: [Booking], id: Str) -> Int? {
   bookings.find_where(booking => booking.flight.id == id)
 }
 
-// Finds a flight that its airline can still hold at the gate.
-fn find_on_ground(bookings: [Booking], id: Str) -> Int {
-  claim succeeds
-    or if has_flight(bookings, id) {
-      fails :airborne(named) and named == id
-    } else {
-      fails :unknown_flight(named) and named == id
-    }
-
+// Finds a flight that hasn't landed. A canceled one never does, even once its slot has passed.
+fn find_unlanded(now: Minute, slots: [Slot], bookings: [Booking], id: Str) -> Int {
   at = find(bookings, id) else fail Refusal.unknown_flight(id)
+  if slots.get(at) is some(slot) and slot.time < now and not bookings[at].is_canceled {
+    fail Refusal.landed(id)
+  }
+
+  at
+}
+
+// Finds a flight that its airline can still hold at the gate.
+fn find_on_ground(now: Minute, slots: [Slot], bookings: [Booking], id: Str) -> Int {
+  claim succeeds or (fails refusal and explains_absence(now, slots, bookings, refusal, id))
+
+  at = find_unlanded(now, slots, bookings, id)
   if bookings[at].flight.is_airborne { fail Refusal.airborne(id) }
   at
+}
+
+// Whether this is the reason why that flight isn't at its gate.
+spec fn explains_absence(
+  now: Minute,
+  slots: [Slot],
+  bookings: [Booking],
+  refusal: Refusal,
+  id: Str,
+) -> Bool {
+  if not has_flight(bookings, id) { return refusal is :unknown_flight(named) and named == id }
+  if has_landed(now, slots, bookings, id) { return refusal is :landed(named) and named == id }
+  refusal is :airborne(named) and named == id
+}
+
+spec fn has_landed(now: Minute, slots: [Slot], bookings: [Booking], id: Str) -> Bool {
+  any at, booking in bookings {
+    booking.flight.id == id and not booking.is_canceled and has_passed(now, slots, at)
+  }
+}
+
+spec fn has_passed(now: Minute, slots: [Slot], at: Int) -> Bool {
+  0 <= at < slots.size and slots[at].time < now
 }

@@ -33,7 +33,7 @@ pub fn Plan.ration(capacity: Capacity, flights: [Flight]) -> Plan fails Refusal 
     fails :listed_twice(id) and flights.count(flight => flight.id == id) > 1
   }
 
-  claim if succeeds { result.capacity == capacity }
+  claim if succeeds { result.capacity == capacity and result.now == 0 }
   claim if succeeds { is_permutation(flights_of(result.bookings), flights) }
   claim if succeeds {
     every at, booking in result.bookings {
@@ -49,7 +49,7 @@ pub fn Plan.ration(capacity: Capacity, flights: [Flight]) -> Plan fails Refusal 
     is_by_priority(flights, :by_schedule, result.slots, flights_of(result.bookings))
   }
 
-  claim if succeeds { wastes_no_slot(capacity, result.slots, result.bookings) }
+  claim if succeeds { wastes_no_slot(capacity, 0, result.slots, result.bookings) }
 
   draft = first_draft(capacity, flights)
   proof stranded_only_if_too_few(draft, flights)
@@ -64,6 +64,7 @@ fn first_draft(capacity: Capacity, flights: [Flight]) -> Draft {
   claim succeeds or (fails :listed_twice(id) and flights.count(flight => flight.id == id) > 1)
   claim if succeeds {
     result.capacity == capacity
+      and result.now == 0
       and is_permutation(flights_of(result.bookings), flights)
       and is_by_priority(flights, :by_schedule, result.slots, flights_of(result.bookings))
       and is_by_turns(flights, :by_schedule, result.slots, flights_of(result.bookings))
@@ -74,20 +75,23 @@ fn first_draft(capacity: Capacity, flights: [Flight]) -> Draft {
 
   refuse_repeated_ids(flights)
   unserved = flights.map(flight => Booking { flight, rationed: none })
-  var draft = hand_out_slots(capacity, unserved, :by_schedule)
+  var draft = hand_out_slots(capacity, 0, unserved, :by_schedule)
   for at in 0..draft.slots.size { draft.bookings[at].rationed = draft.slots[at].time }
 
   draft
 }
 
-// Rations the slots until they run out. The flights that are left stay in the draft without one.
-fn hand_out_slots(capacity: Capacity, unserved: [Booking], order: Order) -> Draft {
+// Rations the slots from `now` until they run out. The flights that are left stay in the draft
+// without one.
+fn hand_out_slots(capacity: Capacity, now: Minute, unserved: [Booking], order: Order) -> Draft {
   spec flights = flights_of(unserved)
 
   proved require unserved.all_distinct(booking => booking.flight.id)
   claim terminates
   claim never panics
-  claim result.capacity == capacity and is_permutation(result.bookings, unserved)
+  claim result.capacity == capacity and result.now == now
+  claim every slot in result.slots { slot.time >= now }
+  claim is_permutation(result.bookings, unserved)
   claim is_by_priority(flights, order, result.slots, flights_of(result.bookings))
   claim is_by_turns(flights, order, result.slots, flights_of(result.bookings))
 
@@ -98,7 +102,7 @@ fn hand_out_slots(capacity: Capacity, unserved: [Booking], order: Order) -> Draf
   // The sort is stable, so flights that tie stay as listed.
   prove is_in_order(flights, order, in_order)
 
-  var slots = List<Slot>(), bookings = List<Booking>(), next = capacity.first_slot(0)
+  var slots = List<Slot>(), bookings = List<Booking>(), next = capacity.first_slot(now)
   spec var landed: List<Size> = []
   spec var used: List<Size> = []
   while not queue.waiting.is_empty() {
@@ -115,7 +119,7 @@ fn hand_out_slots(capacity: Capacity, unserved: [Booking], order: Order) -> Draf
     }
 
     // A slot is only skipped if nobody in the queue can reach it.
-    invariant wastes_no_slot(capacity, slots, bookings)
+    invariant wastes_no_slot(capacity, now, slots, bookings)
     invariant every other: Slot {
       every place in queue.waiting {
         if capacity.offers(other) and in_order[place].can_reach(other.time) {
@@ -141,14 +145,20 @@ fn hand_out_slots(capacity: Capacity, unserved: [Booking], order: Order) -> Draf
   bookings.append(queue.waiting.map(place => line[place]))
   proof rules_were_kept(flights, order, queue, slots, flights_of(bookings), landed, used)
   proof permutation_distinct(flights_of(bookings), flights, flight => flight.id)
-  Draft { capacity, slots, bookings }
+  Draft { capacity, now, slots, bookings }
 }
 
-// Whether every slot that a flight could reach, ahead of its own, was given to some flight.
-spec fn wastes_no_slot(capacity: Capacity, slots: [Slot], bookings: [Booking]) -> Bool {
+// Whether every slot that a flight could still reach, ahead of its own, was given to some flight.
+spec fn wastes_no_slot(
+  capacity: Capacity,
+  now: Minute,
+  slots: [Slot],
+  bookings: [Booking],
+) -> Bool {
   slots.size <= bookings.size and every other: Slot {
     every at, booking in bookings {
       if capacity.offers(other)
+          and other.time >= now
           and (at >= slots.size or other.is_before(slots[at]))
           and booking.flight.can_reach(other.time) {
         slots.has(other)

@@ -11,7 +11,7 @@ spec fn lands_everyone(capacity: Capacity, flights: [Flight], way: [Slot]) -> Bo
 // If a draft with no gap left to fill still strands a flight, no way of handing out the slots lands
 // all of `flying`, its flights that aren't canceled.
 proof fn stranded_only_if_too_few(draft: Draft, flying: [Flight]) {
-  require has_no_usable_gap(draft.slots, draft.bookings)
+  require has_no_usable_gap(draft.now, draft.slots, draft.bookings)
   require is_permutation(draft.flying(), flying)
   claim every way: List<Slot> {
     is_complete(draft.slots, draft.bookings) or not lands_everyone(draft.capacity, flying, way)
@@ -26,7 +26,7 @@ proof fn stranded_only_if_too_few(draft: Draft, flying: [Flight]) {
 // Walks back through the last rush: the slots from `first` on, which are too few for their flights,
 // none of which can land before `since`. If one could reach the slot before, that's in use too.
 proof fn trace_rush(draft: Draft, flying: [Flight], first: Int, since: Int) {
-  require has_no_usable_gap(draft.slots, draft.bookings), 0 <= first <= draft.slots.size
+  require has_no_usable_gap(draft.now, draft.slots, draft.bookings), 0 <= first <= draft.slots.size
   require is_permutation(draft.flying(), flying)
   require every slot: Slot {
     if draft.capacity.offers(slot) and slot.time >= since { draft.slots.has(slot) }

@@ -5,7 +5,7 @@ part of plan
 pub fn Plan.swap(edit self, first_id: Str, second_id: Str) fails Refusal {
   claim terminates
   claim never panics
-  claim @capacity == old @capacity and @slots == old @slots
+  claim @capacity == old @capacity and @now == old @now and @slots == old @slots
   claim if fails { @bookings == old @bookings }
   claim if succeeds {
     has_flight(@bookings, first_id) and has_flight(@bookings, second_id)
@@ -15,8 +15,8 @@ pub fn Plan.swap(edit self, first_id: Str, second_id: Str) fails Refusal {
     every second, other in old @bookings {
       if one.flight.id == first_id and other.flight.id == second_id {
         succeeds
-            == (may_take(one, other, @slots.get(second))
-              and may_take(other, one, @slots.get(first)))
+            == (may_take(one, other, @slots.get(second), @now)
+              and may_take(other, one, @slots.get(first), @now))
           and if succeeds {
             @bookings == (old @bookings).with_item_at(first, other).with_item_at(second, one)
           }
@@ -26,7 +26,7 @@ pub fn Plan.swap(edit self, first_id: Str, second_id: Str) fails Refusal {
 
   // A refusal gives a reason that's true, of these flights.
   claim succeeds
-    or (fails refusal and explains_swap(@slots, @bookings, refusal, [first_id, second_id]))
+    or (fails refusal and explains_swap(@now, @slots, @bookings, refusal, [first_id, second_id]))
 
   // No airline loses a slot to another, and nobody else is moved.
   claim every at, booking in old @bookings {
@@ -38,21 +38,27 @@ pub fn Plan.swap(edit self, first_id: Str, second_id: Str) fails Refusal {
 
   claim is_permutation(@bookings, old @bookings)
 
-  (first, second) = find_swap(@slots, @bookings, first_id, second_id)
+  (first, second) = find_swap(@now, @slots, @bookings, first_id, second_id)
   @bookings.swap(first, second)
 }
 
 // The same, where either flight may still be waiting for a slot.
 fn Draft.swap(edit self, first_id: Str, second_id: Str) {
-  claim @capacity == old @capacity and @slots == old @slots
+  claim @capacity == old @capacity and @now == old @now and @slots == old @slots
   claim is_permutation(@bookings, old @bookings)
 
-  (first, second) = find_swap(@slots, @bookings, first_id, second_id)
+  (first, second) = find_swap(@now, @slots, @bookings, first_id, second_id)
   @bookings.swap(first, second)
 }
 
 // Returns the places of the two flights, if they may trade them.
-fn find_swap(slots: [Slot], bookings: [Booking], first_id: Str, second_id: Str) -> (Int, Int) {
+fn find_swap(
+  now: Minute,
+  slots: [Slot],
+  bookings: [Booking],
+  first_id: Str,
+  second_id: Str,
+) -> (Int, Int) {
   proved require bookings.all_distinct(booking => booking.flight.id)
   claim if succeeds {
     has_flight(bookings, first_id) and has_flight(bookings, second_id)
@@ -62,17 +68,18 @@ fn find_swap(slots: [Slot], bookings: [Booking], first_id: Str, second_id: Str) 
     every second, other in bookings {
       if one.flight.id == first_id and other.flight.id == second_id {
         succeeds
-            == (may_take(one, other, slots.get(second)) and may_take(other, one, slots.get(first)))
+            == (may_take(one, other, slots.get(second), now)
+              and may_take(other, one, slots.get(first), now))
           and if succeeds { result == (first, second) }
       }
     }
   }
 
   claim succeeds
-    or (fails refusal and explains_swap(slots, bookings, refusal, [first_id, second_id]))
+    or (fails refusal and explains_swap(now, slots, bookings, refusal, [first_id, second_id]))
 
-  first = find_on_ground(bookings, first_id)
-  second = find_on_ground(bookings, second_id)
+  first = find_on_ground(now, slots, bookings, first_id)
+  second = find_on_ground(now, slots, bookings, second_id)
   if bookings[first].is_canceled { fail Refusal.canceled(first_id) }
   if bookings[second].is_canceled { fail Refusal.canceled(second_id) }
 
@@ -94,8 +101,15 @@ spec fn has_flight(bookings: [Booking], id: Str) -> Bool {
   bookings.any(booking => booking.flight.id == id)
 }
 
-spec fn explains_swap(slots: [Slot], bookings: [Booking], refusal: Refusal, ids: [Str]) -> Bool {
+spec fn explains_swap(
+  now: Minute,
+  slots: [Slot],
+  bookings: [Booking],
+  refusal: Refusal,
+  ids: [Str],
+) -> Bool {
   if refusal is :unknown_flight(id) { return ids.has(id) and not has_flight(bookings, id) }
+  if refusal is :landed(id) { return ids.has(id) and has_landed(now, slots, bookings, id) }
   any one in bookings {
     any at, other in bookings {
       ids.has(one.flight.id) and ids.has(other.flight.id) and match refusal {
@@ -115,9 +129,9 @@ spec fn explains_swap(slots: [Slot], bookings: [Booking], refusal: Refusal, ids:
 }
 
 // Whether `taker` may have the slot that `holder` has now, which may be none.
-spec fn may_take(taker: Booking, holder: Booking, slot: Slot?) -> Bool {
+spec fn may_take(taker: Booking, holder: Booking, slot: Slot?, now: Minute) -> Bool {
   taker.flight.airline == holder.flight.airline
     and not taker.flight.is_airborne
     and not taker.is_canceled
-    and if slot is some(held) { taker.flight.can_reach(held.time) }
+    and if slot is some(held) { held.time >= now and taker.flight.can_reach(held.time) }
 }
