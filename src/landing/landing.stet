@@ -15,6 +15,7 @@ pub type Plan = plans.Plan
 pub type Booking = plans.Booking
 pub type Move = plans.Move
 pub type Revision = plans.Revision
+pub type Update = plans.Update
 pub type Change = plans.Change
 pub type Refusal = plans.Refusal
 pub type Share = shares.Share

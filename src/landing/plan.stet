@@ -1,5 +1,5 @@
 // A landing plan: which flight has which slot.
-part rationing, turns, swaps, gaps, chains, day, revision, shortage
+part rationing, turns, swaps, gaps, chains, day, revision, news, shortage
 
 import ./capacity { Capacity, Minute, Rates, Slot, is_no_later }
 import ./flight { Flight }
@@ -94,6 +94,7 @@ pub type Refusal =
   | different_airlines(Text, Text)
   | cannot_reach(flight: Text, holder: Text)
   | landed(Text)
+  | updated_twice(Text)
   | before_last_revision
 
 Refusal is Shown {
@@ -107,6 +108,7 @@ Refusal is Shown {
       :different_airlines(one, other) => "flights {one} and {other} belong to different airlines"
       :cannot_reach(id, holder) => "flight {id} can't reach the slot of flight {holder}"
       :landed(id) => "flight {id} has already landed"
+      :updated_twice(id) => "flight {id} is updated twice"
       :before_last_revision => "its time is before the previous revision's"
     }
   }

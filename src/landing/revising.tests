@@ -1,7 +1,7 @@
 // Revisions, through the library's public calls. Minute 0 is the 08:00 of the ticket's cases.
-import ./capacity { Capacity }
+import ./capacity { Capacity, Minute }
 import ./flight { Flight }
-import ./plan { Plan, Revision }
+import ./plan { Plan, Revision, Update }
 import ./samples { airborne, describe, due }
 import ./shares
 
@@ -91,4 +91,87 @@ test "a plan can be revised with no flights, or long after they've all landed" {
   slots = copy plan.slots
   expect revise(edit plan, Revision { at: 1_000_000, per_hour: [0] }).is_empty()
   expect plan.slots == slots
+}
+
+fn update(id: Str, earliest: Minute) -> Update { Update { id, earliest } }
+
+test "a flight that takes off goes first, but no sooner than the slot that it held" {
+  var plan = six_flights()
+  expect revise(edit plan, Revision { at: 30, per_hour: [1], takeoffs: ["B3"] })
+    == ["B3 100>120", "A3 80>180"]
+  expect saved(plan) == [-100, -20]
+
+  // Taking off again doesn't make 120 its earliest time.
+  expect revise(edit plan, Revision { at: 30, per_hour: [6], takeoffs: ["B3", "B3"] })
+    == ["A3 180>70", "B3 120>100"]
+}
+
+test "an update follows a takeoff, and can't put an airborne flight in the past" {
+  var plan = six_flights()
+  expect revise(edit plan, Revision { at: 70, takeoffs: ["B3"], updates: [update("B3", 0)] })
+    == ["B3 100>80", "A3 80>100"]
+}
+
+test "a late flight's place goes to its airline's next flight" {
+  var plan = six_flights()
+  expect revise(edit plan, Revision { at: 30, updates: [update("A2", 90)] })
+    == ["A3 80>40", "B3 100>80", "A2 40>100"]
+}
+
+test "an update is ignored for a flight that's canceled, in the same revision or before" {
+  var plan = six_flights(), unreported = six_flights()
+  updates = [update("A2", 240)]
+  expect revise(edit plan, Revision { at: 30, updates, cancellations: ["A2"] })
+    == ["A3 80>40", "B3 100>80", "A3 80>40 for A2", "B3 100>80 for A2"]
+  expect empty_slots(plan) == [100]
+  _ = unreported.revise(Revision { at: 30, cancellations: ["A2"] })
+  expect plan == unreported
+
+  expect revise(edit plan, Revision { at: each(30, 101), updates }).is_empty()
+  expect plan.bookings == unreported.bookings and plan.slots == unreported.slots
+}
+
+test "a flight that was already late keeps that time when a revision cancels it" {
+  var plan = three_an_hour([due("A1", 0, earliest: 240), due("B1", 0)])
+  expect revise(edit plan, Revision { at: 0, cancellations: ["A1"] }).is_empty()
+  expect empty_slots(plan) == [240]
+}
+
+test "airlines keep the places that they won" {
+  day = six_flights()
+  flights = day.bookings.map(booking => booking.flight)
+  var plan = Plan.for_day(day.capacity, flights, [("B1", "B3")], ["A1"]).0
+  expect plan.bookings.map(booking => booking.flight.id) == ["A2", "B3", "A3", "B2", "B1", "A1"]
+  expect revise(edit plan, Revision { at: 10 }).is_empty()
+  expect revise(edit plan, Revision { at: 20, takeoffs: ["B1"] }).is_empty()
+  expect revise(edit plan, Revision { at: 20, per_hour: [2] }) == ["B1 80>90"]
+  expect empty_slots(plan) == [120]
+}
+
+test "a flight that's ready sooner can't have a slot that has passed" {
+  var plan = three_an_hour([due("A1", 0), due("B1", 0)])
+  expect revise(edit plan, Revision { at: 0, updates: [update("A1", 120)] })
+    == ["B1 20>0", "A1 0>120"]
+  expect revise(edit plan, Revision { at: 50, updates: [update("A1", 0)] }) == ["A1 120>60"]
+}
+
+test "bad news is refused, and changes nothing" {
+  var plan = six_flights()
+  plan.cancel("B3")
+  before = copy plan
+  good = Revision { at: 30, per_hour: [6], takeoffs: ["B2"], updates: [update("A3", 0)] }
+  expect plan.revise(Revision { ..good, updates: [update("C1", 0)] }) fails :unknown_flight("C1")
+  expect plan.revise(Revision { ..good, takeoffs: ["C1"] }) fails :unknown_flight("C1")
+  expect plan.revise(Revision { ..good, swaps: [("A2", "C1")] }) fails :unknown_flight("C1")
+  expect plan.revise(Revision { ..good, cancellations: ["C1"] }) fails :unknown_flight("C1")
+  expect plan.revise(Revision { ..good, updates: [update("A1", 0)] }) fails :landed("A1")
+  expect plan.revise(Revision { ..good, takeoffs: ["A1"] }) fails :landed("A1")
+  expect plan.revise(Revision { ..good, swaps: [("A2", "A1")] }) fails :landed("A1")
+  expect plan.revise(Revision { ..good, takeoffs: ["B3"] }) fails :canceled("B3")
+  expect plan.revise(Revision { ..good, cancellations: ["B2"] }) fails :airborne("B2")
+
+  twice = each("A2", "B3")
+  updates = [update(twice, 0), update(twice, 0)]
+  expect plan.revise(Revision { ..good, updates }) fails :updated_twice(id) and id == twice
+  expect plan == before
 }

@@ -5,9 +5,14 @@ part of plan
 pub data Revision {
   at: Minute,
   per_hour: Rates? = none,  // From the first of the capacity's hours that starts at or after `at`.
+  updates: List<Update> = [],
+  takeoffs: List<Text> = [],
   swaps: List<(Text, Text)> = [],
   cancellations: List<Text> = [],
 }
+
+// A flight's new earliest time, which may be sooner or later.
+pub data Update { id: Text, earliest: Minute }
 
 // A flight's time before a whole revision, and after it.
 pub data Change { flight: Flight, from: Minute, to: Minute }
@@ -23,7 +28,10 @@ pub fn Plan.revise(edit self, revision: Revision) -> (List<Change>, List<Move>) 
     @capacity
   }
 
-  var draft = ration_again(capacity, revision.at, @slots, @bookings)
+  var bookings = copy @bookings
+  take_off(revision.at, @slots, edit bookings, revision.takeoffs)
+  apply_updates(revision.at, @slots, edit bookings, revision.updates, revision.cancellations)
+  var draft = ration_again(capacity, revision.at, @slots, bookings)
   moves = draft.swap_cancel_and_refill(revision.swaps, revision.cancellations)
   revised = draft.finish()
   changes = changes_between(self, revised)
