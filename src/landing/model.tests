@@ -3,13 +3,13 @@
 import random
 import ./capacity { Capacity }
 import ./flight { Flight }
-import ./plan { Plan }
-import ./samples { Day, describe }
+import ./plan { Plan, Revision, Update }
+import ./samples { Day, Rate, describe }
 
 data Cell { time: Int, flight: Flight? = none, released_by: Flight? = none }
 
-// More than a generated day can fill.
-const hours = 12
+// More than a generated day can fill, however it's revised.
+const hours = 16
 
 // The time of a cell that isn't a slot, where a flight can wait in the hope of a cancellation.
 const after_closing = 9999
@@ -41,10 +41,17 @@ fn in_schedule_order(flights: [Flight], is_airborne: Bool) -> List<Flight> {
   ordered
 }
 
-// The flights that find no slot follow the last, in cells of their own.
 fn rationed(capacity: Capacity, flights: [Flight]) -> List<Cell> {
-  var cells = empty_cells(capacity)
-  var in_air = in_schedule_order(flights, true), on_ground = in_schedule_order(flights, false)
+  served(
+    empty_cells(capacity),
+    in_schedule_order(flights, true) + in_schedule_order(flights, false),
+  )
+}
+
+// The flights that find no slot follow the last, in cells of their own.
+fn served(take cells: List<Cell>, in_order: [Flight]) -> List<Cell> {
+  var in_air = in_order.filter(flight => flight.is_airborne)
+  var on_ground = in_order.filter(flight => not flight.is_airborne)
   var turns = on_ground.map(flight => flight.airline)
   for edit cell in cells {
     if in_air.find_where(flight => reaches(flight, cell)) is some(at) {
@@ -264,5 +271,187 @@ test "a whole day matches the model, when the airport closes after two hours" (
       expect moves.map(describe) == expected
       expect_same(plan, cells)
     }
+  }
+}
+
+// A day under way. The cells that have passed are set aside, where no step can reach them.
+data Airport { start: Int, rates: List<u32>, past: List<Cell> = [], cells: List<Cell> }
+
+// Takes a revision's first four steps.
+fn Airport.ration_again(edit self, revision: Revision) {
+  @past.append(@cells.filter(cell => cell.time < revision.at))
+  @cells.retain(cell => cell.time >= revision.at)
+  if revision.per_hour is some(rates) {
+    var kept = List<u32>()
+    while @start + kept.size * 60 < revision.at {
+      kept.push(@rates[min(kept.size, @rates.size - 1)])
+    }
+
+    @rates = kept + rates
+  }
+
+  for edit cell in @cells {
+    edit flight = cell.flight else continue
+    if revision.takeoffs.has(flight.id) and not flight.is_airborne {
+      flight = Flight { ..flight, is_airborne: true, earliest: cell.time }
+    }
+
+    for update in revision.updates {
+      if update.id == flight.id and not revision.cancellations.has(flight.id) {
+        flight.earliest = update.earliest
+      }
+    }
+  }
+
+  canceled = @cells.filter_map(cell => cell.released_by)
+  open = empty_cells(Capacity { start: @start, per_hour: @rates })
+    .filter(cell => cell.time >= revision.at)
+  @cells = served(open, @cells.filter_map(cell => cell.flight else cell.released_by))
+  for flight in canceled { @release(flight.id) }
+}
+
+fn Airport.release(edit self, id: Str) {
+  if locate(@cells, id) is some((at, flight)) {
+    @cells[at] = Cell { time: @cells[at].time, released_by: flight }
+  }
+}
+
+fn Airport.refill(edit self) -> List<Text> {
+  var moves = List<Text>()
+  while fill_one_cell(edit @cells) is some(move) {
+    moves.push(move.replace("{after_closing}", "none"))
+  }
+
+  moves
+}
+
+// Draws news of the flights that haven't landed.
+fn Airport.draw_revision(self, at: Int, edit rng: random.Rng) -> Revision {
+  var revision = Revision { at }
+  if rng.below(2) == 0 {
+    revision.per_hour =
+      List.filled_by(1 + rng.below(2), _ => Rate.all[rng.below(Rate.all.size)].per_hour)
+  }
+
+  for cell in @cells.filter(cell => cell.time >= at) {
+    flight = (cell.flight else cell.released_by) else continue
+    if rng.below(5) == 0 {
+      revision.updates.push(Update { id: flight.id, earliest: rng.below(240) })
+    }
+
+    if cell.flight is none { continue }
+    if rng.below(6) == 0 {
+      revision.takeoffs.push(flight.id)
+    } else if rng.below(8) == 0 and not flight.is_airborne {
+      revision.cancellations.push(flight.id)
+    }
+  }
+
+  revision
+}
+
+// Revises both, with those of `swaps` that the model allows, unless that strands a flight.
+fn revise_both(
+  edit plan: Plan,
+  edit airport: Airport,
+  take revision: Revision,
+  swaps: [(Text, Text)],
+) {
+  var next = copy airport
+  next.ration_again(revision)
+  for (one, other) in swaps {
+    if swap_cells(edit next.cells, one, other) { revision.swaps.push((one, other)) }
+  }
+
+  for id in revision.cancellations { next.release(id) }
+  expected_moves = next.refill()
+  waiting = next.cells.filter(cell => cell.time == after_closing).filter_map(cell => cell.flight)
+  if waiting.first() is some(stranded) {
+    expect plan.revise(revision) fails :no_slot(id) and id == stranded.id
+    return
+  }
+
+  var expected_changes = List<Text>()
+  for cell in next.cells {
+    flight = cell.flight else continue
+    (at, _) = locate(airport.cells, flight.id) else panic("it was there before")
+    was = airport.cells[at].time
+    if was != cell.time { expected_changes.push("{flight.id} {was}>{cell.time}") }
+  }
+
+  (changes, moves) = plan.revise(revision)
+  expect changes.map(change => "{change.flight.id} {change.from}>{change.to}") == expected_changes
+  expect moves.map(describe) == expected_moves
+  airport = next
+}
+
+test "revisions match the model, with other calls between them" (day: Day, seed: u32) {
+  capacity = day.capacity()
+  flights = day.schedule()
+  var airport = Airport {
+    start: day.start,
+    rates: capacity.per_hour,
+    cells: rationed(capacity, flights),
+  }
+
+  if flights.is_empty() or strands_a_flight(airport.cells) { return }
+
+  var plan = Plan.ration(capacity, flights), rng = random.new(seed), at = 0
+  for _ in 0..6 {
+    at += rng.below(40)
+    pairs = List.filled_by(
+      6,
+      _ => (copy flights[rng.below(flights.size)].id, copy flights[rng.below(flights.size)].id),
+    )
+    revision = airport.draw_revision(at, edit rng)
+    revise_both(edit plan, edit airport, revision, pairs[1..])
+    expect_same(plan, airport.past + airport.cells)
+
+    (one, other) = pairs[0]
+    if swap_cells(edit airport.cells, one, other) {
+      plan.swap(one, other)
+    } else {
+      expect plan.swap(one, other) fails _
+    }
+
+    if locate(airport.past, one) is not none {
+      expect plan.cancel(one) fails :landed(_)
+    } else if locate(airport.cells, one) is some((_, flight)) and not flight.is_airborne {
+      plan.cancel(one)
+      airport.release(one)
+    }
+
+    if rng.below(2) == 0 { expect plan.fill_gaps().map(describe) == airport.refill() }
+    expect_same(plan, airport.past + airport.cells)
+    expect plan.bookings.map(booking => booking.flight)
+      == (airport.past + airport.cells).filter_map(cell => cell.flight else cell.released_by)
+  }
+}
+
+test "once the gaps are filled, takeoffs alone change no time" (day: Day, picks: u32, seed: u32) {
+  var plan = Plan.for_day(
+    day.capacity(),
+    day.schedule(),
+    [],
+    day.cancellations(picks),
+  ).0 catch :no_slot(_) {
+    return
+  }
+
+  var rng = random.new(seed)
+  for _ in 0..4 {
+    at = plan.now + rng.below(40)
+    to_come = day.schedule()
+      .map(flight => copy flight.id)
+      .filter(id => plan.arrival(id) is some(time) and time >= at)
+    for id in to_come {
+      plan.swap(id, to_come[rng.below(to_come.size)]) catch _ {}
+    }
+
+    before = copy plan
+    (changes, moves) =
+      plan.revise(Revision { at, takeoffs: to_come.filter(_ => rng.below(4) == 0) })
+    expect changes.is_empty() and moves.is_empty()
+    expect day.schedule().all(flight => plan.arrival(flight.id) == before.arrival(flight.id))
   }
 }
