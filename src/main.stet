@@ -2,8 +2,8 @@
 import cli
 import io
 import system
-import ./landing/plan { Plan }
-import ./report
+import ./landing/plan { Plan, Refusal }
+import ./report { Outcome }
 import ./request { Request }
 
 // Rations an airport's landing slots by schedule, and refills those of canceled flights.
@@ -13,11 +13,27 @@ data Options {
 
 Options is cli.Cli { file as "FILE" }
 
+// `number` counts from 1.
+data RefusedRevision { number: Int, refusal: Refusal }
+
+RefusedRevision is Shown {
+  fn text(self) -> Text { "revision {@number}: {@refusal}" }
+}
+
 fn plan_and_report(source: [u8]) -> Text {
   request = Request.parse(source)
-  (plan, moves) =
+  var (plan, moves) =
     Plan.for_day(request.capacity, request.flights, request.swaps, request.cancellations)
-  report.render(plan, moves)
+  var outcomes = List<Outcome>()
+  for index, revision in request.revisions {
+    (changes, refill) = plan.revise(revision) catch refusal {
+      fail RefusedRevision { number: index + 1, refusal }
+    }
+
+    outcomes.push(Outcome { at: revision.at, changes, moves: refill })
+  }
+
+  report.render(plan, moves, outcomes)
 }
 
 fn read_input(file: cli.File?) -> List<u8> {

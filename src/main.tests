@@ -3,6 +3,8 @@ import server/scenarios { CommandResult, run_command }
 
 const fog: Str = embed "../examples/fog.json"
 const fog_report: Str = embed "../examples/fog.txt"
+const revised: Str = embed "../examples/revised.json"
+const revised_report: Str = embed "../examples/revised.txt"
 
 fn with_tool(scene: fn()) {
   scenarios.run(main, autostart: false, files: [("fog.json", fog)], scene)
@@ -186,8 +188,63 @@ test "a line break in an id can't add a row to the report" {
     == "23:30  A1\u{fffd}23:40 B1  A        23:30      23:30         0"
 }
 
+test "each revision adds its changes and moves to the report" with scenarios {
+  with_tool(() => {
+    expect run_command("", input: revised) == CommandResult { stdout: revised_report }
+  })
+}
+
+test "a refused revision refuses the whole request, and is named" with scenarios {
+  with_tool(() => {
+    for (replacing, replacement, message) in [
+      ("08:45", "08:29", "revision 2: its time is before the previous revision's"),
+      ("[6, 12]", "[2, 0]", "revision 1: the capacity runs out before flight B3 can land"),
+      (`["B2"]`, `["B1"]`, "revision 1: flight B1 has already landed"),
+      (`["B3"]`, `["B9"]`, "revision 1: there's no flight B9"),
+      (`08:45"`, `08:45", "takeoffs": ["B2"]`, "revision 2: flight B2 is canceled"),
+      (
+        `09:30"}`,
+        `09:30"}, {"id": "A2", "earliest": "2027-01-07 09:00"}`,
+        "revision 1: flight A2 is updated twice",
+      ),
+      ("[6, 12]", "[]", `"revisions[0].per_hour": needs a rate for at least one hour`),
+      (`"at": "2027-01-07 08:45"`, "", `"revisions[1].at": is needed`),
+    ] {
+      expect run_command("", input: revised.replace(replacing, replacement))
+        == CommandResult { exit_code: 1, stderr: "slots: {message}\n" }
+    }
+  })
+}
+
+test "a flight is marked as landed once its slot has passed, and no longer as airborne" {
+  request = late_night(
+    ["A1", "A2", "A3", "A4"],
+    `"revisions": [{"at": "2027-01-07 23:30", "takeoffs": ["A3", "A4"]}, {"at": "2027-01-08 00:00"}]`,
+  )
+  expect plan_and_report(request).starts_with("""
+    Arrivals on 2027-01-07
+    Slot     Flight  Airline  Scheduled  Rationed  Delay
+    23:30    A1      A        23:30      23:30         0  landed
+    23:40    A2      A        23:30      23:40        10  landed
+    23:50    A3      A        23:30      23:50        20  landed
+    00:00+1  A4      A        23:30      00:00+1      30  airborne
+
+    Moves: none
+
+    Changes at 23:30: none
+
+    Moves at 23:30: none
+
+    Changes at 00:00+1: none
+
+    Moves at 00:00+1: none
+
+    Delay by airline
+    """)
+}
+
 test "a damaged request is planned or refused, and never panics" (position: u16, new_byte: u8?) {
-  var source = copy fog.bytes
+  var source = copy each(fog, revised).bytes
   at = Int(position) % source.size
   if new_byte is some(byte) { source[at] = byte } else { source.truncate(at) }
   output = plan_and_report(source) catch _ { return }

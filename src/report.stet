@@ -2,11 +2,23 @@
 import unicode
 import ./calendar
 import ./landing/capacity { Minute }
-import ./landing/plan { Move, Plan }
+import ./landing/plan { Change, Move, Plan }
 import ./landing/shares
 
-pub fn render(plan: Plan, moves: [Move]) -> Text {
-  [arrivals_section(plan), moves_section(plan, moves), shares_section(plan)].join("\n")
+// What one revision did.
+pub data Outcome { at: Minute, changes: List<Change>, moves: List<Move> }
+
+// `plan` is the final one, and `moves` are those that were made when the day was first planned.
+pub fn render(plan: Plan, moves: [Move], outcomes: [Outcome]) -> Text {
+  var sections: List<Text> = [arrivals_section(plan), moves_section("Moves", plan, moves)]
+  for outcome in outcomes {
+    time = clock(plan, outcome.at)
+    sections.push(changes_section("Changes at {time}", plan, outcome.changes))
+    sections.push(moves_section("Moves at {time}", plan, outcome.moves))
+  }
+
+  sections.push(shares_section(plan))
+  sections.join("\n")
 }
 
 fn arrivals_section(plan: Plan) -> Text {
@@ -36,7 +48,7 @@ fn arrivals_section(plan: Plan) -> Text {
       clock(plan, booking.rationed),
       "{flight.delay(time)}",
     ]
-    if flight.is_airborne { row.push("airborne") }
+    if time < plan.now { row.push("landed") } else if flight.is_airborne { row.push("airborne") }
     rows.push(row)
   }
 
@@ -44,8 +56,18 @@ fn arrivals_section(plan: Plan) -> Text {
   section(title, rows, [:left, :left, :left, :left, :left, :right])
 }
 
+fn changes_section(title: Str, plan: Plan, changes: [Change]) -> Text {
+  var rows: List<List<Text>> = [["Flight", "Airline", "From", "To"]]
+  for change in changes {
+    flight = change.flight
+    rows.push([flight.id, flight.airline, clock(plan, change.from), clock(plan, change.to)])
+  }
+
+  section(title, rows, [])
+}
+
 // No flight is in two chains, so each chain can be shown whole, though they're made side by side.
-fn moves_section(plan: Plan, moves: [Move]) -> Text {
+fn moves_section(title: Str, plan: Plan, moves: [Move]) -> Text {
   var rows: List<List<Text>> = [["Canceled", "Flight", "From", "To", "Why"]]
   for canceled_id, chain in moves.group_by(move => move.canceled.id) {
     for link, move in chain {
@@ -59,7 +81,7 @@ fn moves_section(plan: Plan, moves: [Move]) -> Text {
     }
   }
 
-  section("Moves", rows, [])
+  section(title, rows, [])
 }
 
 fn reason(move: Move) -> Text {

@@ -3,12 +3,14 @@ import json { Json }
 import ./calendar { DateTime }
 import ./landing/capacity { Capacity, Rates }
 import ./landing/flight { Flight }
+import ./landing/plan { Revision, Update }
 
 pub data Request {
   capacity: Capacity,
   flights: List<Flight>,
   swaps: List<(Text, Text)>,
   cancellations: List<Text>,
+  revisions: List<Revision>,
 }
 
 data RequestJson is Json {
@@ -16,6 +18,7 @@ data RequestJson is Json {
   flights: List<FlightJson>,
   swaps: List<(Text, Text)> = [],
   cancellations: List<Text> = [],
+  revisions: List<RevisionJson> = [],
 }
 
 data CapacityJson is Json { start: DateTime, per_hour: Rates }
@@ -28,6 +31,17 @@ data FlightJson is Json {
   airborne: Bool = false,
 }
 
+data RevisionJson is Json {
+  at: DateTime,
+  per_hour: Rates?,
+  updates: List<UpdateJson> = [],
+  takeoffs: List<Text> = [],
+  swaps: List<(Text, Text)> = [],
+  cancellations: List<Text> = [],
+}
+
+data UpdateJson is Json { id: Text, earliest: DateTime }
+
 type Name = Text where not it.is_blank(), "can't be blank"
 
 // An unknown field is refused, since a misspelled "earliest" would otherwise go unnoticed, and give
@@ -39,6 +53,7 @@ pub fn Request.parse(source: [u8]) -> Request {
     flights: given.flights.map(flight => flight.to_flight()),
     swaps: given.swaps,
     cancellations: given.cancellations,
+    revisions: given.revisions.map(revision => revision.to_revision()),
   }
 }
 
@@ -49,5 +64,16 @@ fn FlightJson.to_flight(self) -> Flight {
     scheduled: @scheduled.minute,
     earliest: (@earliest else @scheduled).minute,
     is_airborne: @airborne,
+  }
+}
+
+fn RevisionJson.to_revision(self) -> Revision {
+  Revision {
+    at: @at.minute,
+    per_hour: @per_hour,
+    updates: @updates.map(update => Update { id: update.id, earliest: update.earliest.minute }),
+    takeoffs: @takeoffs,
+    swaps: @swaps,
+    cancellations: @cancellations,
   }
 }

@@ -8,7 +8,13 @@ const sample = """
        "earliest": "0000-01-01 01:30", "airborne": true}
     ],
     "swaps": [["A1", "A2"]],
-    "cancellations": ["A3"]
+    "cancellations": ["A3"],
+    "revisions": [
+      \{"at": "0000-01-01 01:20", "per_hour": [3], "takeoffs": ["A4"],
+       "updates": [\{"id": "A5", "earliest": "0000-01-01 02:00"}],
+       "swaps": [["A6", "A7"]], "cancellations": ["A8"]},
+      \{"at": "0000-01-01 01:40"}
+    ]
   }
   """
 
@@ -26,6 +32,17 @@ test "every field is read, and a flight is on time and on the ground unless it s
     ],
     swaps: [("A1", "A2")],
     cancellations: ["A3"],
+    revisions: [
+      Revision {
+        at: 80,
+        per_hour: [3],
+        updates: [Update { id: "A5", earliest: 120 }],
+        takeoffs: ["A4"],
+        swaps: [("A6", "A7")],
+        cancellations: ["A8"],
+      },
+      Revision { at: 100 },
+    ],
   }
 }
 
@@ -40,4 +57,6 @@ test "a mistake is refused, and located" {
   expect error_after("[6, 12]", "[6, -1]") == `"capacity.per_hour[1]": must be 0 to 4294967295`
   expect error_after(`"B",`, `" ",`) == `"flights[1].airline": can't be blank`
   expect error_after(`"A1", "A2"`, `"A1"`) == `"swaps[0]": has the wrong number of items`
+  expect error_after("takeoffs", "takeofs")
+    == `"revisions[0]": line 11: takeofs isn't allowed here. Did you mean takeoffs?`
 }
