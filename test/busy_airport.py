@@ -27,8 +27,8 @@ def minute_of(cell):
     return int(cell[5:] or 0) * 1440 + int(cell[:2]) * 60 + int(cell[3:5])
 
 
-def run(cancellations):
-    """Returns each flight's arrival, and the rows of the moves and of the shares."""
+def run(cancellations, revisions=()):
+    """Returns each flight's arrival, and then the rows of each of the report's other sections."""
     request = {
         "capacity": {"start": stamp(0), "per_hour": RATES},
         "flights": [
@@ -36,17 +36,19 @@ def run(cancellations):
             for f in flights.values()
         ],
         "cancellations": cancellations,
+        "revisions": revisions,
     }
     began = time.monotonic()
     done = subprocess.run(
         [os.environ["PROGRAM"]], input=json.dumps(request), stdout=subprocess.PIPE, text=True, check=True
     )
-    print(f"{FLIGHTS} flights, {len(cancellations)} canceled: {time.monotonic() - began:.2f} s")
-    slots, moves, shares = (
+    took = time.monotonic() - began
+    print(f"{FLIGHTS} flights, {len(cancellations)} canceled, {len(revisions)} revisions: {took:.2f} s")
+    slots, *others = (
         [line.split() for line in section.splitlines()[2:]] for section in done.stdout.split("\n\n")
     )
     assert len(slots) == FLIGHTS
-    return {row[1]: minute_of(row[0]) for row in slots if row[1] != "-"}, moves, shares
+    return {row[1]: minute_of(row[0]) for row in slots if row[1] != "-"}, *others
 
 
 rng = random.Random(1)
@@ -134,3 +136,49 @@ def share_row(airline):
 
 total_delay = delay_of(after)
 assert shares == [share_row(airline) for airline in sorted(by_airline)]
+
+# Takeoffs alone change no time, however often the plan is revised.
+step = FLIGHTS // 24
+takeoffs = [
+    {"at": stamp(at), "takeoffs": [name for name in after if 0 <= after[name] - at < step and rng.random() < 0.5]}
+    for at in range(0, 24 * step, step)
+]
+unchanged, _, *sections, _ = run(canceled, takeoffs)
+assert unchanged == after and sections == [[]] * 48
+
+# With every kind of news, the past stays as it was, the plan stays safe, and the changes are complete.
+latest = {name: dict(flight) for name, flight in flights.items()}  # `run` still sends the day as it began.
+revisions, rates = [], RATES
+for at, per_hour in (FLIGHTS // 10 + 7, [20, 0, 50]), (FLIGHTS // 4, [130]), (FLIGHTS // 2 + 1, [0, 61]):
+    before = after
+    revision = {"at": stamp(at), "per_hour": per_hour, "takeoffs": [], "updates": [], "cancellations": []}
+    for name, minute in before.items():
+        if minute < at:
+            continue
+        flight = latest[name]
+        if not flight["airborne"] and rng.random() < 0.05:
+            revision["takeoffs"].append(name)
+            flight.update(airborne=True, earliest=minute)
+        if rng.random() < 0.2:
+            flight["earliest"] = flight["scheduled"] + rng.randrange(600)
+            revision["updates"].append({"id": name, "earliest": stamp(flight["earliest"])})
+        if not flight["airborne"] and rng.random() < 0.05:
+            revision["cancellations"].append(name)
+    revisions.append(revision)
+    rates = [rates[min(hour, len(rates) - 1)] for hour in range((at + 59) // 60)] + per_hour
+    after, *_, changes, _, _ = run(canceled, revisions)
+
+    assert after.keys() == before.keys() - set(revision["cancellations"]), "a flight was lost"
+    assert [row for row in after.items() if row[1] < at] == [row for row in before.items() if row[1] < at]
+    assert [(row[0], minute_of(row[2]), minute_of(row[3])) for row in changes] == [
+        (name, before[name], minute) for name, minute in after.items() if minute != before[name]
+    ]
+    for hour, landings in Counter(minute // 60 for minute in after.values()).items():
+        assert landings <= rates[min(hour, len(rates) - 1)], f"hour {hour} is overfull"
+    last_on_ground = -1
+    for name, minute in after.items():
+        assert latest[name]["earliest"] <= minute, name
+        if latest[name]["airborne"]:
+            assert last_on_ground < max(at, latest[name]["earliest"]), name
+        else:
+            last_on_ground = minute

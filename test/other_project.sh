@@ -11,7 +11,7 @@ cd tower
 stet add "$library" fog/landing
 
 cat > src/main.stet <<'END'
-import fog/landing { Capacity, Flight, Move, Plan, Share }
+import fog/landing { Capacity, Change, Flight, Move, Plan, Revision, Share, Update }
 
 fn main() {
   flights = ["A1", "B1", "A2", "A3"]
@@ -26,9 +26,13 @@ fn main() {
   Console.print("{moves[0].flight.id} {plan.arrival("A2") else 0} {shares[0].percent}")
   (whole_day, _) = Plan.for_day(capacity, flights, [("A2", "A3")], ["A1"])
   Console.print("{whole_day.bookings == plan.bookings}")
+  revision = Revision { at: 5, per_hour: [2], updates: [Update { id: "A2", earliest: 61 }] }
+  changes: List<Change> = plan.revise(revision).0
+  Console.print("{plan.now} {changes[0].flight.id} {changes[0].from} {changes[0].to}")
 }
 END
 
 [ "$(stet run src/main.stet)" = "no C1
 A3 20 66.7
-true" ]
+true
+5 A2 20 90" ]
