@@ -29,6 +29,19 @@ pub fn Capacity.rate(self, hour: Size) -> u32 {
 
 // Replaces all the rates from the first hour that starts at or after `time`.
 pub fn Capacity.with_rates_from(self, time: Minute, rates: Rates) -> Capacity {
+  claim result.start == @start
+  claim every hour: Size {
+    if @start + hour * 60 < time {
+      result.rate(hour) == @rate(hour)
+    } else {
+      result.rate(hour) == rates[min((@start + hour * 60 - max(time, @start)) / 60, rates.size - 1)]
+    }
+  }
+
+  claim every slot: Slot {
+    if slot.time < time { result.offers(slot) == @offers(slot) }
+  }
+
   hours_begun = max(time - @start, 0).ceil_div(60)
   per_hour = List.filled_by(hours_begun + rates.size, hour => if hour < hours_begun {
     @rate(hour)

@@ -17,7 +17,7 @@ pub fn Plan.for_day(
 
   // The capacity only runs out if there's no way at all to land the flights that aren't canceled.
   claim every way: List<Slot> {
-    if lands_everyone(capacity, flying, way) { never fails :no_slot(_) }
+    if lands_everyone(capacity, 0, flying, way) { never fails :no_slot(_) }
   }
 
   // Without swaps, nothing else is refused but a repeated id or a bad cancellation.
@@ -52,7 +52,7 @@ pub fn Plan.for_day(
   (draft, moves) = draft_day(capacity, planned, swaps, cancellations)
   proof the_rest_are_flying(draft, planned, cancellations)
   proof the_rest_are_as_given(flights, planned, cancellations)
-  proof stranded_only_if_too_few(draft, flying)
+  proof stranded_only_if_too_few(draft, 0, flying)
   (draft.finish(), moves)
 }
 
@@ -82,7 +82,9 @@ fn draft_day(
   }
 
   var draft = first_draft(capacity, flights)
+  spec rationed = draft.bookings
   moves = draft.swap_cancel_and_refill(swaps, cancellations)
+  prove flights_of(after_canceling(rationed, cancellations)) == flights_of(rationed)
   (draft, moves)
 }
 
@@ -92,9 +94,53 @@ fn Draft.swap_cancel_and_refill(
   swaps: [(Text, Text)],
   cancellations: [Text],
 ) -> List<Move> {
-  for (first, second) in swaps { @swap(first, second) }
-  for id in cancellations { @cancel(id) }
+  claim terminates
+  claim never panics
+  claim never fails :no_slot(_)
+  claim never fails :before_last_revision
+  claim @capacity == old @capacity and @now == old @now and @slots == old @slots
+  claim if swaps.is_empty()
+      and are_on_ground(flights_of(old @bookings), cancellations)
+      and not cancellations.any(id => has_landed(@now, @slots, old @bookings, id)) {
+    succeeds
+  }
+
+  claim if succeeds {
+    is_permutation(@bookings, after_canceling(old @bookings, cancellations))
+      and has_no_usable_gap(@now, @slots, @bookings)
+      and keeps_past(@now, @slots, old @bookings, @bookings)
+      and keeps_past(@now, @slots, after_canceling(old @bookings, cancellations), @bookings)
+  }
+
+  claim if succeeds and swaps.is_empty() {
+    is_refill(@now, @slots, after_canceling(old @bookings, cancellations), @bookings, result)
+  }
+
+  for (first, second) in swaps {
+    invariant @capacity == old @capacity and @now == old @now and @slots == old @slots
+    invariant is_permutation(@bookings, old @bookings)
+    invariant keeps_past(@now, @slots, old @bookings, @bookings)
+    invariant if swaps.is_empty() { @bookings == old @bookings }
+
+    @swap(first, second)
+  }
+
+  spec swapped = @bookings
+  for done, id in cancellations {
+    invariant @capacity == old @capacity and @now == old @now and @slots == old @slots
+    invariant @bookings == after_canceling(swapped, cancellations[..done])
+    invariant keeps_past(@now, @slots, old @bookings, @bookings)
+
+    @cancel(id)
+  }
+
+  prove @bookings == after_canceling(swapped, cancellations)
+  prove is_permutation(@bookings, after_canceling(old @bookings, cancellations))
   @fill_gaps()
+}
+
+spec fn after_canceling(bookings: [Booking], ids: [Text]) -> [Booking] {
+  bookings.map(was => Booking { ..was, is_canceled: was.is_canceled or ids.has(was.flight.id) })
 }
 
 // Drops the earliest times of the canceled flights, so that reporting a delay doesn't cost an
@@ -135,9 +181,13 @@ spec fn cancels_just(bookings: [Booking], ids: [Text]) -> Bool {
 proof fn the_rest_are_flying(draft: Draft, flights: [Flight], canceled: [Text]) {
   require is_permutation(flights_of(draft.bookings), flights),
     cancels_just(draft.bookings, canceled)
-  claim is_permutation(draft.flying(), flights.filter(flight => not canceled.has(flight.id)))
+  claim is_permutation(
+    flying_of(draft.bookings),
+    flights.filter(flight => not canceled.has(flight.id)),
+  )
 
-  prove draft.flying() == flights_of(draft.bookings).filter(flight => not canceled.has(flight.id))
+  prove flying_of(draft.bookings)
+    == flights_of(draft.bookings).filter(flight => not canceled.has(flight.id))
 }
 
 proof fn the_rest_are_as_given(flights: [Flight], planned: [Flight], canceled: [Text]) {

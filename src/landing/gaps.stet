@@ -107,6 +107,7 @@ spec fn is_refill(
   is_permutation(after, before)
     and nobody_is_later
     and airborne_stay
+    and keeps_past(now, slots, before, after)
     and gaps_were_offered
     and links_were_offered
     // The moves are the whole story: each is by the rules when its turn comes, and together they
@@ -119,6 +120,8 @@ spec fn is_refill(
     // No flight moves twice, and each cancellation's moves form one unbroken chain.
     and moves.all_distinct(move => move.flight.id)
     and are_chained(slots, before, moves)
+    // If no flight can use a gap, nothing happens.
+    and (if has_no_usable_gap(now, slots, before) { after == before and moves.is_empty() })
     // No slot is left empty that a later flight could still reach.
     and has_no_usable_gap(now, slots, after)
 }
@@ -134,7 +137,9 @@ fn Draft.fill_gaps(edit self) -> List<Move> {
     // The slots before `gap` are settled, and a canceled flight stays put until its turn comes.
     invariant @capacity == old @capacity and @now == old @now and @slots == old @slots
     invariant every at, released in old @bookings {
-      if released.is_canceled {
+      if has_passed(@now, @slots, at) {
+        @bookings[at] == released
+      } else if released.is_canceled {
         if at < gap {
           was_offered(@slots, @bookings, at, released.flight.airline)
         } else {
@@ -150,6 +155,23 @@ fn Draft.fill_gaps(edit self) -> List<Move> {
           and was_offered(@slots, @bookings, at, move.canceled.airline)
       }
     }
+
+    invariant if has_no_usable_gap(@now, @slots, old @bookings) {
+      @bookings == old @bookings and moves.is_empty()
+    }
+
+    invariant is_permutation(@bookings, old @bookings)
+    invariant every at, was in old @bookings {
+      if was.flight.is_airborne { @bookings[at] == was }
+    }
+
+    invariant every at, booking in @bookings {
+      every was, same in old @bookings {
+        if booking.flight.id == same.flight.id and not same.is_canceled { at <= was }
+      }
+    }
+
+    invariant has_no_usable_gap(@now, @slots[..gap], @bookings)
 
     // The moves so far lead here, and no flight from `gap` on has moved unless it's canceled.
     invariant replay(@slots, old @bookings, moves) is some(replayed) and replayed == @bookings
@@ -174,22 +196,32 @@ fn Draft.fill_gaps(edit self) -> List<Move> {
 
     if not @bookings[gap].is_canceled or @slots[gap].time < @now { continue }
     mover = choose_mover(@bookings, gap, @slots[gap]) else continue
-    moves.push(Move {
+    move = Move {
       flight: @bookings[mover].flight,
       from: @slots.get(mover),
       to: @slots[gap],
       canceled: @bookings[gap].flight,
-    })
+    }
 
+    proof one_more_move(@slots, old @bookings, @bookings, moves, move, gap, mover)
+    moves.push(move)
     @bookings.swap(gap, mover)
   }
 
+  prove keeps_past(@now, @slots, old @bookings, @bookings)
+  prove has_no_usable_gap(@now, @slots, @bookings)
   moves
 }
 
 // Finds who gets a released slot: the next flight of the airline that released it, or failing that
 // the next flight of any airline, among those that can reach it.
 fn choose_mover(bookings: [Booking], gap: Size, slot: Slot) -> Int? {
+  claim if result is some(mover) {
+    is_next_in_line(bookings, mover, gap, slot)
+  } else {
+    every later in gap + 1..bookings.size { not can_use(bookings[later], slot) }
+  }
+
   airline = bookings[gap].flight.airline
   behind = bookings[gap + 1..]
   own = behind.find_where(

@@ -1,34 +1,100 @@
 // Records a revision's news of its flights, before they're rationed again.
 part of plan
 
-// Makes each flight airborne, with the time of its slot as its earliest, unless it already is.
-fn take_off(now: Minute, slots: [Slot], edit bookings: List<Booking>, ids: [Text]) {
-  for id in ids {
-    at = find_unlanded(now, slots, bookings, id)
-    if bookings[at].is_canceled { fail Refusal.canceled(id) }
-    edit flight = bookings[at].flight
-    if not flight.is_airborne {
-      flight.is_airborne = true
-      flight.earliest = slots[at].time
+// The bookings in their present order, after the revision's takeoffs and then its updates.
+fn Plan.bookings_after(self, revision: Revision) -> List<Booking> {
+  claim terminates
+  claim never panics
+  claim succeeds
+    == (revision.takeoffs.all(id => @may_take_off(revision.at, id))
+      and revision.updates.all(update => @may_update(revision.at, update.id))
+      and revision.updates.all_distinct(update => update.id))
+  claim succeeds or (fails refusal and @explains_news(revision, refusal))
+  claim if succeeds {
+    @reflects(revision, revision.takeoffs, revision.updates, result)
+  }
+
+  var bookings = copy @bookings
+  for done, id in revision.takeoffs {
+    invariant revision.takeoffs[..done].all(earlier => @may_take_off(revision.at, earlier))
+    invariant @reflects(revision, revision.takeoffs[..done], [], bookings)
+
+    at = find_unlanded(revision.at, @slots, @bookings, id)
+    if @bookings[at].is_canceled { fail Refusal.canceled(id) }
+    if not @bookings[at].flight.is_airborne {
+      bookings[at].flight.is_airborne = true
+      bookings[at].flight.earliest = @slots[at].time
     }
   }
-}
 
-// Sets each flight's earliest time, unless it's canceled or is about to be. That way, reporting a
-// delay doesn't cost an airline its reward.
-fn apply_updates(
-  now: Minute,
-  slots: [Slot],
-  edit bookings: List<Booking>,
-  updates: [Update],
-  cancellations: [Text],
-) {
   var seen = Set<Text>()
-  for update in updates {
-    at = find_unlanded(now, slots, bookings, update.id)
+  for done, update in revision.updates {
+    invariant every id in seen { revision.updates[..done].any(earlier => earlier.id == id) }
+    invariant every earlier in revision.updates[..done] {
+      seen.has(earlier.id) and @may_update(revision.at, earlier.id)
+    }
+
+    invariant revision.updates[..done].all_distinct(earlier => earlier.id)
+    invariant @reflects(revision, revision.takeoffs, revision.updates[..done], bookings)
+
+    at = find_unlanded(revision.at, @slots, @bookings, update.id)
     if not seen.add(update.id) { fail Refusal.updated_twice(update.id) }
-    if not bookings[at].is_canceled and not cancellations.has(update.id) {
+
+    // An airline mustn't lose its reward by reporting that a flight which it cancels is late.
+    if not @bookings[at].is_canceled and not revision.cancellations.has(update.id) {
       bookings[at].flight.earliest = update.earliest
     }
   }
+
+  bookings
+}
+
+// Whether `bookings` are the plan's, with these of the revision's takeoffs and updates.
+spec fn Plan.reflects(
+  self,
+  revision: Revision,
+  takeoffs: [Text],
+  updates: [Update],
+  bookings: [Booking],
+) -> Bool {
+  bookings.size == @bookings.size and every at, was in @bookings {
+    id = was.flight.id
+    earliest = bookings[at].flight.earliest
+    is_airborne = was.flight.is_airborne or takeoffs.has(id)
+    is_ignored = was.is_canceled or revision.cancellations.has(id)
+    bookings[at] == Booking { ..was, flight: Flight { ..was.flight, earliest, is_airborne } }
+      and if not is_ignored and updates.any(update => update.id == id) {
+        updates.any(update => update.id == id and update.earliest == earliest)
+      } else if is_airborne and not was.flight.is_airborne {
+        @slots.get(at)?.time == earliest
+      } else {
+        earliest == was.flight.earliest
+      }
+  }
+}
+
+spec fn Plan.may_take_off(self, time: Minute, id: Str) -> Bool {
+  any at, booking in @bookings {
+    booking.flight.id == id and not booking.is_canceled and not has_passed(time, @slots, at)
+  }
+}
+
+spec fn Plan.may_update(self, time: Minute, id: Str) -> Bool {
+  has_flight(@bookings, id) and not has_landed(time, @slots, @bookings, id)
+}
+
+// Whether this refusal is true, of a flight that the news names.
+spec fn Plan.explains_news(self, revision: Revision, refusal: Refusal) -> Bool {
+  match refusal {
+    :unknown_flight(id) => revision.has_news_of(id) and not has_flight(@bookings, id)
+    :landed(id) => revision.has_news_of(id) and has_landed(revision.at, @slots, @bookings, id)
+    :canceled(id) => revision.takeoffs.has(id)
+      and @bookings.any(booking => booking.flight.id == id and booking.is_canceled)
+    :updated_twice(id) => revision.updates.count(update => update.id == id) > 1
+    else => false
+  }
+}
+
+spec fn Revision.has_news_of(self, id: Str) -> Bool {
+  @takeoffs.has(id) or @updates.any(update => update.id == id)
 }

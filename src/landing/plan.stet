@@ -15,6 +15,10 @@ pub type Plan {
 }
   claim is_sound(@capacity, @now, @slots, @bookings)
   claim is_complete(@slots, @bookings)
+  // The past never changes, and is never opened again.
+  claim every method {
+    @now >= old @now and are_same_before(old @now, old self, self)
+  }
 
 // A plan in the making, in which a flight may still be waiting for a slot. Its fields and methods
 // are private, so that callers only see what `finish` has accepted.
@@ -47,11 +51,20 @@ spec fn is_complete(slots: [Slot], bookings: [Booking]) -> Bool {
   every at, booking in bookings { booking.is_canceled or at < slots.size }
 }
 
+// Whether two plans have the same slots before `time`, with the same booking in each.
+spec fn are_same_before(time: Minute, one: Plan, other: Plan) -> Bool {
+  every at in 0..max(one.slots.size, other.slots.size) {
+    if has_passed(time, one.slots, at) or has_passed(time, other.slots, at) {
+      one.slots.get(at) == other.slots.get(at) and one.bookings.get(at) == other.bookings.get(at)
+    }
+  }
+}
+
 spec fn flights_of(bookings: [Booking]) -> [Flight] { bookings.map(booking => booking.flight) }
 
 // The flights that aren't canceled.
-spec fn Draft.flying(self) -> [Flight] {
-  flights_of(@bookings.filter(booking => not booking.is_canceled))
+spec fn flying_of(bookings: [Booking]) -> [Flight] {
+  flights_of(bookings.filter(booking => not booking.is_canceled))
 }
 
 spec fn are_in_order(slots: [Slot]) -> Bool {
@@ -72,6 +85,10 @@ spec fn serves_airborne_first(now: Minute, slots: [Slot], bookings: [Booking]) -
       }
     }
   }
+}
+
+spec fn cancels_no_airborne(bookings: [Booking]) -> Bool {
+  every booking in bookings { not (booking.is_canceled and booking.flight.is_airborne) }
 }
 
 // However a plan came about, no hour has more landings than its capacity.
@@ -131,7 +148,13 @@ pub fn Plan.arrival(self, id: Str) -> Minute? {
 // Fails if a flight that isn't canceled has no slot, and names the first that's waiting for one.
 fn Draft.finish(take self) -> Plan {
   claim succeeds == is_complete(old @slots, old @bookings)
-  claim succeeds or (fails :no_slot(id) and (old self).flying().any(flight => flight.id == id))
+  claim succeeds or (fails :no_slot(id) and flying_of(old @bookings).any(flight => flight.id == id))
+  claim if fails :no_slot(id) {
+    (old @bookings)[old @slots.size..].any(
+      booking => booking.flight.id == id and not booking.is_canceled
+    )
+  }
+
   claim if succeeds {
     result.capacity == old @capacity
       and result.now == old @now
@@ -162,6 +185,7 @@ fn find_unlanded(now: Minute, slots: [Slot], bookings: [Booking], id: Str) -> In
 
 // Finds a flight that its airline can still hold at the gate.
 fn find_on_ground(now: Minute, slots: [Slot], bookings: [Booking], id: Str) -> Int {
+  proved require bookings.all_distinct(booking => booking.flight.id)
   claim succeeds or (fails refusal and explains_absence(now, slots, bookings, refusal, id))
 
   at = find_unlanded(now, slots, bookings, id)
@@ -190,4 +214,15 @@ spec fn has_landed(now: Minute, slots: [Slot], bookings: [Booking], id: Str) -> 
 
 spec fn has_passed(now: Minute, slots: [Slot], at: Int) -> Bool {
   0 <= at < slots.size and slots[at].time < now
+}
+
+// Whether just the first `count` slots have passed.
+spec fn have_passed(now: Minute, slots: [Slot], count: Int) -> Bool {
+  0 <= count <= slots.size and every at, slot in slots { (slot.time < now) == (at < count) }
+}
+
+spec fn keeps_past(now: Minute, slots: [Slot], before: [Booking], after: [Booking]) -> Bool {
+  after.size == before.size and every at, was in before {
+    if has_passed(now, slots, at) { after[at] == was }
+  }
 }

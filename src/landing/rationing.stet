@@ -21,7 +21,7 @@ pub fn Plan.ration(capacity: Capacity, flights: [Flight]) -> Plan fails Refusal 
 
   // A day is only refused if an id is repeated, or there's no way at all to land every flight.
   claim every way: List<Slot> {
-    if flights.all_distinct(flight => flight.id) and lands_everyone(capacity, flights, way) {
+    if flights.all_distinct(flight => flight.id) and lands_everyone(capacity, 0, flights, way) {
       succeeds
     }
   }
@@ -52,7 +52,7 @@ pub fn Plan.ration(capacity: Capacity, flights: [Flight]) -> Plan fails Refusal 
   claim if succeeds { wastes_no_slot(capacity, 0, result.slots, result.bookings) }
 
   draft = first_draft(capacity, flights)
-  proof stranded_only_if_too_few(draft, flights)
+  proof stranded_only_if_too_few(draft, 0, flights)
   draft.finish()
 }
 
@@ -76,8 +76,19 @@ fn first_draft(capacity: Capacity, flights: [Flight]) -> Draft {
   refuse_repeated_ids(flights)
   unserved = flights.map(flight => Booking { flight, rationed: none })
   var draft = hand_out_slots(capacity, 0, unserved, :by_schedule)
-  for at in 0..draft.slots.size { draft.bookings[at].rationed = draft.slots[at].time }
+  spec served = draft
+  for at in 0..draft.slots.size {
+    invariant draft.capacity == capacity and draft.now == 0 and draft.slots == served.slots
+    invariant draft.bookings.size == served.bookings.size and every other, was in served.bookings {
+      draft.bookings[other]
+        == if other < at { Booking { ..was, rationed: draft.slots[other].time } } else { was }
+    }
 
+    draft.bookings[at].rationed = draft.slots[at].time
+  }
+
+  prove flights_of(unserved) == flights
+    and flights_of(draft.bookings) == flights_of(served.bookings)
   draft
 }
 
@@ -87,6 +98,7 @@ fn hand_out_slots(capacity: Capacity, now: Minute, unserved: [Booking], order: O
   spec flights = flights_of(unserved)
 
   proved require unserved.all_distinct(booking => booking.flight.id)
+  proved require cancels_no_airborne(unserved)
   claim terminates
   claim never panics
   claim result.capacity == capacity and result.now == now
@@ -113,16 +125,17 @@ fn hand_out_slots(capacity: Capacity, now: Minute, unserved: [Booking], order: O
     invariant bookings.size == slots.size
       and every at, booking in bookings { booking == line[landed[at]] }
 
-    invariant are_in_order(slots) and every slot in slots { capacity.offers(slot) }
+    invariant are_in_order(slots)
+      and every slot in slots { capacity.offers(slot) and slot.time >= now }
     invariant if next is some(free) {
-      capacity.offers(free) and every slot in slots { slot.is_before(free) }
+      capacity.offers(free) and free.time >= now and every slot in slots { slot.is_before(free) }
     }
 
     // A slot is only skipped if nobody in the queue can reach it.
     invariant wastes_no_slot(capacity, now, slots, bookings)
     invariant every other: Slot {
       every place in queue.waiting {
-        if capacity.offers(other) and in_order[place].can_reach(other.time) {
+        if capacity.offers(other) and other.time >= now and in_order[place].can_reach(other.time) {
           slots.has(other) or is_no_later(next, other)
         }
       }
@@ -145,6 +158,8 @@ fn hand_out_slots(capacity: Capacity, now: Minute, unserved: [Booking], order: O
   bookings.append(queue.waiting.map(place => line[place]))
   proof rules_were_kept(flights, order, queue, slots, flights_of(bookings), landed, used)
   proof permutation_distinct(flights_of(bookings), flights, flight => flight.id)
+  proof same_flights_same_bookings(bookings, unserved)
+  proof airborne_are_ahead(flights, order, now, slots, bookings)
   Draft { capacity, now, slots, bookings }
 }
 

@@ -21,28 +21,116 @@ pub data Change { flight: Flight, from: Minute, to: Minute }
 // so that airlines keep the places that they won. Then it swaps, cancels and refills. Returns the
 // changes in slot order, and the refill's moves. If it's refused, nothing changes.
 pub fn Plan.revise(edit self, revision: Revision) -> (List<Change>, List<Move>) fails Refusal {
-  if revision.at < @now { fail Refusal.before_last_revision }
-  capacity = if revision.per_hour is some(rates) {
-    @capacity.with_rates_from(revision.at, rates)
-  } else {
-    @capacity
+  spec was = old self
+
+  claim terminates
+  claim never panics
+  claim if fails { identical(self, was) }
+  claim (fails :before_last_revision) == (revision.at < was.now)
+
+  // The past is closed as it stood, and no later gap is left that a flight could use.
+  claim if succeeds {
+    @now == revision.at
+      and are_same_before(revision.at, was, self)
+      and has_no_usable_gap(@now, @slots, @bookings)
   }
 
-  var bookings = copy @bookings
-  take_off(revision.at, @slots, edit bookings, revision.takeoffs)
-  apply_updates(revision.at, @slots, edit bookings, revision.updates, revision.cancellations)
-  var draft = ration_again(capacity, revision.at, @slots, bookings)
+  // The plan has the new rates, and the same bookings but for the news and the cancellations.
+  claim if succeeds {
+    @capacity == was.capacity_after(revision)
+      and is_permutation(
+        @bookings,
+        after_canceling(was.bookings_after(revision), revision.cancellations),
+      )
+  }
+
+  claim if succeeds { result.0 == changes_up_to(was, self, @slots.size) }
+
+  // Without swaps, the moves are a refill of the new rationing, once its flights are canceled.
+  claim if succeeds and revision.swaps.is_empty() {
+    rationed = ration_again(
+      was.capacity_after(revision),
+      revision.at,
+      was.slots,
+      was.bookings_after(revision),
+    )
+    @slots == rationed.slots
+      and is_refill(
+        @now,
+        @slots,
+        after_canceling(rationed.bookings, revision.cancellations),
+        @bookings,
+        result.1,
+      )
+  }
+
+  // The capacity only runs out if there's no way at all to land the flights that are still to come,
+  // and the refusal names one of those.
+  claim if fails :no_slot(id) {
+    to_come = flying_of(
+      after_canceling(was.bookings_after(revision), revision.cancellations)[count_passed(
+        revision.at, was.slots,
+      )..]
+    )
+    to_come.any(flight => flight.id == id) and every way: List<Slot> {
+      not lands_everyone(was.capacity_after(revision), revision.at, to_come, way)
+    }
+  }
+
+  if revision.at < @now { fail Refusal.before_last_revision }
+  bookings = @bookings_after(revision)
+  var draft = ration_again(@capacity_after(revision), revision.at, @slots, bookings)
   moves = draft.swap_cancel_and_refill(revision.swaps, revision.cancellations)
+  spec expected = after_canceling(bookings, revision.cancellations)
+  proof only_the_rest_are_stranded(draft, expected, count_passed(revision.at, @slots))
   revised = draft.finish()
+  prove is_permutation(revised.bookings, after_canceling(bookings, revision.cancellations))
   changes = changes_between(self, revised)
   self = revised
   (changes, moves)
 }
 
+fn Plan.capacity_after(self, revision: Revision) -> Capacity {
+  rates = revision.per_hour else return @capacity
+  @capacity.with_rates_from(revision.at, rates)
+}
+
 // Keeps the slots before `now` as they are, and hands out the later ones to all the other flights.
 fn ration_again(capacity: Capacity, now: Minute, slots: [Slot], bookings: [Booking]) -> Draft {
-  passed = slots.find_where(slot => slot.time >= now) else slots.size
+  spec kept = count_passed(now, slots)
+
+  proved require are_in_order(slots) and slots.size <= bookings.size
+  proved require bookings.all_distinct(booking => booking.flight.id)
+  proved require every at, slot in slots {
+    if slot.time < now {
+      capacity.offers(slot) and bookings[at].flight.can_reach(slot.time)
+    }
+  }
+
+  proved require cancels_no_airborne(bookings)
+  claim terminates
+  claim never panics
+  claim result.capacity == capacity and result.now == now
+  claim is_permutation(result.bookings, bookings)
+  claim have_passed(now, result.slots, kept)
+    and result.slots[..kept] == slots[..kept]
+    and result.bookings[..kept] == bookings[..kept]
+    and is_by_turns(
+      flights_of(bookings[kept..]),
+      :as_listed,
+      result.slots[kept..],
+      flights_of(result.bookings[kept..]),
+    )
+    and is_by_priority(
+      flights_of(bookings[kept..]),
+      :as_listed,
+      result.slots[kept..],
+      flights_of(result.bookings[kept..]),
+    )
+
+  passed = count_passed(now, slots)
   rest = hand_out_slots(capacity, now, bookings[passed..], :as_listed)
+  proof past_joins_on(slots, bookings, passed, rest)
   Draft {
     capacity: rest.capacity,
     now,
@@ -51,12 +139,58 @@ fn ration_again(capacity: Capacity, now: Minute, slots: [Slot], bookings: [Booki
   }
 }
 
+fn count_passed(now: Minute, slots: [Slot]) -> Size {
+  claim result <= slots.size and if are_in_order(slots) { have_passed(now, slots, result) }
+
+  slots.find_where(slot => slot.time >= now) else slots.size
+}
+
+proof fn past_joins_on(slots: [Slot], bookings: [Booking], passed: Int, rest: Draft) {
+  require are_in_order(slots), have_passed(rest.now, slots, passed), slots.size <= bookings.size
+  require bookings.all_distinct(booking => booking.flight.id)
+  require every at in 0..passed {
+    rest.capacity.offers(slots[at])
+      and bookings[at].flight.can_reach(slots[at].time)
+      and not (bookings[at].is_canceled and bookings[at].flight.is_airborne)
+  }
+
+  require is_permutation(rest.bookings, bookings[passed..]), have_passed(rest.now, rest.slots, 0)
+
+  spec all_slots = slots[..passed] + rest.slots
+  spec all_bookings = bookings[..passed] + rest.bookings
+
+  claim is_permutation(all_bookings, bookings)
+  claim is_sound(rest.capacity, rest.now, all_slots, all_bookings)
+  claim all_slots[passed..] == rest.slots and all_bookings[passed..] == rest.bookings
+
+  prove bookings == bookings[..passed] + bookings[passed..]
+  prove is_permutation(all_bookings, bookings)
+  permutation_distinct(all_bookings, bookings, booking => booking.flight.id)
+}
+
 fn changes_between(before: Plan, after: Plan) -> List<Change> {
+  proved require every booking in after.bookings {
+    booking.is_canceled
+      or any was in before.bookings { was.flight.id == booking.flight.id and not was.is_canceled }
+  }
+
+  claim terminates
+  claim never panics
+  claim result == changes_up_to(before, after, after.slots.size)
+
   var times = Map<Text, Minute>()
-  for at, slot in before.slots { times[before.bookings[at].flight.id] = slot.time }
+  for at, slot in before.slots {
+    invariant every done in 0..at {
+      times.get(before.bookings[done].flight.id) == before.slots[done].time
+    }
+
+    times[before.bookings[at].flight.id] = slot.time
+  }
 
   var changes = List<Change>()
   for at, slot in after.slots {
+    invariant changes == changes_up_to(before, after, at)
+
     booking = after.bookings[at]
     if booking.is_canceled { continue }
     from = times.get(booking.flight.id) else panic("it wasn't canceled, so it had a slot")
@@ -66,4 +200,18 @@ fn changes_between(before: Plan, after: Plan) -> List<Change> {
   }
 
   changes
+}
+
+// A change for each flight that lands in one of the first `end` slots, and not at its old time.
+spec fn changes_up_to(before: Plan, after: Plan, end: Int) -> [Change] {
+  if not (0 < end <= after.slots.size) { return [] }
+  earlier = changes_up_to(before, after, end - 1)
+  flight = after.bookings[end - 1].flight
+  if before.arrival(flight.id) is some(from)
+      and after.arrival(flight.id) is some(to)
+      and from != to {
+    earlier + [Change { flight, from, to }]
+  } else {
+    earlier
+  }
 }

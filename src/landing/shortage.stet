@@ -1,77 +1,114 @@
 // Proves that a flight is only left without a slot if there's no way to land them all.
 part of plan
 
-// Whether all the flights could land by giving `way[i]` to `flights[i]`, fairly or not.
-spec fn lands_everyone(capacity: Capacity, flights: [Flight], way: [Slot]) -> Bool {
-  way.size == flights.size
-    and way.all_distinct(slot => slot)
-    and every at, flight in flights { capacity.offers(way[at]) and flight.can_reach(way[at].time) }
+// Whether all the flights could land from `now` on, by giving `way[i]` to `flights[i]`, fairly or
+// not.
+spec fn lands_everyone(capacity: Capacity, now: Minute, flights: [Flight], way: [Slot]) -> Bool {
+  way.size == flights.size and way.all_distinct(slot => slot) and every at, flight in flights {
+    capacity.offers(way[at]) and way[at].time >= now and flight.can_reach(way[at].time)
+  }
 }
 
 // If a draft with no gap left to fill still strands a flight, no way of handing out the slots lands
-// all of `flying`, its flights that aren't canceled.
-proof fn stranded_only_if_too_few(draft: Draft, flying: [Flight]) {
+// all of `flying`, its flights that haven't landed or been canceled.
+proof fn stranded_only_if_too_few(draft: Draft, passed: Int, flying: [Flight]) {
   require has_no_usable_gap(draft.now, draft.slots, draft.bookings)
-  require is_permutation(draft.flying(), flying)
+  require have_passed(draft.now, draft.slots, passed)
+  require is_permutation(flying_of(draft.bookings[passed..]), flying)
   claim every way: List<Slot> {
-    is_complete(draft.slots, draft.bookings) or not lands_everyone(draft.capacity, flying, way)
+    is_complete(draft.slots, draft.bookings)
+      or not lands_everyone(draft.capacity, draft.now, flying, way)
   }
 
   if draft.bookings[draft.slots.size..].first_where(booking => not booking.is_canceled)
       is some(stranded) {
-    trace_rush(draft, flying, draft.slots.size, stranded.flight.ready())
+    trace_rush(draft, passed, flying, draft.slots.size, soonest(stranded.flight, draft.now))
   }
+}
+
+// The same, for a draft that has these bookings, with the first `passed` of them in their places.
+proof fn only_the_rest_are_stranded(draft: Draft, bookings: [Booking], passed: Int) {
+  require has_no_usable_gap(draft.now, draft.slots, draft.bookings)
+  require have_passed(draft.now, draft.slots, passed)
+  require is_permutation(draft.bookings, bookings),
+    keeps_past(draft.now, draft.slots, bookings, draft.bookings)
+
+  spec to_come = flying_of(bookings[passed..])
+
+  claim every way: List<Slot> {
+    is_complete(draft.slots, draft.bookings)
+      or not lands_everyone(draft.capacity, draft.now, to_come, way)
+  }
+
+  claim every booking in draft.bookings[draft.slots.size..] {
+    booking.is_canceled or to_come.has(booking.flight)
+  }
+
+  prove bookings == bookings[..passed] + bookings[passed..]
+  prove draft.bookings == bookings[..passed] + draft.bookings[passed..]
+  prove is_permutation(draft.bookings[passed..], bookings[passed..])
+  stranded_only_if_too_few(draft, passed, to_come)
 }
 
 // Walks back through the last rush: the slots from `first` on, which are too few for their flights,
 // none of which can land before `since`. If one could reach the slot before, that's in use too.
-proof fn trace_rush(draft: Draft, flying: [Flight], first: Int, since: Int) {
-  require has_no_usable_gap(draft.now, draft.slots, draft.bookings), 0 <= first <= draft.slots.size
-  require is_permutation(draft.flying(), flying)
+proof fn trace_rush(draft: Draft, passed: Int, flying: [Flight], first: Int, since: Int) {
+  require has_no_usable_gap(draft.now, draft.slots, draft.bookings),
+    passed <= first <= draft.slots.size
+  require have_passed(draft.now, draft.slots, passed)
+  require is_permutation(flying_of(draft.bookings[passed..]), flying)
   require every slot: Slot {
     if draft.capacity.offers(slot) and slot.time >= since { draft.slots.has(slot) }
   }
 
   require any at in first..draft.bookings.size {
-    not draft.bookings[at].is_canceled and draft.bookings[at].flight.ready() == since
+    not draft.bookings[at].is_canceled and soonest(draft.bookings[at].flight, draft.now) == since
   }
 
-  require count_ready_from(draft.bookings[first..], since) > draft.slots.size - first
-  claim every way: List<Slot> { not lands_everyone(draft.capacity, flying, way) }
+  require count_ready_from(draft.now, draft.bookings[first..], since) > draft.slots.size - first
+  claim every way: List<Slot> { not lands_everyone(draft.capacity, draft.now, flying, way) }
 
-  if first > 0 and draft.slots[first - 1].time >= since {
-    sooner = min(since, draft.bookings[first - 1].flight.ready())
+  if first > passed and draft.slots[first - 1].time >= since {
+    sooner = min(since, soonest(draft.bookings[first - 1].flight, draft.now))
     prove not draft.bookings[first - 1].is_canceled
-    prove count_ready_from(draft.bookings[first..], sooner)
-      >= count_ready_from(draft.bookings[first..], since)
-    trace_rush(draft, flying, first - 1, sooner)
+    prove count_ready_from(draft.now, draft.bookings[first..], sooner)
+      >= count_ready_from(draft.now, draft.bookings[first..], since)
+    trace_rush(draft, passed, flying, first - 1, sooner)
   } else {
-    prove flying.count(flight => flight.ready() >= since)
-      == draft.flying().count(flight => flight.ready() >= since)
-    prove draft.flying().count(flight => flight.ready() >= since)
-      == count_ready_from(draft.bookings, since)
-    too_few_slots(draft.capacity, flying, since, draft.slots[first..])
+    prove flying.count(flight => soonest(flight, draft.now) >= since)
+      == flying_of(draft.bookings[passed..]).count(flight => soonest(flight, draft.now) >= since)
+    prove flying_of(draft.bookings[passed..]).count(flight => soonest(flight, draft.now) >= since)
+      == count_ready_from(draft.now, draft.bookings[passed..], since)
+    too_few_slots(draft.capacity, draft.now, flying, since, draft.slots[first..])
   }
 }
 
-spec fn count_ready_from(bookings: [Booking], since: Int) -> Int {
-  bookings.count(booking => not booking.is_canceled and booking.flight.ready() >= since)
+spec fn soonest(flight: Flight, now: Minute) -> Int { max(flight.ready(), now) }
+
+spec fn count_ready_from(now: Minute, bookings: [Booking], since: Int) -> Int {
+  bookings.count(booking => not booking.is_canceled and soonest(booking.flight, now) >= since)
 }
 
 // If the flights that can't land before `since` outnumber all the slots from then on, no way of
 // handing out the slots lands them all.
-proof fn too_few_slots(capacity: Capacity, flights: [Flight], since: Int, rush: [Slot]) {
+proof fn too_few_slots(
+  capacity: Capacity,
+  now: Minute,
+  flights: [Flight],
+  since: Int,
+  rush: [Slot],
+) {
   require every slot: Slot {
     if capacity.offers(slot) and slot.time >= since { rush.has(slot) }
   }
 
-  require flights.count(flight => flight.ready() >= since) > rush.size
-  claim every way: List<Slot> { not lands_everyone(capacity, flights, way) }
+  require flights.count(flight => soonest(flight, now) >= since) > rush.size
+  claim every way: List<Slot> { not lands_everyone(capacity, now, flights, way) }
 
-  prove every way: List<Slot> { not lands_everyone(capacity, flights, way) } by {
-    if lands_everyone(capacity, flights, way) {
+  prove every way: List<Slot> { not lands_everyone(capacity, now, flights, way) } by {
+    if lands_everyone(capacity, now, flights, way) {
       // Each of those flights would need a slot of its own from `since` on.
-      prove flights.count(flight => flight.ready() >= since)
+      prove flights.count(flight => soonest(flight, now) >= since)
         <= way.count(slot => slot.time >= since)
       pigeonhole(way.filter(slot => slot.time >= since), slot => slot, rush)
     }

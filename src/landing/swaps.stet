@@ -45,6 +45,7 @@ pub fn Plan.swap(edit self, first_id: Str, second_id: Str) fails Refusal {
 // The same, where either flight may still be waiting for a slot.
 fn Draft.swap(edit self, first_id: Str, second_id: Str) {
   claim @capacity == old @capacity and @now == old @now and @slots == old @slots
+  claim keeps_past(@now, @slots, old @bookings, @bookings)
   claim is_permutation(@bookings, old @bookings)
 
   (first, second) = find_swap(@now, @slots, @bookings, first_id, second_id)

@@ -186,3 +186,29 @@ proof fn rules_were_kept(
 
   prove uses_turns(flights, order, slots, served, earners)
 }
+
+proof fn same_flights_same_bookings(served: [Booking], unserved: [Booking]) {
+  require is_permutation(flights_of(served), flights_of(unserved))
+  require unserved.all_distinct(booking => booking.flight.id)
+  require every booking in served { unserved.has(booking) }
+  claim is_permutation(served, unserved)
+
+  permutation_distinct(flights_of(served), flights_of(unserved), flight => flight.id)
+  prove served.all_distinct(booking => booking)
+  prove unserved.all_distinct(booking => booking)
+  pigeonhole(served, booking => booking, unserved)
+  prove every booking in unserved { served.has(booking) }
+}
+
+proof fn airborne_are_ahead(
+  flights: [Flight],
+  order: Order,
+  now: Minute,
+  slots: [Slot],
+  bookings: [Booking],
+) {
+  require is_by_priority(flights, order, slots, flights_of(bookings)), cancels_no_airborne(bookings)
+  claim serves_airborne_first(now, slots, bookings)
+
+  prove every at, booking in bookings { flights_of(bookings)[at] == booking.flight }
+}
