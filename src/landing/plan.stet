@@ -1,5 +1,5 @@
 // A landing plan: which flight has which slot.
-part rationing, turns, swaps, gaps, chains, day, revision, news, shortage
+part rationing, turns, swaps, gaps, chains, day, revision, news, shortage, steady
 
 import ./capacity { Capacity, Minute, Rates, Slot, is_no_later }
 import ./flight { Flight }

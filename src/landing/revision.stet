@@ -64,6 +64,17 @@ pub fn Plan.revise(edit self, revision: Revision) -> (List<Change>, List<Move>) 
       )
   }
 
+  // Without swaps, nothing else is refused but bad news, a bad cancellation or the lack of a slot.
+  claim if revision.at >= was.now
+      and revision.swaps.is_empty()
+      and was.bookings_after(revision) returns reported
+      and are_on_ground(flights_of(reported), revision.cancellations)
+      and not revision.cancellations.any(
+        id => has_landed(revision.at, was.slots, was.bookings, id)
+      ) {
+    succeeds or fails :no_slot(_)
+  }
+
   // The capacity only runs out if there's no way at all to land the flights that are still to come,
   // and the refusal names one of those.
   claim if fails :no_slot(id) {
@@ -77,10 +88,29 @@ pub fn Plan.revise(edit self, revision: Revision) -> (List<Change>, List<Move>) 
     }
   }
 
+  // Once the gaps are filled, takeoffs alone are accepted, and change no flight's time.
+  claim if was.is_steady_for(revision) {
+    succeeds
+      and @slots == was.slots
+      and keeps_times(@slots, was.bookings, @bookings)
+      and result.0.is_empty()
+      and result.1.is_empty()
+  }
+
   if revision.at < @now { fail Refusal.before_last_revision }
   bookings = @bookings_after(revision)
+  prove keeps_past(revision.at, @slots, @bookings, bookings)
+  proof takeoffs_leave_it_settled(self, revision, bookings)
   var draft = ration_again(@capacity_after(revision), revision.at, @slots, bookings)
+  spec again = draft
+  prove if was.is_steady_for(revision) { again.repeats(@slots, bookings) }
+  proof still_complete(self, bookings, again)
+  prove if revision.cancellations.is_empty() {
+    after_canceling(draft.bookings, revision.cancellations) == draft.bookings
+  }
+
   moves = draft.swap_cancel_and_refill(revision.swaps, revision.cancellations)
+  prove if was.is_steady_for(revision) { draft.bookings == again.bookings and moves.is_empty() }
   spec expected = after_canceling(bookings, revision.cancellations)
   proof only_the_rest_are_stranded(draft, expected, count_passed(revision.at, @slots))
   revised = draft.finish()
@@ -127,16 +157,21 @@ fn ration_again(capacity: Capacity, now: Minute, slots: [Slot], bookings: [Booki
       result.slots[kept..],
       flights_of(result.bookings[kept..]),
     )
+  claim if is_settled(capacity, now, slots, bookings) { result.repeats(slots, bookings) }
 
   passed = count_passed(now, slots)
   rest = hand_out_slots(capacity, now, bookings[passed..], :as_listed)
   proof past_joins_on(slots, bookings, passed, rest)
-  Draft {
+  spec rationed = rest
+  whole = Draft {
     capacity: rest.capacity,
     now,
     slots: slots[..passed] + rest.slots,
     bookings: bookings[..passed] + rest.bookings,
   }
+
+  proof whole_plan_repeats(slots, bookings, passed, rationed, whole)
+  whole
 }
 
 fn count_passed(now: Minute, slots: [Slot]) -> Size {
@@ -177,6 +212,10 @@ fn changes_between(before: Plan, after: Plan) -> List<Change> {
   claim terminates
   claim never panics
   claim result == changes_up_to(before, after, after.slots.size)
+  claim if after.slots == before.slots
+      and keeps_times(after.slots, before.bookings, after.bookings) {
+    result.is_empty()
+  }
 
   var times = Map<Text, Minute>()
   for at, slot in before.slots {
@@ -190,6 +229,10 @@ fn changes_between(before: Plan, after: Plan) -> List<Change> {
   var changes = List<Change>()
   for at, slot in after.slots {
     invariant changes == changes_up_to(before, after, at)
+    invariant if after.slots == before.slots
+        and keeps_times(after.slots, before.bookings, after.bookings) {
+      changes.is_empty()
+    }
 
     booking = after.bookings[at]
     if booking.is_canceled { continue }

@@ -1,0 +1,315 @@
+// Proves that a revision with no news, or only takeoffs, changes no flight's time. It may still
+// change slots, since a flight that takes off goes ahead of others in the same minute.
+part of plan
+
+// Whether the plan's gaps are filled, and this is a valid revision with no news but takeoffs.
+spec fn Plan.is_steady_for(self, revision: Revision) -> Bool {
+  has_no_usable_gap(@now, @slots, @bookings)
+    and revision.at >= @now
+    and revision.takeoffs.all(id => @may_take_off(revision.at, id))
+    and revision.per_hour is none
+    and revision.updates.is_empty()
+    and revision.swaps.is_empty()
+    and revision.cancellations.is_empty()
+}
+
+spec fn keeps_times(slots: [Slot], before: [Booking], after: [Booking]) -> Bool {
+  every at, booking in after {
+    every was, same in before {
+      if booking.flight.id == same.flight.id { time_at(slots, at) == time_at(slots, was) }
+    }
+  }
+}
+
+// A booking without a slot counts as later than any minute.
+spec fn time_at(slots: [Slot], at: Int) -> Int {
+  if 0 <= at < slots.size { slots[at].time } else { 1 << 40 }
+}
+
+// What's left of `is_sound` after takeoffs, in a plan whose gaps are filled. An airborne flight may
+// now be behind one on the ground, but only in its own minute.
+spec fn is_settled(capacity: Capacity, now: Minute, slots: [Slot], bookings: [Booking]) -> Bool {
+  slots.size <= bookings.size
+    and (every slot in slots { capacity.offers(slot) })
+    and are_in_order(slots)
+    and bookings.all_distinct(booking => booking.flight.id)
+    and (every at, slot in slots { bookings[at].flight.can_reach(slot.time) })
+    and wastes_no_slot(capacity, now, slots, bookings)
+    and has_no_usable_gap(now, slots, bookings)
+    and every later, booking in bookings {
+      every earlier, slot in slots {
+        if booking.flight.is_airborne and now <= slot.time < time_at(slots, later) {
+          bookings[earlier].flight.is_airborne or not booking.flight.can_reach(slot.time)
+        }
+      }
+    }
+}
+
+spec fn Draft.repeats(self, slots: [Slot], bookings: [Booking]) -> Bool {
+  @slots == slots
+    and keeps_times(slots, bookings, @bookings)
+    and has_no_usable_gap(@now, @slots, @bookings)
+}
+
+proof fn takeoffs_leave_it_settled(plan: Plan, revision: Revision, bookings: [Booking]) {
+  require plan.reflects(revision, revision.takeoffs, revision.updates, bookings)
+  claim if plan.is_steady_for(revision) {
+    is_settled(plan.capacity, revision.at, plan.slots, bookings)
+  }
+
+  if plan.is_steady_for(revision) {
+    prove every at, was in plan.bookings { bookings[at].flight.ready() >= was.flight.ready() }
+  }
+}
+
+proof fn still_complete(plan: Plan, bookings: [Booking], again: Draft) {
+  require is_permutation(again.bookings, bookings), bookings.size == plan.bookings.size
+  require every at, was in plan.bookings {
+    bookings[at].flight.id == was.flight.id and bookings[at].is_canceled == was.is_canceled
+  }
+
+  claim if again.repeats(plan.slots, bookings) {
+    is_complete(again.slots, again.bookings)
+      and keeps_times(plan.slots, plan.bookings, again.bookings)
+  }
+}
+
+proof fn the_rest_is_settled(
+  capacity: Capacity,
+  now: Minute,
+  slots: [Slot],
+  bookings: [Booking],
+  passed: Int,
+) {
+  require have_passed(now, slots, passed), is_settled(capacity, now, slots, bookings)
+  claim is_settled(capacity, now, slots[passed..], bookings[passed..])
+}
+
+// Whether the draft is a rationing of `line`, in that order.
+spec fn Draft.rations(self, line: [Booking]) -> Bool {
+  have_passed(@now, @slots, 0)
+    and is_permutation(@bookings, line)
+    and is_by_priority(flights_of(line), :as_listed, @slots, flights_of(@bookings))
+    and is_by_turns(flights_of(line), :as_listed, @slots, flights_of(@bookings))
+}
+
+proof fn whole_plan_repeats(
+  slots: [Slot],
+  bookings: [Booking],
+  passed: Int,
+  rest: Draft,
+  whole: Draft,
+) {
+  require have_passed(rest.now, slots, passed),
+    slots.size <= bookings.size,
+    rest.rations(bookings[passed..])
+  require whole.now == rest.now, whole.slots == slots[..passed] + rest.slots
+  require whole.bookings == bookings[..passed] + rest.bookings
+  claim if is_settled(rest.capacity, rest.now, slots, bookings) { whole.repeats(slots, bookings) }
+
+  if is_settled(rest.capacity, rest.now, slots, bookings) {
+    the_rest_is_settled(rest.capacity, rest.now, slots, bookings, passed)
+    rationing_repeats(slots[passed..], bookings[passed..], rest)
+    prove whole.slots == slots
+    prove every booking in rest.bookings { bookings[passed..].has(booking) }
+  }
+}
+
+proof fn rationing_repeats(slots: [Slot], line: [Booking], again: Draft) {
+  require is_settled(again.capacity, again.now, slots, line), have_passed(again.now, slots, 0)
+  require again.rations(line)
+  claim again.repeats(slots, line)
+
+  prove every booking in again.bookings { line.has(booking) }
+  prove every booking in line { again.bookings.has(booking) }
+
+  places = again.bookings.map(booking => Int(line.find(booking) else 0))
+  prove came_from(again.bookings, line, places)
+  prove every earners: List<Flight> {
+    if uses_turns(flights_of(line), :as_listed, again.slots, flights_of(again.bookings), earners) {
+      again.repeats(slots, line)
+    }
+  } by {
+    repeats_from(slots, line, again, places, earners, 0)
+  }
+}
+
+// Whether `served[at]` is `line[places[at]]`, with each place once.
+spec fn came_from(served: [Booking], line: [Booking], places: [Int]) -> Bool {
+  places.size == served.size == line.size
+    and places.all_distinct(place => place)
+    and (every at, place in places { 0 <= place < line.size and served[at] == line[place] })
+    and every place, _ in line { places.has(place) }
+}
+
+// Whether the first `end` slots are the old ones, each with a flight that had that time. Each used
+// its own turn, and none on the ground has passed another flight.
+spec fn repeats_up_to(
+  slots: [Slot],
+  again: Draft,
+  places: [Int],
+  earners: [Flight],
+  end: Int,
+) -> Bool {
+  0 <= end <= min(slots.size, again.slots.size)
+    and earners.size == again.slots.size <= places.size == again.bookings.size
+    and every at in 0..end {
+      again.slots[at] == slots[at]
+        and time_at(slots, places[at]) == time_at(slots, at)
+        and earners[at] == again.bookings[at].flight
+        and (earners[at].is_airborne or is_first_waiting(places, at, at))
+    }
+}
+
+// Whether `places[first]` is the least of those from `next` on.
+spec fn is_first_waiting(places: [Int], next: Int, first: Int) -> Bool {
+  0 <= next <= first < places.size
+    and every other in next..places.size { places[first] <= places[other] }
+}
+
+// The induction, slot by slot.
+proof fn repeats_from(
+  slots: [Slot],
+  line: [Booking],
+  again: Draft,
+  places: [Int],
+  earners: [Flight],
+  next: Int,
+) {
+  require is_settled(again.capacity, again.now, slots, line), have_passed(again.now, slots, 0)
+  require have_passed(again.now, again.slots, 0), came_from(again.bookings, line, places)
+  require is_by_priority(flights_of(line), :as_listed, again.slots, flights_of(again.bookings))
+  require uses_turns(flights_of(line), :as_listed, again.slots, flights_of(again.bookings), earners)
+  require repeats_up_to(slots, again, places, earners, next)
+  decreases slots.size - next
+  claim again.repeats(slots, line)
+
+  if next < places.size {
+    first = first_waiting(places, next)
+    first_waiting_is_due(slots, places, next, first)
+    next_slot_repeats(slots, line, again, places, next, first)
+    if next < slots.size {
+      next_time_repeats(slots, line, again, places, earners, next, first)
+      repeats_from(slots, line, again, places, earners, next + 1)
+    } else {
+      all_repeat(slots, line, again, places, earners)
+    }
+  } else {
+    all_repeat(slots, line, again, places, earners)
+  }
+}
+
+spec fn first_waiting(places: [Int], next: Int) -> Int {
+  decreases max(places.size - next, 0)
+  claim if 0 <= next < places.size { is_first_waiting(places, next, result) }
+
+  if not (0 <= next < places.size - 1) { return next }
+  later = first_waiting(places, next + 1)
+  if places[next] <= places[later] { next } else { later }
+}
+
+// The first flight that's waiting had the time of the next slot, since each minute has as many
+// flights as slots.
+proof fn first_waiting_is_due(slots: [Slot], places: [Int], next: Int, first: Int) {
+  require are_in_order(slots), is_first_waiting(places, next, first), next <= slots.size
+  require places.all_distinct(place => place), every place in places { 0 <= place < places.size }
+  require every at in 0..next { time_at(slots, places[at]) == time_at(slots, at) }
+  claim time_at(slots, places[first]) == time_at(slots, next)
+
+  pigeonhole_in_range(places[next..], place => place, places[first], places.size)
+  due = time_at(slots, places[first])
+  if due < time_at(slots, next) {
+    end = slots.find_where(slot => slot.time > due) else slots.size
+    prove places[first] < end <= next
+    prove every at in 0..end { places[at] < end }
+    pigeonhole_in_range(places[..end] + [places[first]], place => place, 0, end)
+  }
+}
+
+// Neither plan skips a slot that a waiting flight can reach.
+proof fn next_slot_repeats(
+  slots: [Slot],
+  line: [Booking],
+  again: Draft,
+  places: [Int],
+  next: Int,
+  first: Int,
+) {
+  require is_settled(again.capacity, again.now, slots, line), have_passed(again.now, slots, 0)
+  require have_passed(again.now, again.slots, 0), came_from(again.bookings, line, places)
+  require is_first_waiting(places, next, first), next <= min(slots.size, again.slots.size)
+  require every at in 0..next { again.slots[at] == slots[at] }
+  require time_at(slots, places[first]) == time_at(slots, next)
+  claim again.slots.get(next) == slots.get(next)
+
+  if next < slots.size {
+    prove again.bookings[first].flight.can_reach(slots[next].time)
+    prove next < again.slots.size and not slots[next].is_before(again.slots[next])
+  }
+
+  if next < again.slots.size {
+    slot = again.slots[next]
+    prove line[places[next]].flight.can_reach(slot.time)
+    prove time_at(slots, places[next]) >= time_at(slots, next)
+    prove next < slots.size and slot.time >= slots[next].time
+    prove line[next].flight.can_reach(slot.time)
+    prove not slot.is_before(slots[next])
+  }
+}
+
+// The next slot goes to the first flight that's waiting, or to an airborne one of the same minute.
+proof fn next_time_repeats(
+  slots: [Slot],
+  line: [Booking],
+  again: Draft,
+  places: [Int],
+  earners: [Flight],
+  next: Int,
+  first: Int,
+) {
+  require is_settled(again.capacity, again.now, slots, line), have_passed(again.now, slots, 0)
+  require came_from(again.bookings, line, places), is_first_waiting(places, next, first)
+  require is_by_priority(flights_of(line), :as_listed, again.slots, flights_of(again.bookings))
+  require uses_turns(flights_of(line), :as_listed, again.slots, flights_of(again.bookings), earners)
+  require repeats_up_to(slots, again, places, earners, next)
+  require next < slots.size, again.slots.get(next) == slots[next]
+  require time_at(slots, places[first]) == time_at(slots, next)
+  claim repeats_up_to(slots, again, places, earners, next + 1)
+
+  flights = flights_of(line)
+  served = flights_of(again.bookings)
+  prove every at, place in places { flights[place] == served[at] }
+  prove every place, flight in flights { flights.find(flight) == place }
+  prove served[first].can_reach(slots[next].time)
+  if served[next].is_airborne {
+    prove time_at(slots, places[next]) >= time_at(slots, next)
+    prove first == next or not served[first].is_airborne
+    prove time_at(slots, places[next]) == time_at(slots, next)
+  } else {
+    prove not served[first].is_airborne
+    prove flights.has(served[first]) and not earners[..next].has(served[first])
+    prove not is_ahead(flights, :as_listed, served[first], earners[next])
+    turn = flights.find(earners[next]) else 0
+    earner = places.find(turn) else 0
+    prove places[earner] == turn and served[earner] == earners[next]
+    prove earner >= next
+    prove earners[next] == served[first]
+    prove first == next
+  }
+}
+
+proof fn all_repeat(
+  slots: [Slot],
+  line: [Booking],
+  again: Draft,
+  places: [Int],
+  earners: [Flight],
+) {
+  require is_settled(again.capacity, again.now, slots, line),
+    came_from(again.bookings, line, places)
+  require repeats_up_to(slots, again, places, earners, slots.size), again.slots.size == slots.size
+  require every at in slots.size..places.size { places[at] >= slots.size }
+  claim again.repeats(slots, line)
+
+  prove every at, place in places { time_at(slots, place) == time_at(slots, at) }
+}
