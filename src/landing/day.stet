@@ -117,7 +117,6 @@ fn Draft.swap_cancel_and_refill(
   }
 
   for (first, second) in swaps {
-    invariant @capacity == old @capacity and @now == old @now and @slots == old @slots
     invariant is_permutation(@bookings, old @bookings)
     invariant keeps_past(@now, @slots, old @bookings, @bookings)
     invariant if swaps.is_empty() { @bookings == old @bookings }
@@ -127,15 +126,12 @@ fn Draft.swap_cancel_and_refill(
 
   spec swapped = @bookings
   for done, id in cancellations {
-    invariant @capacity == old @capacity and @now == old @now and @slots == old @slots
     invariant @bookings == after_canceling(swapped, cancellations[..done])
-    invariant keeps_past(@now, @slots, old @bookings, @bookings)
 
     @cancel(id)
   }
 
   prove @bookings == after_canceling(swapped, cancellations)
-  prove is_permutation(@bookings, after_canceling(old @bookings, cancellations))
   @fill_gaps()
 }
 

@@ -77,15 +77,7 @@ fn first_draft(capacity: Capacity, flights: [Flight]) -> Draft {
   unserved = flights.map(flight => Booking { flight, rationed: none })
   var draft = hand_out_slots(capacity, 0, unserved, :by_schedule)
   spec served = draft
-  for at in 0..draft.slots.size {
-    invariant draft.capacity == capacity and draft.now == 0 and draft.slots == served.slots
-    invariant draft.bookings.size == served.bookings.size and every other, was in served.bookings {
-      draft.bookings[other]
-        == if other < at { Booking { ..was, rationed: draft.slots[other].time } } else { was }
-    }
-
-    draft.bookings[at].rationed = draft.slots[at].time
-  }
+  for at in 0..draft.slots.size { draft.bookings[at].rationed = draft.slots[at].time }
 
   prove flights_of(unserved) == flights
     and flights_of(draft.bookings) == flights_of(served.bookings)

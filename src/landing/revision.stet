@@ -103,14 +103,12 @@ pub fn Plan.revise(edit self, revision: Revision) -> (List<Change>, List<Move>) 
   proof takeoffs_leave_it_settled(self, revision, bookings)
   var draft = ration_again(@capacity_after(revision), revision.at, @slots, bookings)
   spec again = draft
-  prove if was.is_steady_for(revision) { again.repeats(@slots, bookings) }
   proof still_complete(self, bookings, again)
   prove if revision.cancellations.is_empty() {
     after_canceling(draft.bookings, revision.cancellations) == draft.bookings
   }
 
   moves = draft.swap_cancel_and_refill(revision.swaps, revision.cancellations)
-  prove if was.is_steady_for(revision) { draft.bookings == again.bookings and moves.is_empty() }
   spec expected = after_canceling(bookings, revision.cancellations)
   proof only_the_rest_are_stranded(draft, expected, count_passed(revision.at, @slots))
   revised = draft.finish()
@@ -161,7 +159,6 @@ fn ration_again(capacity: Capacity, now: Minute, slots: [Slot], bookings: [Booki
 
   passed = count_passed(now, slots)
   rest = hand_out_slots(capacity, now, bookings[passed..], :as_listed)
-  proof past_joins_on(slots, bookings, passed, rest)
   spec rationed = rest
   whole = Draft {
     capacity: rest.capacity,
@@ -178,29 +175,6 @@ fn count_passed(now: Minute, slots: [Slot]) -> Size {
   claim result <= slots.size and if are_in_order(slots) { have_passed(now, slots, result) }
 
   slots.find_where(slot => slot.time >= now) else slots.size
-}
-
-proof fn past_joins_on(slots: [Slot], bookings: [Booking], passed: Int, rest: Draft) {
-  require are_in_order(slots), have_passed(rest.now, slots, passed), slots.size <= bookings.size
-  require bookings.all_distinct(booking => booking.flight.id)
-  require every at in 0..passed {
-    rest.capacity.offers(slots[at])
-      and bookings[at].flight.can_reach(slots[at].time)
-      and not (bookings[at].is_canceled and bookings[at].flight.is_airborne)
-  }
-
-  require is_permutation(rest.bookings, bookings[passed..]), have_passed(rest.now, rest.slots, 0)
-
-  spec all_slots = slots[..passed] + rest.slots
-  spec all_bookings = bookings[..passed] + rest.bookings
-
-  claim is_permutation(all_bookings, bookings)
-  claim is_sound(rest.capacity, rest.now, all_slots, all_bookings)
-  claim all_slots[passed..] == rest.slots and all_bookings[passed..] == rest.bookings
-
-  prove bookings == bookings[..passed] + bookings[passed..]
-  prove is_permutation(all_bookings, bookings)
-  permutation_distinct(all_bookings, bookings, booking => booking.flight.id)
 }
 
 fn changes_between(before: Plan, after: Plan) -> List<Change> {

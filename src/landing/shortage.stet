@@ -44,9 +44,7 @@ proof fn only_the_rest_are_stranded(draft: Draft, bookings: [Booking], passed: I
     booking.is_canceled or to_come.has(booking.flight)
   }
 
-  prove bookings == bookings[..passed] + bookings[passed..]
   prove draft.bookings == bookings[..passed] + draft.bookings[passed..]
-  prove is_permutation(draft.bookings[passed..], bookings[passed..])
   stranded_only_if_too_few(draft, passed, to_come)
 }
 

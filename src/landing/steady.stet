@@ -56,10 +56,6 @@ proof fn takeoffs_leave_it_settled(plan: Plan, revision: Revision, bookings: [Bo
   claim if plan.is_steady_for(revision) {
     is_settled(plan.capacity, revision.at, plan.slots, bookings)
   }
-
-  if plan.is_steady_for(revision) {
-    prove every at, was in plan.bookings { bookings[at].flight.ready() >= was.flight.ready() }
-  }
 }
 
 proof fn still_complete(plan: Plan, bookings: [Booking], again: Draft) {
@@ -111,7 +107,6 @@ proof fn whole_plan_repeats(
     the_rest_is_settled(rest.capacity, rest.now, slots, bookings, passed)
     rationing_repeats(slots[passed..], bookings[passed..], rest)
     prove whole.slots == slots
-    prove every booking in rest.bookings { bookings[passed..].has(booking) }
   }
 }
 
@@ -120,11 +115,7 @@ proof fn rationing_repeats(slots: [Slot], line: [Booking], again: Draft) {
   require again.rations(line)
   claim again.repeats(slots, line)
 
-  prove every booking in again.bookings { line.has(booking) }
-  prove every booking in line { again.bookings.has(booking) }
-
   places = again.bookings.map(booking => Int(line.find(booking) else 0))
-  prove came_from(again.bookings, line, places)
   prove every earners: List<Flight> {
     if uses_turns(flights_of(line), :as_listed, again.slots, flights_of(again.bookings), earners) {
       again.repeats(slots, line)
@@ -191,11 +182,7 @@ proof fn repeats_from(
     if next < slots.size {
       next_time_repeats(slots, line, again, places, earners, next, first)
       repeats_from(slots, line, again, places, earners, next + 1)
-    } else {
-      all_repeat(slots, line, again, places, earners)
     }
-  } else {
-    all_repeat(slots, line, again, places, earners)
   }
 }
 
@@ -216,12 +203,12 @@ proof fn first_waiting_is_due(slots: [Slot], places: [Int], next: Int, first: In
   require every at in 0..next { time_at(slots, places[at]) == time_at(slots, at) }
   claim time_at(slots, places[first]) == time_at(slots, next)
 
+  // If it had a later place, the flights that are waiting wouldn't all fit behind it.
   pigeonhole_in_range(places[next..], place => place, places[first], places.size)
   due = time_at(slots, places[first])
   if due < time_at(slots, next) {
+    // If it had an earlier minute, the slots up to then would have had one flight too many.
     end = slots.find_where(slot => slot.time > due) else slots.size
-    prove places[first] < end <= next
-    prove every at in 0..end { places[at] < end }
     pigeonhole_in_range(places[..end] + [places[first]], place => place, 0, end)
   }
 }
@@ -250,10 +237,9 @@ proof fn next_slot_repeats(
   if next < again.slots.size {
     slot = again.slots[next]
     prove line[places[next]].flight.can_reach(slot.time)
-    prove time_at(slots, places[next]) >= time_at(slots, next)
-    prove next < slots.size and slot.time >= slots[next].time
-    prove line[next].flight.can_reach(slot.time)
-    prove not slot.is_before(slots[next])
+
+    // So the old plan can't have skipped this slot.
+    prove next < slots.size and not slot.is_before(slots[next])
   }
 }
 
@@ -280,36 +266,15 @@ proof fn next_time_repeats(
   served = flights_of(again.bookings)
   prove every at, place in places { flights[place] == served[at] }
   prove every place, flight in flights { flights.find(flight) == place }
-  prove served[first].can_reach(slots[next].time)
   if served[next].is_airborne {
-    prove time_at(slots, places[next]) >= time_at(slots, next)
-    prove first == next or not served[first].is_airborne
+    // One from a later minute would already have been ahead of the first flight that's waiting.
     prove time_at(slots, places[next]) == time_at(slots, next)
   } else {
-    prove not served[first].is_airborne
+    // The first flight that's waiting still has its own turn, and no unused turn is ahead of that.
     prove flights.has(served[first]) and not earners[..next].has(served[first])
     prove not is_ahead(flights, :as_listed, served[first], earners[next])
     turn = flights.find(earners[next]) else 0
     earner = places.find(turn) else 0
     prove places[earner] == turn and served[earner] == earners[next]
-    prove earner >= next
-    prove earners[next] == served[first]
-    prove first == next
   }
-}
-
-proof fn all_repeat(
-  slots: [Slot],
-  line: [Booking],
-  again: Draft,
-  places: [Int],
-  earners: [Flight],
-) {
-  require is_settled(again.capacity, again.now, slots, line),
-    came_from(again.bookings, line, places)
-  require repeats_up_to(slots, again, places, earners, slots.size), again.slots.size == slots.size
-  require every at in slots.size..places.size { places[at] >= slots.size }
-  claim again.repeats(slots, line)
-
-  prove every at, place in places { time_at(slots, place) == time_at(slots, at) }
 }

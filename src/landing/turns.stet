@@ -167,7 +167,6 @@ proof fn rules_were_kept(
     prove places.has(Size(place))
   }
 
-  prove every flight in served { queue.flights.has(flight) }
   prove queue.flights.all_distinct(flight => flight)
   earners = used.map(turn => queue.flights[turn])
   prove every at, slot in slots {
@@ -193,11 +192,7 @@ proof fn same_flights_same_bookings(served: [Booking], unserved: [Booking]) {
   require every booking in served { unserved.has(booking) }
   claim is_permutation(served, unserved)
 
-  permutation_distinct(flights_of(served), flights_of(unserved), flight => flight.id)
-  prove served.all_distinct(booking => booking)
-  prove unserved.all_distinct(booking => booking)
   pigeonhole(served, booking => booking, unserved)
-  prove every booking in unserved { served.has(booking) }
 }
 
 proof fn airborne_are_ahead(
@@ -209,6 +204,4 @@ proof fn airborne_are_ahead(
 ) {
   require is_by_priority(flights, order, slots, flights_of(bookings)), cancels_no_airborne(bookings)
   claim serves_airborne_first(now, slots, bookings)
-
-  prove every at, booking in bookings { flights_of(bookings)[at] == booking.flight }
 }
