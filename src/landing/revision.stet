@@ -78,11 +78,8 @@ pub fn Plan.revise(edit self, revision: Revision) -> (List<Change>, List<Move>) 
   // The capacity only runs out if there's no way at all to land the flights that are still to come,
   // and the refusal names one of those.
   claim if fails :no_slot(id) {
-    to_come = flying_of(
-      after_canceling(was.bookings_after(revision), revision.cancellations)[count_passed(
-        revision.at, was.slots,
-      )..]
-    )
+    reported = after_canceling(was.bookings_after(revision), revision.cancellations)
+    to_come = flying_of(reported[count_passed(revision.at, was.slots)..])
     to_come.any(flight => flight.id == id) and every way: List<Slot> {
       not lands_everyone(was.capacity_after(revision), revision.at, to_come, way)
     }
@@ -112,7 +109,7 @@ pub fn Plan.revise(edit self, revision: Revision) -> (List<Change>, List<Move>) 
   spec expected = after_canceling(bookings, revision.cancellations)
   proof only_the_rest_are_stranded(draft, expected, count_passed(revision.at, @slots))
   revised = draft.finish()
-  prove is_permutation(revised.bookings, after_canceling(bookings, revision.cancellations))
+  prove is_permutation(revised.bookings, expected)
   changes = changes_between(self, revised)
   self = revised
   (changes, moves)
@@ -140,6 +137,8 @@ fn ration_again(capacity: Capacity, now: Minute, slots: [Slot], bookings: [Booki
   claim never panics
   claim result.capacity == capacity and result.now == now
   claim is_permutation(result.bookings, bookings)
+
+  // The rest go out by the rules of any rationing, in the order that they had.
   claim have_passed(now, result.slots, kept)
     and result.slots[..kept] == slots[..kept]
     and result.bookings[..kept] == bookings[..kept]
