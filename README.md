@@ -9,6 +9,8 @@ When fog cuts an airport's arrival rate, this library shares out the landing slo
 3. **Cancel and refill.** A canceled flight's slot goes to its airline's next flight that can reach
    it, or failing that to anybody's. The slot that this leaves behind belongs to the airline that
    canceled, and so on down the chain. That's its reward for giving up the slot.
+4. **Revise.** As the day goes on, the slots that haven't passed can be rationed again, with new
+   rates and news of the flights.
 
 A flight that's canceled with the day is rationed and swapped by its scheduled time alone, so its
 airline loses nothing by having reported it late.
@@ -52,7 +54,7 @@ a flight may only get a slot through a cancellation. Its earlier time is then `n
 nothing to "Saved".
 
 The request is JSON, in a file or on standard input. [examples/fog.json](examples/fog.json) has
-every field. Times are written as `2027-01-07 08:30`, all on one clock.
+every field but `revisions`. Times are written as `2027-01-07 08:30`, all on one clock.
 
 | Field | What it holds |
 |-|-|
@@ -61,10 +63,75 @@ every field. Times are written as `2027-01-07 08:30`, all on one clock.
 | `flights` | Each has an `id`, an `airline` and a `scheduled` time. It may have an `earliest` time, which is otherwise the scheduled one, and `"airborne": true`. |
 | `swaps` | Optional pairs of ids, which are swapped in order after rationing. |
 | `cancellations` | Optional ids, which are canceled together after the swaps. |
+| `revisions` | Optional revisions, which are applied in order after the day is planned. |
 
 It exits with 1 if the request is malformed or refused, 2 if it can't be read, and 3 if the output
 was lost. A week of 10,000 flights takes 0.2 s. The time grows with the square of the number of
 flights, to about 20 s for 100,000.
+
+## Revising a plan
+[examples/revised.json](examples/revised.json) has seven flights that are due at 08:00, three slots
+an hour, and these revisions. Only `at` is required.
+
+    "revisions": [
+      {"at": "2027-01-07 08:30", "per_hour": [6, 12],
+       "updates": [{"id": "A2", "earliest": "2027-01-07 09:30"}],
+       "takeoffs": ["B3"], "swaps": [["A3", "A4"]], "cancellations": ["B2"]},
+      {"at": "2027-01-07 08:45"}
+    ]
+
+1. **The past is closed.** The slots before `at` stay as they are for good, even empty ones. A flight
+   in one has landed, unless it's canceled.
+2. **New rates** replace all those from the first of the capacity's hours that starts at or after `at`.
+3. **News.** A takeoff makes a flight airborne, with the time of its slot as its earliest. Then an
+   update sets a flight's earliest time, unless it's canceled, in this revision or before.
+4. **The slots from `at` on are rationed again,** with the plan's current order in place of the
+   schedule's, so airlines keep the places that they won. Canceled flights take part too.
+5. **Swap, cancel and refill.** If that leaves a flight without a slot, the revision is refused.
+
+The command prints
+
+    Arrivals on 2027-01-07
+    Slot   Flight  Airline  Scheduled  Rationed  Delay
+    08:00  A1      A        08:00      08:00         0  landed
+    08:20  B1      B        08:00      08:20        20  landed
+    08:40  A4      A        08:00      10:00        40  landed
+    09:00  A3      A        08:00      09:20        60
+    09:10  -       B                                    empty, as B2 is canceled
+    09:30  A2      A        08:00      08:40        90
+    09:40  B3      B        08:00      09:40       100  airborne
+
+    Moves: none
+
+    Changes at 08:30
+    Flight  Airline  From   To
+    A4      A        10:00  08:40
+    A3      A        09:20  09:00
+    A2      A        08:40  09:30
+
+    Moves at 08:30
+    Canceled  Flight  From   To     Why
+    B2        A3      09:10  09:00  B can't use it
+
+    Changes at 08:45: none
+
+    Moves at 08:45: none
+
+    Delay by airline, in minutes
+    Airline  Landing  Canceled  Saved  Delay  Share
+    A              4         0     50    190  61.3%
+    B              2         1      0    120  38.7%
+
+The arrivals and the shares are the final plan's. "Rationed" is still the day's first time, so "Saved"
+may be negative. "Changes" is what to send to the airlines, and "Moves" is just the refill.
+
+A revision is also refused if it's earlier than the previous one, names an unknown or landed flight,
+updates a flight twice, or has a canceled flight take off. The command then refuses the whole request,
+as in `revision 1: flight B1 has already landed`.
+
+Each revision takes about as long as planning the flights that are left, so revising a week of 10,000
+flights every hour takes 5 s. A plan keeps a rate for every hour up to its newest rates. That only
+matters if they're thousands of years on: in the year 9999, it takes up to 800 MB.
 
 ## The library
 It's in src/landing/, and does no input or output. [examples/demo.stet](examples/demo.stet) is a
@@ -73,15 +140,16 @@ then writes `import fog/landing { Capacity, Flight, Plan }`.
 
 | Call | What it does |
 |-|-|
-| `Plan.for_day(capacity, flights, swaps, cancellations)` | Takes all three steps, and returns the plan and the moves. |
+| `Plan.for_day(capacity, flights, swaps, cancellations)` | Takes the first three steps, and returns the plan and the moves. |
 | `Plan.ration(capacity, flights)` | Makes a plan with a slot for every flight, for the steps below. |
 | `plan.swap(id, other_id)` | Swaps two of an airline's flights. |
 | `plan.cancel(id)` | Releases a flight's slot. |
 | `plan.fill_gaps()` | Refills the released slots, and returns the moves. |
+| `plan.revise(revision)` | Applies a `Revision`, and returns its changes and moves. `plan.now` is then its time, and the slots before that have passed. |
 | `plan.arrival(id)` | Returns a flight's time. `plan.slots` and `plan.bookings` list them all. |
 | `landing.shares_by_airline(plan)` | Returns each airline's share of the delay. |
 
-You can go on swapping, canceling and refilling as news comes in, but that never rations again. A
+You can go on swapping, canceling and refilling as news comes in, but only `revise` rations again. A
 call that's refused fails with a `Refusal`, and changes nothing.
 
 ## What's proved, and what's tested
@@ -92,8 +160,11 @@ All of this is proved of the library, for any input and any order of calls.
 - No flight lands at a time that it can't reach.
 - No flight is lost or has two slots, and each one that isn't canceled has a slot. That last is a
   claim of the `Plan` type, so it covers any call that's added later.
-- No flight waits past a slot that it could reach and that was never handed out.
-- No airborne flight is canceled, or waits behind a flight on the ground whose slot it could reach.
+- No flight waits past a slot that it could still reach and that was never handed out.
+- No airborne flight is canceled, or waits behind a flight on the ground whose slot it could still
+  reach.
+- The past never changes. Once a plan is revised at some time, no call adds or removes a slot before
+  that time, or changes who has one. That covers any method that's added later.
 
 **Rationing**
 - It accepts every day on which there's any way to land all the flights, unless an id is repeated.
@@ -114,19 +185,33 @@ All of this is proved of the library, for any input and any order of calls.
 
 **Swapping and canceling**
 - A swap goes through just when both flights are in the plan, they're one airline's, neither is
-  airborne or canceled, and each can reach the other's slot. It moves nobody else.
-- Any of the plan's flights on the ground can be canceled, and that changes no other flight.
+  airborne, landed or canceled, and each can reach the other's slot. It moves nobody else.
+- Any of the plan's flights that isn't airborne or landed can be canceled, and that changes no other
+  flight.
 - The reason that's given for refusing either is true, and is about a flight that was asked for.
 
 **Filling gaps**
 - It never makes a flight later or moves an airborne one, and leaves no released slot empty that a
-  later flight could reach.
+  later flight could still reach.
 - At every link of a chain, the slot goes to the next flight of the airline that canceled, of those
   that can reach it. Only if there's none does it go to the next of any airline's that can.
 - The reported moves are true and complete. Each names the slot that its flight had, and the canceled
   flight that held the gap. Made in order, they turn the old plan into the new one.
 - The earliest gap is filled first, no flight moves twice in one refill, and each link of a chain
   fills the slot that the last one left.
+
+**Revising**
+- It leaves the slots before its time as they were, and a refused revision changes nothing.
+- If the plan's gaps are filled, a revision with no news, or only valid takeoffs, is accepted unless
+  it's earlier than the last. It changes no flight's time, and has no changes or moves.
+- The hours that have begun keep their rates, and the new rates follow. Takeoffs and updates change
+  just what step 3 says, and every flight keeps its rationed time.
+- Without swaps, the plan is a rationing by the rules above in the plan's current order, followed by
+  the cancellations and a refill, whose moves are the ones returned.
+- The changes are exactly the uncanceled flights whose times differ, in slot order.
+- It's only refused for lack of capacity if there's no way to land the flights that are still to
+  come, and the refusal names one of those. Without swaps, nothing else is refused but an earlier
+  time, bad news or a bad cancellation.
 
 **Shares**
 - Each airline in the plan has one share, in order of name. Its counts, its delay and what it saved
@@ -136,14 +221,17 @@ All of this is proved of the library, for any input and any order of calls.
   the percentages miss 100 by at most 0.05 for each airline.
 
 **Where the proofs stop**
-- Each of the seven calls above ends, and all but `shares_by_airline` never panic. That one checks its
+- Each of the eight calls above ends, and all but `shares_by_airline` never panic. That one checks its
   sums and one index at run time, and it would take over a billion flights to overflow a sum. Nothing
   is proved about time or memory.
 - That the flights left without a slot wait in schedule order, and that a refusal names the first of
   them, is only tested.
 - That turns don't change which slots have a landing is only tested.
 - Each step of `Plan.for_day` is proved, but that it makes every valid swap, in order and before the
-  cancellations, and returns the refill's moves, is only tested.
+  cancellations, and returns the refill's moves, is only tested. The same goes for a revision that has
+  swaps.
+- The checks of a revision's news, swaps and cancellations are proved, but that `revise` passes on
+  each of their refusals is only tested. So is the line that hands its new rates to the capacity.
 - The command is only tested: reading the request and its dates, the printed report and the exit
   codes. Its indexes and sums are checked at run time where the compiler couldn't prove them safe.
 
