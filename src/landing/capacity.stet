@@ -1,7 +1,7 @@
 // Turns an airport's hourly arrival rates into landing slots.
 
 // The last minute of the year 9999, for a caller that counts from the start of the year 0.
-const last_minute = 5_259_491_999
+pub const last_minute = 5_259_491_999
 
 // A time, in minutes from any origin that the caller chooses, such as midnight.
 pub type Minute = Int where 0 <= it <= last_minute

@@ -7,7 +7,11 @@ pub data Flight {
   scheduled: Minute,  // The arrival time in the original schedule.
   earliest: Minute,   // The earliest that it could land, as things stand.
   is_airborne: Bool = false,
+  notice: Notice = 0,  // The warning that it needs of a new time, while it's on the ground.
 }
+
+// In minutes, up to a day.
+pub type Notice = Int where 0 <= it <= 1440
 
 // The first minute at which it may be given a slot. A flight on the ground waits for its
 // passengers, so it doesn't land ahead of its schedule.
@@ -22,6 +26,11 @@ pub fn Flight.can_reach(self, time: Minute) -> Bool {
   claim result == (time >= @earliest and (@is_airborne or time >= @scheduled))
 
   time >= @ready()
+}
+
+// The first minute for which it has enough notice if it's told at `now`, or 0 if it needs none.
+pub fn Flight.notice_ends(self, now: Minute) -> Int {
+  if @is_airborne or @notice == 0 { 0 } else { now + @notice }
 }
 
 // How many minutes late it is if it lands at `time`. Landing early doesn't make up for another

@@ -231,15 +231,13 @@ fn choose_mover(bookings: [Booking], gap: Size, slot: Slot) -> Int? {
   gap + 1 + try offset
 }
 
-fn Booking.can_move_to(self, slot: Slot) -> Bool {
-  not @is_canceled and @flight.can_reach(slot.time)
-}
+fn Booking.can_move_to(self, slot: Slot) -> Bool { not @is_canceled and @can_reach(slot.time) }
 
 spec fn has_no_usable_gap(now: Minute, slots: [Slot], bookings: [Booking]) -> Bool {
   every gap, slot in slots {
     every later in gap + 1..bookings.size {
       if slot.time >= now and bookings[gap].is_canceled and not bookings[later].is_canceled {
-        not bookings[later].flight.can_reach(slot.time)
+        not bookings[later].can_reach(slot.time)
       }
     }
   }
@@ -256,7 +254,7 @@ spec fn was_offered(slots: [Slot], bookings: [Booking], gap: Int, airline: Str) 
   if bookings[gap].flight.airline == airline and not bookings[gap].is_canceled { return true }
   every later in gap + 1..bookings.size {
     if bookings[later].flight.airline == airline and not bookings[later].is_canceled {
-      not bookings[later].flight.can_reach(slots[gap].time)
+      not bookings[later].can_reach(slots[gap].time)
     }
   }
 }
@@ -294,5 +292,5 @@ spec fn is_next_in_line(bookings: [Booking], from: Int, gap: Int, slot: Slot) ->
 
 // This repeats `can_move_to`, so that a slip in the code can't change the claims too.
 spec fn can_use(booking: Booking, slot: Slot) -> Bool {
-  not booking.is_canceled and booking.flight.can_reach(slot.time)
+  not booking.is_canceled and booking.can_reach(slot.time)
 }

@@ -11,6 +11,7 @@ pub type Capacity = capacity.Capacity
 pub type Rates = capacity.Rates
 pub type Slot = capacity.Slot
 pub type Flight = flight.Flight
+pub type Notice = flight.Notice
 pub type Plan = plans.Plan
 pub type Booking = plans.Booking
 pub type Move = plans.Move

@@ -1,7 +1,7 @@
 // A landing plan: which flight has which slot.
-part rationing, turns, swaps, gaps, chains, day, revision, news, shortage, steady
+part rationing, turns, swaps, gaps, chains, day, revision, news, notice, shortage, steady
 
-import ./capacity { Capacity, Minute, Rates, Slot, is_no_later }
+import ./capacity { Capacity, Minute, Rates, Slot, is_no_later, last_minute }
 import ./flight { Flight }
 import ./queue { Queue, Served, are_places, are_ready_in_order, may_use, serves, stay_in_order }
 
@@ -29,6 +29,18 @@ pub data Booking {
   flight: Flight,
   rationed: Minute?,          // The time that the flight was first given, if a slot was left.
   is_canceled: Bool = false,  // If so, its slot is empty, and belongs to its airline.
+  not_before: Minute = 0,     // Sooner slots gave too little notice, when that was last counted.
+}
+
+fn Booking.can_reach(self, time: Minute) -> Bool {
+  claim result == @with_notice().can_reach(time)
+
+  @flight.can_reach(time) and time >= @not_before
+}
+
+// The flight as rationing sees it, with an earliest time that allows for its notice.
+fn Booking.with_notice(self) -> Flight {
+  Flight { ..@flight, earliest: max(@flight.earliest, @not_before) }
 }
 
 spec fn is_sound(capacity: Capacity, now: Minute, slots: [Slot], bookings: [Booking]) -> Bool {
@@ -39,7 +51,7 @@ spec fn is_sound(capacity: Capacity, now: Minute, slots: [Slot], bookings: [Book
     // No flight has two slots.
     and bookings.all_distinct(booking => booking.flight.id)
     // No flight has a time that it can't reach.
-    and (every at, slot in slots { bookings[at].flight.can_reach(slot.time) })
+    and (every at, slot in slots { bookings[at].can_reach(slot.time) })
     // No flight waits past a slot that it could still reach, and that was never handed out.
     and wastes_no_slot(capacity, now, slots, bookings)
     // Swaps and refills never cost an airborne flight its place.
@@ -60,7 +72,9 @@ spec fn are_same_before(time: Minute, one: Plan, other: Plan) -> Bool {
   }
 }
 
-spec fn flights_of(bookings: [Booking]) -> [Flight] { bookings.map(booking => booking.flight) }
+spec fn flights_of(bookings: [Booking]) -> [Flight] {
+  bookings.map(booking => booking.with_notice())
+}
 
 // The flights that aren't canceled.
 spec fn flying_of(bookings: [Booking]) -> [Flight] {
@@ -81,7 +95,7 @@ spec fn serves_airborne_first(now: Minute, slots: [Slot], bookings: [Booking]) -
       not booking.is_canceled and every earlier in 0..min(later, slots.size) {
         slots[earlier].time < now
           or bookings[earlier].flight.is_airborne
-          or not booking.flight.can_reach(slots[earlier].time)
+          or not booking.can_reach(slots[earlier].time)
       }
     }
   }

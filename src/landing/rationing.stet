@@ -100,7 +100,7 @@ fn hand_out_slots(capacity: Capacity, now: Minute, unserved: [Booking], order: O
   claim is_by_turns(flights, order, result.slots, flights_of(result.bookings))
 
   line = unserved.sorted_by(booking => order.priority(booking.flight))
-  var queue = Queue(line.map(booking => booking.flight))
+  var queue = Queue(line.map(booking => booking.with_notice()))
   spec in_order = queue.flights
 
   // The sort is stable, so flights that tie stay as listed.
@@ -167,7 +167,7 @@ spec fn wastes_no_slot(
       if capacity.offers(other)
           and other.time >= now
           and (at >= slots.size or other.is_before(slots[at]))
-          and booking.flight.can_reach(other.time) {
+          and booking.can_reach(other.time) {
         slots.has(other)
       }
     }

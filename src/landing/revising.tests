@@ -1,6 +1,6 @@
 // Revisions, through the library's public calls. Minute 0 is the 08:00 of the ticket's cases.
-import ./capacity { Capacity, Minute }
-import ./flight { Flight }
+import ./capacity { Capacity, Minute, last_minute }
+import ./flight { Flight, Notice }
 import ./plan { Plan, Revision, Update }
 import ./samples { airborne, describe, due }
 import ./shares
@@ -174,4 +174,78 @@ test "bad news is refused, and changes nothing" {
   updates = [update(twice, 0), update(twice, 0)]
   expect plan.revise(Revision { ..good, updates }) fails :updated_twice(id) and id == twice
   expect plan == before
+}
+
+// The six flights, of which these need this notice.
+fn six_with_notice(ids: [Str], notice: Notice) -> Plan {
+  three_an_hour(["A1", "B1", "A2", "B2", "A3", "B3"].map(id => Flight {
+    ..due(id, 0),
+    notice: if ids.has(id) { notice } else { 0 },
+  }))
+}
+
+test "a flight is only brought forward with enough notice, and exactly its notice is enough" {
+  faster = Revision { at: 30, per_hour: [6] }
+  var plan = six_with_notice(["A3"], 41)
+  expect revise(edit plan, faster) == ["B3 100>70"]
+  plan = six_with_notice(["A3"], 40)
+  expect revise(edit plan, faster) == ["A3 80>70", "B3 100>80"]
+}
+
+test "a revision's refill passes over a flight that has too little notice" {
+  var plan = six_with_notice(["A3"], 30)
+  expect plan.revise(Revision { at: 30, cancellations: ["A2"] }).1.map(describe)
+    == ["B2 60>40 for A2", "A3 80>60 for A2", "B3 100>80 for A2"]
+}
+
+test "an update doesn't waive the notice, but a takeoff does" {
+  late = three_an_hour([Flight { ..due("A1", 0, earliest: 120), notice: 45 }, due("B1", 0)])
+  sooner = Revision { at: 30, updates: [update("A1", 0)] }
+  var plan = copy late
+  expect revise(edit plan, sooner) == ["A1 120>80"]
+  expect revise(edit plan, Revision { ..sooner, takeoffs: ["A1"] }) == ["A1 80>40"]
+  plan = late
+  expect revise(edit plan, Revision { ..sooner, takeoffs: ["A1"] }) == ["A1 120>40"]
+}
+
+test "a canceled flight's turn isn't spent on a slot that's too soon" {
+  var plan = six_with_notice(["B1", "A2", "B2", "A3", "B3"], 20)
+  expect revise(edit plan, Revision { at: 0, per_hour: [12], cancellations: ["A2"] })
+    == ["A3 80>25", "B2 60>30", "B3 100>35", "A3 35>25 for A2", "B3 40>35 for A2"]
+  expect empty_slots(plan) == [40]
+}
+
+test "a flight keeps a time that's within its notice, with or without news of others" {
+  var plan = six_with_notice(["A2", "B2"], each(45, 1440))
+  expect revise(edit plan, Revision { at: 30 }).is_empty()
+  expect revise(edit plan, Revision { at: 35, takeoffs: ["A3"] }).is_empty()
+  expect revise(edit plan, Revision { at: 40, updates: [update("B3", 120)] }) == ["B3 100>120"]
+}
+
+test "an empty slot that's within its canceled flight's notice stays where it is" {
+  var plan = six_with_notice(["A2", "B2", "A3", "B3"], 45)
+  expect revise(edit plan, Revision { at: 30, cancellations: ["A2"] }).is_empty()
+  expect revise(edit plan, Revision { at: 35 }).is_empty()
+  expect empty_slots(plan) == [40]
+}
+
+test "notice doesn't strand a flight that can land at its old time or later" {
+  // A3 loses its slot to a flight that takes off, and has the last one before the airport closes.
+  var plan = six_with_notice(["A3"], 1440)
+  closing = Revision { at: 70, per_hour: [0], takeoffs: ["B3"], updates: [update("B3", 0)] }
+  expect revise(edit plan, closing) == ["B3 100>80", "A3 80>100"]
+
+  // B1 is rationed behind a canceled flight, and gets its own time back in the refill.
+  plan = three_an_hour([due("A1", 40), Flight { ..due("B1", 40), notice: 1440 }])
+  expect revise(edit plan, Revision { at: 0, per_hour: [1, 1, 0], cancellations: ["A1"] })
+    == ["B1 none>60 for A1"]
+}
+
+test "a notice can run past the end of the year 9999" {
+  start = last_minute - 59
+  var plan = Plan.ration(Capacity { start, per_hour: [3] }, [
+    due("A1", 0),
+    Flight { ..due("B1", 0), notice: 1440 },
+  ])
+  expect revise(edit plan, Revision { at: start, per_hour: [6] }).is_empty()
 }

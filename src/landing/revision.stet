@@ -95,7 +95,7 @@ pub fn Plan.revise(edit self, revision: Revision) -> (List<Change>, List<Move>) 
   }
 
   if revision.at < @now { fail Refusal.before_last_revision }
-  bookings = @bookings_after(revision)
+  bookings = count_notice(revision.at, @slots, @bookings_after(revision))
   prove keeps_past(revision.at, @slots, @bookings, bookings)
   proof takeoffs_leave_it_settled(self, revision, bookings)
   var draft = ration_again(@capacity_after(revision), revision.at, @slots, bookings)

@@ -33,13 +33,13 @@ spec fn is_settled(capacity: Capacity, now: Minute, slots: [Slot], bookings: [Bo
     and (every slot in slots { capacity.offers(slot) })
     and are_in_order(slots)
     and bookings.all_distinct(booking => booking.flight.id)
-    and (every at, slot in slots { bookings[at].flight.can_reach(slot.time) })
+    and (every at, slot in slots { bookings[at].can_reach(slot.time) })
     and wastes_no_slot(capacity, now, slots, bookings)
     and has_no_usable_gap(now, slots, bookings)
     and every later, booking in bookings {
       every earlier, slot in slots {
         if booking.flight.is_airborne and now <= slot.time < time_at(slots, later) {
-          bookings[earlier].flight.is_airborne or not booking.flight.can_reach(slot.time)
+          bookings[earlier].flight.is_airborne or not booking.can_reach(slot.time)
         }
       }
     }
@@ -230,13 +230,13 @@ proof fn next_slot_repeats(
   claim again.slots.get(next) == slots.get(next)
 
   if next < slots.size {
-    prove again.bookings[first].flight.can_reach(slots[next].time)
+    prove again.bookings[first].can_reach(slots[next].time)
     prove next < again.slots.size and not slots[next].is_before(again.slots[next])
   }
 
   if next < again.slots.size {
     slot = again.slots[next]
-    prove line[places[next]].flight.can_reach(slot.time)
+    prove line[places[next]].can_reach(slot.time)
 
     // So the old plan can't have skipped this slot.
     prove next < slots.size and not slot.is_before(slots[next])
