@@ -25,4 +25,4 @@ END
 
 expect_refusal 'first_draft(capacity, flights)' 'type-mismatch: Expected `Plan`'
 expect_refusal 'draft = first_draft(capacity, flights)
-  Plan { capacity, now: 0, slots: draft.slots, bookings: draft.bookings }' '`is_complete(.*)` is false'
+  Plan { capacity, now: 0, is_revised: false, slots: draft.slots, bookings: draft.bookings }' '`is_complete(.*)` is false'

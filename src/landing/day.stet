@@ -53,7 +53,7 @@ pub fn Plan.for_day(
   proof the_rest_are_flying(draft, planned, cancellations)
   proof the_rest_are_as_given(flights, planned, cancellations)
   proof stranded_only_if_too_few(draft, 0, flying)
-  (draft.finish(), moves)
+  (draft.finish(is_revised: false), moves)
 }
 
 // Takes all three steps, after which a flight may still be waiting for a slot.
@@ -83,7 +83,7 @@ fn draft_day(
 
   var draft = first_draft(capacity, flights)
   spec rationed = draft.bookings
-  moves = draft.swap_cancel_and_refill(swaps, cancellations)
+  moves = draft.swap_cancel_and_refill(swaps, cancellations, is_revised: false)
   prove flights_of(after_canceling(rationed, cancellations)) == flights_of(rationed)
   (draft, moves)
 }
@@ -93,6 +93,7 @@ fn Draft.swap_cancel_and_refill(
   edit self,
   swaps: [(Text, Text)],
   cancellations: [Text],
+  is_revised: Bool,
 ) -> List<Move> {
   claim terminates
   claim never panics
@@ -121,7 +122,7 @@ fn Draft.swap_cancel_and_refill(
     invariant keeps_past(@now, @slots, old @bookings, @bookings)
     invariant if swaps.is_empty() { @bookings == old @bookings }
 
-    @swap(first, second)
+    @swap(first, second, is_revised)
   }
 
   spec swapped = @bookings

@@ -54,6 +54,11 @@ pub fn Plan.fill_gaps(edit self) -> List<Move> {
   claim @capacity == old @capacity and @now == old @now and @slots == old @slots
   claim is_refill(@now, @slots, old @bookings, @bookings, result)
 
+  // A flight that has been put back since notice was counted has no claim to its old time.
+  if @is_revised {
+    @bookings = count_notice(@now, @slots, replace(edit @bookings, []))
+  }
+
   var draft = Draft {
     capacity: copy @capacity,
     now: @now,

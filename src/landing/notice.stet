@@ -11,3 +11,8 @@ fn count_notice(now: Minute, slots: [Slot], take bookings: List<Booking>) -> Lis
 
   bookings
 }
+
+// Whether a flight that's told at `now` has enough notice to land at `time`.
+spec fn has_notice(flight: Flight, now: Minute, time: Int) -> Bool {
+  flight.is_airborne or flight.notice == 0 or time - now >= flight.notice
+}

@@ -10,6 +10,7 @@ import ./queue { Queue, Served, are_places, are_ready_in_order, may_use, serves,
 pub type Plan {
   pub readonly capacity: Capacity,
   pub readonly now: Minute,  // When it was last revised, or 0. The slots before that have passed.
+  pub readonly is_revised: Bool,  // Until it is, there's no time to count notice from.
   pub readonly slots: List<Slot>,
   pub readonly bookings: List<Booking>,
 }
@@ -160,7 +161,7 @@ pub fn Plan.arrival(self, id: Str) -> Minute? {
 }
 
 // Fails if a flight that isn't canceled has no slot, and names the first that's waiting for one.
-fn Draft.finish(take self) -> Plan {
+fn Draft.finish(take self, is_revised: Bool) -> Plan {
   claim succeeds == is_complete(old @slots, old @bookings)
   claim succeeds or (fails :no_slot(id) and flying_of(old @bookings).any(flight => flight.id == id))
   claim if fails :no_slot(id) {
@@ -172,6 +173,7 @@ fn Draft.finish(take self) -> Plan {
   claim if succeeds {
     result.capacity == old @capacity
       and result.now == old @now
+      and result.is_revised == is_revised
       and result.slots == old @slots
       and result.bookings == old @bookings
   }
@@ -180,7 +182,7 @@ fn Draft.finish(take self) -> Plan {
     fail Refusal.no_slot(stranded.flight.id)
   }
 
-  Plan { capacity: @capacity, now: @now, slots: @slots, bookings: @bookings }
+  Plan { capacity: @capacity, now: @now, is_revised, slots: @slots, bookings: @bookings }
 }
 
 fn find(bookings: [Booking], id: Str) -> Int? {

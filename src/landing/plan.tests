@@ -69,7 +69,7 @@ test "slots can go out as the flights are listed, with the airborne ones still f
   flights = [due("A2", 5), due("B1", 3), due("A1", 0), airborne("C2", 9, 0), airborne("C1", 0, 0)]
   unserved = flights.map(flight => Booking { flight, rationed: none })
   draft = hand_out_slots(six_an_hour(), 0, unserved, :as_listed)
-  expect draft.finish().outline() == "C2@0 C1@10 A2@20 B1@30 A1@40"
+  expect draft.finish(is_revised: false).outline() == "C2@0 C1@10 A2@20 B1@30 A1@40"
 }
 
 test "a flight far in the future doesn't hold up the plan" {

@@ -53,7 +53,7 @@ pub fn Plan.ration(capacity: Capacity, flights: [Flight]) -> Plan fails Refusal 
 
   draft = first_draft(capacity, flights)
   proof stranded_only_if_too_few(draft, 0, flights)
-  draft.finish()
+  draft.finish(is_revised: false)
 }
 
 // The day's first rationing, which gives each flight its `rationed` time.

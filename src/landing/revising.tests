@@ -249,3 +249,64 @@ test "a notice can run past the end of the year 9999" {
   ])
   expect revise(edit plan, Revision { at: start, per_hour: [6] }).is_empty()
 }
+
+test "a swap needs notice, in a revision or after one" {
+  var plan = six_with_notice(["A3"], 30)
+  swaps: List<(Text, Text)> = if each(true, false) { [("A2", "A3")] } else { [("A3", "A2")] }
+  expect plan.revise(Revision { at: 30, swaps }) fails :cannot_reach("A3", "A2")
+  expect revise(edit plan, Revision { at: 10, swaps }) == ["A3 80>40", "A2 40>80"]
+
+  plan = six_with_notice(["A3"], 30)
+  _ = plan.revise(Revision { at: 10 })
+  plan.swap("A2", "A3")
+  plan.swap("A2", "A3")
+  _ = plan.revise(Revision { at: 11 })
+  expect plan.swap("A2", "A3") fails :cannot_reach("A3", "A2")
+}
+
+test "a swap needs notice for the flight that goes later too" {
+  var plan = six_with_notice(["A2"], 60)
+  expect plan.revise(Revision { at: 21, swaps: [("A2", "A3")] }) fails :cannot_reach("A2", "A3")
+  expect revise(edit plan, Revision { at: 20, swaps: [("A2", "A3")] }) == ["A3 80>40", "A2 40>80"]
+}
+
+test "a later refill counts notice from the last revision" {
+  var plan = six_with_notice(["A3"], 30)
+  expect revise(edit plan, Revision { at: 30 }).is_empty()
+  plan.cancel("A2")
+  expect plan.fill_gaps().map(describe)
+    == ["B2 60>40 for A2", "A3 80>60 for A2", "B3 100>80 for A2"]
+}
+
+test "a flight that's been put back needs notice to have its old time again" {
+  var plan = six_with_notice(["A2"], 30)
+  if each(true, false) {
+    _ = plan.revise(Revision { at: 30, swaps: [("A2", "A3")] })
+  } else {
+    _ = plan.revise(Revision { at: 30 })
+    plan.swap("A2", "A3")
+  }
+
+  expect plan.swap("A2", "A3") fails :cannot_reach("A2", "A3")
+  plan.cancel("A3")
+  expect plan.fill_gaps().map(describe)
+    == ["B2 60>40 for A3", "A2 80>60 for A3", "B3 100>80 for A3"]
+}
+
+test "notice is ignored until the first revision, even if that's at minute 0" {
+  var plan = six_with_notice(["A2"], 1440)
+  flights = plan.bookings.map(booking => booking.flight)
+  expect Plan.for_day(plan.capacity, flights, [], ["A1"]).1.map(describe)[0] == "A2 40>0 for A1"
+  expect Plan.for_day(plan.capacity, flights, [("A1", "A2")], []).0.arrival("A2") == 0
+
+  var revised = copy plan
+  _ = revised.revise(Revision { at: 0 })
+  expect revised.swap("A1", "A2") fails :cannot_reach("A2", "A1")
+  revised.cancel("A1")
+  expect revised.fill_gaps().map(describe)[0] == "A3 80>0 for A1"
+
+  plan.swap("A2", "A3")
+  plan.swap("A2", "A3")
+  plan.cancel("A1")
+  expect plan.fill_gaps().map(describe)[0] == "A2 40>0 for A1"
+}

@@ -15,8 +15,8 @@ pub fn Plan.swap(edit self, first_id: Str, second_id: Str) fails Refusal {
     every second, other in old @bookings {
       if one.flight.id == first_id and other.flight.id == second_id {
         succeeds
-            == (may_take(one, other, @slots.get(second), @now)
-              and may_take(other, one, @slots.get(first), @now))
+            == (may_take(one, other, @slots.get(second), @now, @is_revised)
+              and may_take(other, one, @slots.get(first), @now, @is_revised))
           and if succeeds {
             @bookings == (old @bookings).with_item_at(first, other).with_item_at(second, one)
           }
@@ -26,7 +26,8 @@ pub fn Plan.swap(edit self, first_id: Str, second_id: Str) fails Refusal {
 
   // A refusal gives a reason that's true, of these flights.
   claim succeeds
-    or (fails refusal and explains_swap(@now, @slots, @bookings, refusal, [first_id, second_id]))
+    or (fails refusal
+      and explains_swap(@now, @is_revised, @slots, @bookings, refusal, [first_id, second_id]))
 
   // No airline loses a slot to another, and nobody else is moved.
   claim every at, booking in old @bookings {
@@ -38,23 +39,24 @@ pub fn Plan.swap(edit self, first_id: Str, second_id: Str) fails Refusal {
 
   claim is_permutation(@bookings, old @bookings)
 
-  (first, second) = find_swap(@now, @slots, @bookings, first_id, second_id)
+  (first, second) = find_swap(@now, @is_revised, @slots, @bookings, first_id, second_id)
   @bookings.swap(first, second)
 }
 
 // The same, where either flight may still be waiting for a slot.
-fn Draft.swap(edit self, first_id: Str, second_id: Str) {
+fn Draft.swap(edit self, first_id: Str, second_id: Str, is_revised: Bool) {
   claim @capacity == old @capacity and @now == old @now and @slots == old @slots
   claim keeps_past(@now, @slots, old @bookings, @bookings)
   claim is_permutation(@bookings, old @bookings)
 
-  (first, second) = find_swap(@now, @slots, @bookings, first_id, second_id)
+  (first, second) = find_swap(@now, is_revised, @slots, @bookings, first_id, second_id)
   @bookings.swap(first, second)
 }
 
 // Returns the places of the two flights, if they may trade them.
 fn find_swap(
   now: Minute,
+  is_revised: Bool,
   slots: [Slot],
   bookings: [Booking],
   first_id: Str,
@@ -69,15 +71,16 @@ fn find_swap(
     every second, other in bookings {
       if one.flight.id == first_id and other.flight.id == second_id {
         succeeds
-            == (may_take(one, other, slots.get(second), now)
-              and may_take(other, one, slots.get(first), now))
+            == (may_take(one, other, slots.get(second), now, is_revised)
+              and may_take(other, one, slots.get(first), now, is_revised))
           and if succeeds { result == (first, second) }
       }
     }
   }
 
   claim succeeds
-    or (fails refusal and explains_swap(now, slots, bookings, refusal, [first_id, second_id]))
+    or (fails refusal
+      and explains_swap(now, is_revised, slots, bookings, refusal, [first_id, second_id]))
 
   first = find_on_ground(now, slots, bookings, first_id)
   second = find_on_ground(now, slots, bookings, second_id)
@@ -87,15 +90,19 @@ fn find_swap(
   one = bookings[first].flight
   other = bookings[second].flight
   if one.airline != other.airline { fail Refusal.different_airlines(one.id, other.id) }
-  if slots.get(second) is some(slot) and not one.can_reach(slot.time) {
+  if slots.get(second) is some(slot) and not can_swap_to(one, slot.time, now, is_revised) {
     fail Refusal.cannot_reach(one.id, other.id)
   }
 
-  if slots.get(first) is some(slot) and not other.can_reach(slot.time) {
+  if slots.get(first) is some(slot) and not can_swap_to(other, slot.time, now, is_revised) {
     fail Refusal.cannot_reach(other.id, one.id)
   }
 
   (first, second)
+}
+
+fn can_swap_to(flight: Flight, time: Minute, now: Minute, is_revised: Bool) -> Bool {
+  flight.can_reach(time) and (not is_revised or time >= flight.notice_ends(now))
 }
 
 spec fn has_flight(bookings: [Booking], id: Str) -> Bool {
@@ -104,6 +111,7 @@ spec fn has_flight(bookings: [Booking], id: Str) -> Bool {
 
 spec fn explains_swap(
   now: Minute,
+  is_revised: Bool,
   slots: [Slot],
   bookings: [Booking],
   refusal: Refusal,
@@ -122,7 +130,8 @@ spec fn explains_swap(
         :cannot_reach(id, holder) => id == one.flight.id
           and holder == other.flight.id
           and slots.get(at) is some(slot)
-          and not one.flight.can_reach(slot.time)
+          and not (one.flight.can_reach(slot.time)
+            and (not is_revised or has_notice(one.flight, now, slot.time)))
         else => false
       }
     }
@@ -130,9 +139,19 @@ spec fn explains_swap(
 }
 
 // Whether `taker` may have the slot that `holder` has now, which may be none.
-spec fn may_take(taker: Booking, holder: Booking, slot: Slot?, now: Minute) -> Bool {
+spec fn may_take(
+  taker: Booking,
+  holder: Booking,
+  slot: Slot?,
+  now: Minute,
+  is_revised: Bool,
+) -> Bool {
   taker.flight.airline == holder.flight.airline
     and not taker.flight.is_airborne
     and not taker.is_canceled
-    and if slot is some(held) { held.time >= now and taker.flight.can_reach(held.time) }
+    and if slot is some(held) {
+      held.time >= now
+        and taker.flight.can_reach(held.time)
+        and (not is_revised or has_notice(taker.flight, now, held.time))
+    }
 }
