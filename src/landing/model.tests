@@ -26,7 +26,27 @@ fn empty_cells(capacity: Capacity) -> List<Cell> {
   cells
 }
 
-fn reaches(flight: Flight, cell: Cell) -> Bool {
+// When the airlines were last told of a revision, if ever, and the times that need no notice since
+// the flights had them already.
+data Told { at: Int? = none, times: Map<Text, Int> = Map() }
+
+fn told(at: Int?, cells: [Cell]) -> Told {
+  var times = Map<Text, Int>()
+  for cell in cells {
+    if (cell.flight else cell.released_by) is some(flight) { times[flight.id] = cell.time }
+  }
+
+  Told { at, times }
+}
+
+fn Told.is_too_soon(self, flight: Flight, time: Int) -> Bool {
+  at = @at else return false
+  if flight.is_airborne or (@times.get(flight.id) is some(had) and time >= had) { return false }
+  time - at < flight.notice
+}
+
+fn reaches(flight: Flight, cell: Cell, warned: Told = Told {}) -> Bool {
+  if warned.is_too_soon(flight, cell.time) { return false }
   cell.time >= flight.earliest and (flight.is_airborne or cell.time >= flight.scheduled)
 }
 
@@ -49,19 +69,20 @@ fn rationed(capacity: Capacity, flights: [Flight]) -> List<Cell> {
 }
 
 // The flights that find no slot follow the last, in cells of their own.
-fn served(take cells: List<Cell>, in_order: [Flight]) -> List<Cell> {
+fn served(take cells: List<Cell>, in_order: [Flight], warned: Told = Told {}) -> List<Cell> {
   var in_air = in_order.filter(flight => flight.is_airborne)
   var on_ground = in_order.filter(flight => not flight.is_airborne)
   var turns = on_ground.map(flight => flight.airline)
   for edit cell in cells {
-    if in_air.find_where(flight => reaches(flight, cell)) is some(at) {
+    if in_air.find_where(flight => reaches(flight, cell, warned)) is some(at) {
       cell.flight = in_air.remove(at)
       continue
     }
 
     for turn in 0..turns.size {
-      at = on_ground.find_where(flight => flight.airline == turns[turn] and reaches(flight, cell))
-        else continue
+      at = on_ground.find_where(
+        flight => flight.airline == turns[turn] and reaches(flight, cell, warned)
+      ) else continue
       cell.flight = on_ground.remove(at)
       _ = turns.remove(turn)
       break
@@ -140,11 +161,20 @@ test "turns don't change which days are accepted, or which slots have a landing"
 }
 
 // Returns whether the swap is allowed.
-fn swap_cells(edit cells: List<Cell>, first_id: Str, second_id: Str) -> Bool {
+fn swap_cells(
+  edit cells: List<Cell>,
+  first_id: Str,
+  second_id: Str,
+  revised_at: Int? = none,
+) -> Bool {
   (first, one) = locate(cells, first_id) else return false
   (second, other) = locate(cells, second_id) else return false
   if one.is_airborne or other.is_airborne or one.airline != other.airline { return false }
-  if not reaches(one, cells[second]) or not reaches(other, cells[first]) { return false }
+  warned = Told { at: revised_at }
+  if not reaches(one, cells[second], warned) or not reaches(other, cells[first], warned) {
+    return false
+  }
+
   cells[first].flight = other
   cells[second].flight = one
   true
@@ -160,11 +190,13 @@ fn locate(cells: [Cell], id: Str) -> (Int, Flight)? {
 
 // Fills the earliest empty slot that anybody can use, even one that was never handed out, and
 // returns that move.
-fn fill_one_cell(edit cells: List<Cell>) -> Text? {
+fn fill_one_cell(edit cells: List<Cell>, warned: Told = Told {}) -> Text? {
   flying = range_of(cells).filter(at => cells[at].flight is not none)
   for gap in 0..(flying.last() else 0) {
     if cells[gap].flight is not none or cells[gap].time == after_closing { continue }
-    able = flying.filter(at => at > gap and cells[at].flight is some(f) and reaches(f, cells[gap]))
+    able = flying.filter(
+      at => at > gap and cells[at].flight is some(f) and reaches(f, cells[gap], warned)
+    )
     if able.is_empty() { continue }
     canceled = cells[gap].released_by else panic("a flight can reach a slot that nobody was given")
     from = able.first_where(at => cells[at].flight?.airline == canceled.airline) else able[0]
@@ -275,10 +307,17 @@ test "a whole day matches the model, when the airport closes after two hours" (
 }
 
 // A day under way. The cells that have passed are set aside, where no step can reach them.
-data Airport { start: Int, rates: List<u32>, past: List<Cell> = [], cells: List<Cell> }
+data Airport {
+  start: Int,
+  rates: List<u32>,
+  revised_at: Int? = none,
+  past: List<Cell> = [],
+  cells: List<Cell>,
+}
 
 // Takes a revision's first four steps.
-fn Airport.ration_again(edit self, revision: Revision) {
+fn Airport.ration_again(edit self, revision: Revision, warned: Told) {
+  @revised_at = revision.at
   @past.append(@cells.filter(cell => cell.time < revision.at))
   @cells.retain(cell => cell.time >= revision.at)
   if revision.per_hour is some(rates) {
@@ -306,7 +345,7 @@ fn Airport.ration_again(edit self, revision: Revision) {
   canceled = @cells.filter_map(cell => cell.released_by)
   open = empty_cells(Capacity { start: @start, per_hour: @rates })
     .filter(cell => cell.time >= revision.at)
-  @cells = served(open, @cells.filter_map(cell => cell.flight else cell.released_by))
+  @cells = served(open, @cells.filter_map(cell => cell.flight else cell.released_by), warned)
   for flight in canceled { @release(flight.id) }
 }
 
@@ -316,9 +355,9 @@ fn Airport.release(edit self, id: Str) {
   }
 }
 
-fn Airport.refill(edit self) -> List<Text> {
+fn Airport.refill(edit self, warned: Told) -> List<Text> {
   var moves = List<Text>()
-  while fill_one_cell(edit @cells) is some(move) {
+  while fill_one_cell(edit @cells, warned) is some(move) {
     moves.push(move.replace("{after_closing}", "none"))
   }
 
@@ -358,13 +397,14 @@ fn revise_both(
   swaps: [(Text, Text)],
 ) {
   var next = copy airport
-  next.ration_again(revision)
+  warned = told(revision.at, airport.cells)
+  next.ration_again(revision, warned)
   for (one, other) in swaps {
-    if swap_cells(edit next.cells, one, other) { revision.swaps.push((one, other)) }
+    if swap_cells(edit next.cells, one, other, revision.at) { revision.swaps.push((one, other)) }
   }
 
   for id in revision.cancellations { next.release(id) }
-  expected_moves = next.refill()
+  expected_moves = next.refill(warned)
   waiting = next.cells.filter(cell => cell.time == after_closing).filter_map(cell => cell.flight)
   if waiting.first() is some(stranded) {
     expect plan.revise(revision) fails :no_slot(id) and id == stranded.id
@@ -382,6 +422,11 @@ fn revise_both(
   (changes, moves) = plan.revise(revision)
   expect changes.map(change => "{change.flight.id} {change.from}>{change.to}") == expected_changes
   expect moves.map(describe) == expected_moves
+  expect changes.all(
+    change => change.to > change.from
+      or change.flight.is_airborne
+      or change.to >= revision.at + change.flight.notice
+  )
   airport = next
 }
 
@@ -408,7 +453,7 @@ test "revisions match the model, with other calls between them" (day: Day, seed:
     expect_same(plan, airport.past + airport.cells)
 
     (one, other) = pairs[0]
-    if swap_cells(edit airport.cells, one, other) {
+    if swap_cells(edit airport.cells, one, other, airport.revised_at) {
       plan.swap(one, other)
     } else {
       expect plan.swap(one, other) fails _
@@ -421,7 +466,11 @@ test "revisions match the model, with other calls between them" (day: Day, seed:
       airport.release(one)
     }
 
-    if rng.below(2) == 0 { expect plan.fill_gaps().map(describe) == airport.refill() }
+    if rng.below(2) == 0 {
+      expect plan.fill_gaps().map(describe)
+        == airport.refill(told(airport.revised_at, airport.cells))
+    }
+
     expect_same(plan, airport.past + airport.cells)
     expect plan.bookings.map(booking => booking.flight)
       == (airport.past + airport.cells).filter_map(cell => cell.flight else cell.released_by)

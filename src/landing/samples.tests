@@ -1,6 +1,6 @@
 // Flights and capacities for the library's tests.
 import ./capacity { Capacity, Minute }
-import ./flight { Flight }
+import ./flight { Flight, Notice }
 import ./plan { Move }
 
 // A slot every ten minutes, from minute 0.
@@ -30,7 +30,7 @@ pub data Day {
   flights: Sketches,
 }
 
-pub data Sketch { airline: Airline, scheduled: Early, earliest: Early, kind: Kind }
+pub data Sketch { airline: Airline, scheduled: Early, earliest: Early, kind: Kind, need: Need }
 pub type Sketches = List<Sketch> where it.size <= 30
 pub type Early = Int where 0 <= it <= 90
 pub type Airline = a | b | c
@@ -44,6 +44,13 @@ pub table Rate | per_hour: u32 {
   crowded      | 130
 }
 
+pub table Need | notice: Notice {
+  no_notice    | 0
+  short        | 9
+  medium       | 30
+  long         | 75
+}
+
 pub fn Day.capacity(self) -> Capacity {
   per_hour = [@first_rate, @second_rate, @later_rate].map(rate => rate.per_hour)
   Capacity { start: @start, per_hour }
@@ -53,11 +60,13 @@ pub fn Day.schedule(self) -> List<Flight> {
   var flights = List<Flight>()
   for at, sketch in @flights {
     id = "{sketch.airline.name}{at}"
-    flights.push(match sketch.kind {
+    flight = match sketch.kind {
       :on_time | :also_on_time => due(id, sketch.scheduled)
       :late => due(id, sketch.scheduled, sketch.earliest)
       :flying => airborne(id, sketch.scheduled, sketch.earliest)
-    })
+    }
+
+    flights.push(Flight { ..flight, notice: sketch.need.notice })
   }
 
   flights
