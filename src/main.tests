@@ -243,6 +243,47 @@ test "a flight is marked as landed once its slot has passed, and no longer as ai
     """)
 }
 
+// Gives the flight with this id a notice.
+fn with_notice(request: Str, id: Str, notice: Str) -> Text {
+  request.replace(
+    "\"id\": \"{id}\", \"airline\"",
+    "\"id\": \"{id}\", \"notice\": {notice}, \"airline\"",
+  )
+}
+
+test "a revision's swap is refused for too little notice" with scenarios {
+  with_tool(() => {
+    expect run_command("", input: with_notice(revised, "A4", "10"))
+      == CommandResult { stdout: revised_report }
+    expect run_command("", input: with_notice(revised, "A4", "11")) == CommandResult {
+      exit_code: 1,
+      stderr: "slots: revision 1: flight A4 can't reach the slot of flight A3\n",
+    }
+  })
+}
+
+test "notice changes nothing in the report of a day without revisions" {
+  request = late_night(["A1", "B1", "A2", "B2", "A3", "B3"], `"cancellations": ["A1"]`)
+    .replace("[6]", "[3]")
+  expect plan_and_report(with_notice(request, "A2", "1440")) == plan_and_report(request)
+  expect plan_and_report(request).contains("A1        A2      00:10+1  23:30")
+}
+
+test "a notice is a whole number of minutes, up to a day" with scenarios {
+  with_tool(() => {
+    for (notice, problem) in [
+      ("-1", "must be 0 to 1440"),
+      ("1441", "must be 0 to 1440"),
+      ("2.5", "must be a whole number"),
+      (`"30"`, "must be a whole number"),
+      ("null", "is null"),
+    ] {
+      expect run_command("", input: with_notice(revised, "A1", notice))
+        == CommandResult { exit_code: 1, stderr: "slots: \"flights[0].notice\": {problem}\n" }
+    }
+  })
+}
+
 test "a damaged request is planned or refused, and never panics" (position: u16, new_byte: u8?) {
   var source = copy each(fog, revised).bytes
   at = Int(position) % source.size

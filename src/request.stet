@@ -2,7 +2,7 @@
 import json { Json }
 import ./calendar { DateTime }
 import ./landing/capacity { Capacity, Rates }
-import ./landing/flight { Flight }
+import ./landing/flight { Flight, Notice }
 import ./landing/plan { Revision, Update }
 
 pub data Request {
@@ -29,6 +29,7 @@ data FlightJson is Json {
   scheduled: DateTime,
   earliest: DateTime?,
   airborne: Bool = false,
+  notice: Notice = 0,
 }
 
 data RevisionJson is Json {
@@ -64,6 +65,7 @@ fn FlightJson.to_flight(self) -> Flight {
     scheduled: @scheduled.minute,
     earliest: (@earliest else @scheduled).minute,
     is_airborne: @airborne,
+    notice: @notice,
   }
 }
 

@@ -3,7 +3,7 @@ const sample = """
   \{
     "capacity": \{"start": "0000-01-01 01:00", "per_hour": [6, 12]},
     "flights": [
-      \{"id": "A1", "airline": "A", "scheduled": "0000-01-01 01:05"},
+      \{"id": "A1", "airline": "A", "scheduled": "0000-01-01 01:05", "notice": 1440},
       \{"id": "B1", "airline": "B", "scheduled": "0000-01-01 01:10",
        "earliest": "0000-01-01 01:30", "airborne": true}
     ],
@@ -27,7 +27,7 @@ test "every field is read, and a flight is on time and on the ground unless it s
   expect Request.parse(sample) == Request {
     capacity: Capacity { start: 60, per_hour: [6, 12] },
     flights: [
-      Flight { id: "A1", airline: "A", scheduled: 65, earliest: 65 },
+      Flight { id: "A1", airline: "A", scheduled: 65, earliest: 65, notice: 1440 },
       Flight { id: "B1", airline: "B", scheduled: 70, earliest: 90, is_airborne: true },
     ],
     swaps: [("A1", "A2")],

@@ -182,3 +182,17 @@ for at, per_hour in (FLIGHTS // 10 + 7, [20, 0, 50]), (FLIGHTS // 4, [130]), (FL
             assert last_on_ground < max(at, latest[name]["earliest"]), name
         else:
             last_on_ground = minute
+
+# Notice changes nothing until there's news. Then no flight is moved up without enough of it.
+for flight in flights.values():
+    flight["notice"] = rng.choice([0, 20, 90, 300, 1440])
+before, *_ = run(canceled)
+assert before == unchanged == run(canceled, takeoffs)[0]
+
+at = FLIGHTS // 4
+waiting = [name for name, minute in before.items() if minute >= at and not flights[name]["airborne"]]
+lifted = {"at": stamp(at), "per_hour": [130], "cancellations": waiting[::10]}
+after, *_ = run(canceled, [lifted])
+assert after.keys() == before.keys() - set(lifted["cancellations"]), "a flight was lost"
+spare = [after[name] - at - flights[name]["notice"] for name in waiting if after.get(name, before[name]) < before[name]]
+assert min(spare) == 0

@@ -11,7 +11,7 @@ cd tower
 stet add "$library" fog/landing
 
 cat > src/main.stet <<'END'
-import fog/landing { Capacity, Change, Flight, Move, Plan, Revision, Share, Update }
+import fog/landing { Capacity, Change, Flight, Move, Notice, Plan, Revision, Share, Update }
 
 fn main() {
   flights = ["A1", "B1", "A2", "A3"]
@@ -29,10 +29,14 @@ fn main() {
   revision = Revision { at: 5, per_hour: [2], updates: [Update { id: "A2", earliest: 61 }] }
   changes: List<Change> = plan.revise(revision).0
   Console.print("{plan.now} {changes[0].flight.id} {changes[0].from} {changes[0].to}")
+  notice: Notice = 30
+  var wary = Plan.ration(capacity, flights.map(flight => Flight { ..flight, notice }))
+  Console.print("{wary.revise(Revision { at: 0, per_hour: [60] }).0.size} {wary.is_revised}")
 }
 END
 
 [ "$(stet run src/main.stet)" = "no C1
 A3 20 66.7
 true
-5 A2 20 90" ]
+5 A2 20 90
+0 true" ]
