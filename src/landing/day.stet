@@ -35,6 +35,7 @@ pub fn Plan.for_day(
   claim if succeeds {
     result.0.capacity == capacity
       and result.0.now == 0
+      and not result.0.is_revised
       and is_permutation(flights_of(result.0.bookings), as_planned(flights, cancellations))
       and cancels_just(result.0.bookings, cancellations)
       and has_no_usable_gap(0, result.0.slots, result.0.bookings)
@@ -75,6 +76,7 @@ fn draft_day(
   claim if succeeds {
     result.0.capacity == capacity
       and result.0.now == 0
+      and is_within_notice(0, false, result.0.bookings)
       and is_permutation(flights_of(result.0.bookings), flights)
       and cancels_just(result.0.bookings, cancellations)
       and has_no_usable_gap(0, result.0.slots, result.0.bookings)
@@ -95,6 +97,7 @@ fn Draft.swap_cancel_and_refill(
   cancellations: [Text],
   is_revised: Bool,
 ) -> List<Move> {
+  proved require is_within_notice(@now, is_revised, @bookings)
   claim terminates
   claim never panics
   claim never fails :no_slot(_)

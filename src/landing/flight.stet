@@ -30,6 +30,8 @@ pub fn Flight.can_reach(self, time: Minute) -> Bool {
 
 // The first minute for which it has enough notice if it's told at `now`, or 0 if it needs none.
 pub fn Flight.notice_ends(self, now: Minute) -> Int {
+  claim if @is_airborne or @notice == 0 { result == 0 } else { result - now == @notice }
+
   if @is_airborne or @notice == 0 { 0 } else { now + @notice }
 }
 

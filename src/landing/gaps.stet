@@ -12,6 +12,7 @@ pub fn Plan.cancel(edit self, id: Str) fails Refusal {
   claim terminates
   claim never panics
   claim @capacity == old @capacity and @now == old @now and @slots == old @slots
+  claim @is_revised == old @is_revised
   claim succeeds
     == ((old @bookings).any(booking => booking.flight.id == id and not booking.flight.is_airborne)
       and not has_landed(@now, @slots, old @bookings, id))
@@ -52,7 +53,14 @@ pub fn Plan.fill_gaps(edit self) -> List<Move> {
   claim terminates
   claim never panics
   claim @capacity == old @capacity and @now == old @now and @slots == old @slots
-  claim is_refill(@now, @slots, old @bookings, @bookings, result)
+  claim @is_revised == old @is_revised
+  claim is_refill(
+    @now,
+    @slots,
+    if @is_revised { count_notice(@now, @slots, old @bookings) } else { old @bookings },
+    @bookings,
+    result,
+  )
 
   // A flight that has been put back since notice was counted has no claim to its old time.
   if @is_revised {

@@ -9,13 +9,18 @@ import ./queue { Queue, Served, are_places, are_ready_in_order, may_use, serves,
 // be more bookings than slots, but those extra ones are all canceled.
 pub type Plan {
   pub readonly capacity: Capacity,
-  pub readonly now: Minute,  // When it was last revised, or 0. The slots before that have passed.
+  pub readonly now: Minute,       // When it was last revised, or 0. Earlier slots have passed.
   pub readonly is_revised: Bool,  // Until it is, there's no time to count notice from.
   pub readonly slots: List<Slot>,
   pub readonly bookings: List<Booking>,
 }
   claim is_sound(@capacity, @now, @slots, @bookings)
   claim is_complete(@slots, @bookings)
+  claim is_within_notice(@now, @is_revised, @bookings)
+  // Once it's revised, no flight on the ground is moved up with too little notice.
+  claim every method {
+    if @is_revised { gives_notice(old self, self) } else { not old @is_revised }
+  }
   // The past never changes, and is never opened again.
   claim every method {
     @now >= old @now and are_same_before(old @now, old self, self)
@@ -41,6 +46,10 @@ fn Booking.can_reach(self, time: Minute) -> Bool {
 
 // The flight as rationing sees it, with an earliest time that allows for its notice.
 fn Booking.with_notice(self) -> Flight {
+  claim result == Flight { ..@flight, earliest: result.earliest }
+  claim result.earliest
+    == if @not_before > @flight.earliest { @not_before } else { @flight.earliest }
+
   Flight { ..@flight, earliest: max(@flight.earliest, @not_before) }
 }
 
@@ -73,6 +82,7 @@ spec fn are_same_before(time: Minute, one: Plan, other: Plan) -> Bool {
   }
 }
 
+// Until a plan is revised, these are just its bookings' flights.
 spec fn flights_of(bookings: [Booking]) -> [Flight] {
   bookings.map(booking => booking.with_notice())
 }
@@ -162,6 +172,7 @@ pub fn Plan.arrival(self, id: Str) -> Minute? {
 
 // Fails if a flight that isn't canceled has no slot, and names the first that's waiting for one.
 fn Draft.finish(take self, is_revised: Bool) -> Plan {
+  proved require is_within_notice(@now, is_revised, @bookings)
   claim succeeds == is_complete(old @slots, old @bookings)
   claim succeeds or (fails :no_slot(id) and flying_of(old @bookings).any(flight => flight.id == id))
   claim if fails :no_slot(id) {

@@ -33,7 +33,10 @@ pub fn Plan.ration(capacity: Capacity, flights: [Flight]) -> Plan fails Refusal 
     fails :listed_twice(id) and flights.count(flight => flight.id == id) > 1
   }
 
-  claim if succeeds { result.capacity == capacity and result.now == 0 }
+  claim if succeeds {
+    result.capacity == capacity and result.now == 0 and not result.is_revised
+  }
+
   claim if succeeds { is_permutation(flights_of(result.bookings), flights) }
   claim if succeeds {
     every at, booking in result.bookings {
@@ -69,7 +72,9 @@ fn first_draft(capacity: Capacity, flights: [Flight]) -> Draft {
       and is_by_priority(flights, :by_schedule, result.slots, flights_of(result.bookings))
       and is_by_turns(flights, :by_schedule, result.slots, flights_of(result.bookings))
       and every at, booking in result.bookings {
-        not booking.is_canceled and booking.rationed == result.slots.get(at)?.time
+        not booking.is_canceled
+          and booking.not_before == 0
+          and booking.rationed == result.slots.get(at)?.time
       }
   }
 

@@ -31,29 +31,28 @@ pub fn Plan.revise(edit self, revision: Revision) -> (List<Change>, List<Move>) 
   // The past is closed as it stood, and no later gap is left that a flight could use.
   claim if succeeds {
     @now == revision.at
+      and @is_revised
       and are_same_before(revision.at, was, self)
       and has_no_usable_gap(@now, @slots, @bookings)
   }
 
-  // The plan has the new rates, and the same bookings but for the news and the cancellations.
+  // The plan has the new rates, and the same bookings but for the news, the notice and the
+  // cancellations.
   claim if succeeds {
     @capacity == was.capacity_after(revision)
       and is_permutation(
         @bookings,
-        after_canceling(was.bookings_after(revision), revision.cancellations),
+        after_canceling(was.bookings_for(revision), revision.cancellations),
       )
   }
 
+  claim if succeeds { gives_notice(was, self) }
   claim if succeeds { result.0 == changes_up_to(was, self, @slots.size) }
 
   // Without swaps, the moves are a refill of the new rationing, once its flights are canceled.
   claim if succeeds and revision.swaps.is_empty() {
-    rationed = ration_again(
-      was.capacity_after(revision),
-      revision.at,
-      was.slots,
-      was.bookings_after(revision),
-    )
+    rationed =
+      ration_again(was.capacity_after(revision), revision.at, was.slots, was.bookings_for(revision))
     @slots == rationed.slots
       and is_refill(
         @now,
@@ -78,7 +77,7 @@ pub fn Plan.revise(edit self, revision: Revision) -> (List<Change>, List<Move>) 
   // The capacity only runs out if there's no way at all to land the flights that are still to come,
   // and the refusal names one of those.
   claim if fails :no_slot(id) {
-    reported = after_canceling(was.bookings_after(revision), revision.cancellations)
+    reported = after_canceling(was.bookings_for(revision), revision.cancellations)
     to_come = flying_of(reported[count_passed(revision.at, was.slots)..])
     to_come.any(flight => flight.id == id) and every way: List<Slot> {
       not lands_everyone(was.capacity_after(revision), revision.at, to_come, way)
@@ -95,9 +94,9 @@ pub fn Plan.revise(edit self, revision: Revision) -> (List<Change>, List<Move>) 
   }
 
   if revision.at < @now { fail Refusal.before_last_revision }
-  bookings = count_notice(revision.at, @slots, @bookings_after(revision))
+  bookings = @bookings_for(revision)
   prove keeps_past(revision.at, @slots, @bookings, bookings)
-  proof takeoffs_leave_it_settled(self, revision, bookings)
+  proof takeoffs_leave_it_settled(self, revision, @bookings_after(revision), bookings)
   var draft = ration_again(@capacity_after(revision), revision.at, @slots, bookings)
   spec again = draft
   proof still_complete(self, bookings, again)
@@ -115,6 +114,10 @@ pub fn Plan.revise(edit self, revision: Revision) -> (List<Change>, List<Move>) 
   (changes, moves)
 }
 
+fn Plan.bookings_for(self, revision: Revision) -> List<Booking> {
+  count_notice(revision.at, @slots, @bookings_after(revision))
+}
+
 fn Plan.capacity_after(self, revision: Revision) -> Capacity {
   rates = revision.per_hour else return @capacity
   @capacity.with_rates_from(revision.at, rates)
@@ -127,9 +130,7 @@ fn ration_again(capacity: Capacity, now: Minute, slots: [Slot], bookings: [Booki
   proved require are_in_order(slots) and slots.size <= bookings.size
   proved require bookings.all_distinct(booking => booking.flight.id)
   proved require every at, slot in slots {
-    if slot.time < now {
-      capacity.offers(slot) and bookings[at].flight.can_reach(slot.time)
-    }
+    if slot.time < now { capacity.offers(slot) and bookings[at].can_reach(slot.time) }
   }
 
   proved require cancels_no_airborne(bookings)

@@ -22,7 +22,7 @@ proof fn stranded_only_if_too_few(draft: Draft, passed: Int, flying: [Flight]) {
 
   if draft.bookings[draft.slots.size..].first_where(booking => not booking.is_canceled)
       is some(stranded) {
-    trace_rush(draft, passed, flying, draft.slots.size, soonest(stranded.flight, draft.now))
+    trace_rush(draft, passed, flying, draft.slots.size, soonest(stranded.with_notice(), draft.now))
   }
 }
 
@@ -41,7 +41,7 @@ proof fn only_the_rest_are_stranded(draft: Draft, bookings: [Booking], passed: I
   }
 
   claim every booking in draft.bookings[draft.slots.size..] {
-    booking.is_canceled or to_come.has(booking.flight)
+    booking.is_canceled or to_come.has(booking.with_notice())
   }
 
   prove draft.bookings == bookings[..passed] + draft.bookings[passed..]
@@ -60,14 +60,15 @@ proof fn trace_rush(draft: Draft, passed: Int, flying: [Flight], first: Int, sin
   }
 
   require any at in first..draft.bookings.size {
-    not draft.bookings[at].is_canceled and soonest(draft.bookings[at].flight, draft.now) == since
+    not draft.bookings[at].is_canceled
+      and soonest(draft.bookings[at].with_notice(), draft.now) == since
   }
 
   require count_ready_from(draft.now, draft.bookings[first..], since) > draft.slots.size - first
   claim every way: List<Slot> { not lands_everyone(draft.capacity, draft.now, flying, way) }
 
   if first > passed and draft.slots[first - 1].time >= since {
-    sooner = min(since, soonest(draft.bookings[first - 1].flight, draft.now))
+    sooner = min(since, soonest(draft.bookings[first - 1].with_notice(), draft.now))
     prove not draft.bookings[first - 1].is_canceled
     prove count_ready_from(draft.now, draft.bookings[first..], sooner)
       >= count_ready_from(draft.now, draft.bookings[first..], since)
@@ -84,7 +85,9 @@ proof fn trace_rush(draft: Draft, passed: Int, flying: [Flight], first: Int, sin
 spec fn soonest(flight: Flight, now: Minute) -> Int { max(flight.ready(), now) }
 
 spec fn count_ready_from(now: Minute, bookings: [Booking], since: Int) -> Int {
-  bookings.count(booking => not booking.is_canceled and soonest(booking.flight, now) >= since)
+  bookings.count(
+    booking => not booking.is_canceled and soonest(booking.with_notice(), now) >= since
+  )
 }
 
 // If the flights that can't land before `since` outnumber all the slots from then on, no way of

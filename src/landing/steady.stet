@@ -51,8 +51,14 @@ spec fn Draft.repeats(self, slots: [Slot], bookings: [Booking]) -> Bool {
     and has_no_usable_gap(@now, @slots, @bookings)
 }
 
-proof fn takeoffs_leave_it_settled(plan: Plan, revision: Revision, bookings: [Booking]) {
-  require plan.reflects(revision, revision.takeoffs, revision.updates, bookings)
+proof fn takeoffs_leave_it_settled(
+  plan: Plan,
+  revision: Revision,
+  reported: [Booking],
+  bookings: [Booking],
+) {
+  require plan.reflects(revision, revision.takeoffs, revision.updates, reported)
+  require counts_notice(revision.at, plan.slots, reported, bookings)
   claim if plan.is_steady_for(revision) {
     is_settled(plan.capacity, revision.at, plan.slots, bookings)
   }
@@ -147,7 +153,7 @@ spec fn repeats_up_to(
     and every at in 0..end {
       again.slots[at] == slots[at]
         and time_at(slots, places[at]) == time_at(slots, at)
-        and earners[at] == again.bookings[at].flight
+        and earners[at] == again.bookings[at].with_notice()
         and (earners[at].is_airborne or is_first_waiting(places, at, at))
     }
 }

@@ -6,6 +6,7 @@ pub fn Plan.swap(edit self, first_id: Str, second_id: Str) fails Refusal {
   claim terminates
   claim never panics
   claim @capacity == old @capacity and @now == old @now and @slots == old @slots
+  claim @is_revised == old @is_revised
   claim if fails { @bookings == old @bookings }
   claim if succeeds {
     has_flight(@bookings, first_id) and has_flight(@bookings, second_id)
@@ -45,6 +46,7 @@ pub fn Plan.swap(edit self, first_id: Str, second_id: Str) fails Refusal {
 
 // The same, where either flight may still be waiting for a slot.
 fn Draft.swap(edit self, first_id: Str, second_id: Str, is_revised: Bool) {
+  proved require is_within_notice(@now, is_revised, @bookings)
   claim @capacity == old @capacity and @now == old @now and @slots == old @slots
   claim keeps_past(@now, @slots, old @bookings, @bookings)
   claim is_permutation(@bookings, old @bookings)
