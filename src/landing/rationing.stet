@@ -118,6 +118,7 @@ fn hand_out_slots(capacity: Capacity, now: Minute, unserved: [Booking], order: O
     // Each pass lands a flight, or skips to a slot that one of them can reach.
     decreases (queue.waiting.size, Int(next is some(free) and not queue.can_fill(free.time)))
 
+    // Every slot so far went by the rules.
     invariant has_come_to(queue, slots, landed, used)
     invariant bookings.size == slots.size
       and every at, booking in bookings { booking == line[landed[at]] }

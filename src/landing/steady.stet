@@ -236,13 +236,11 @@ proof fn next_slot_repeats(
   claim again.slots.get(next) == slots.get(next)
 
   if next < slots.size {
-    prove again.bookings[first].can_reach(slots[next].time)
     prove next < again.slots.size and not slots[next].is_before(again.slots[next])
   }
 
   if next < again.slots.size {
     slot = again.slots[next]
-    prove line[places[next]].can_reach(slot.time)
 
     // So the old plan can't have skipped this slot.
     prove next < slots.size and not slot.is_before(slots[next])
@@ -276,8 +274,10 @@ proof fn next_time_repeats(
     // One from a later minute would already have been ahead of the first flight that's waiting.
     prove time_at(slots, places[next]) == time_at(slots, next)
   } else {
-    // The first flight that's waiting still has its own turn, and no unused turn is ahead of that.
+    // The first flight that's waiting still has its own turn.
     prove flights.has(served[first]) and not earners[..next].has(served[first])
+
+    // So that turn isn't ahead of the one that was used.
     prove not is_ahead(flights, :as_listed, served[first], earners[next])
     turn = flights.find(earners[next]) else 0
     earner = places.find(turn) else 0
