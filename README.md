@@ -54,13 +54,13 @@ a flight may only get a slot through a cancellation. Its earlier time is then `n
 nothing to "Saved".
 
 The request is JSON, in a file or on standard input. [examples/fog.json](examples/fog.json) has
-every field but `revisions`. Times are written as `2027-01-07 08:30`, all on one clock.
+every field but `notice` and `revisions`. Times are written as `2027-01-07 08:30`, all on one clock.
 
 | Field | What it holds |
 |-|-|
 | `capacity.start` | When the first hour begins. Nothing lands before that. |
 | `capacity.per_hour` | The landings in each hour from then, evenly spaced. The last rate goes on. |
-| `flights` | Each has an `id`, an `airline` and a `scheduled` time. It may have an `earliest` time, which is otherwise the scheduled one, and `"airborne": true`. |
+| `flights` | Each has an `id`, an `airline` and a `scheduled` time. It may have an `earliest` time, which is otherwise the scheduled one, `"airborne": true`, and a [`notice`](#notice) in minutes. |
 | `swaps` | Optional pairs of ids, which are swapped in order after rationing. |
 | `cancellations` | Optional ids, which are canceled together after the swaps. |
 | `revisions` | Optional revisions, which are applied in order after the day is planned. |
@@ -133,6 +133,22 @@ Each revision takes about as long as planning the flights that are left, so revi
 flights every hour takes 5 s. A plan keeps a rate for every hour up to its newest rates. That only
 matters if they're thousands of years on: in the year 9999, it takes up to 800 MB.
 
+## Notice
+A flight may have a `notice`: the minutes of warning that it needs, to board and fly here. It's a
+whole number from 0 to 1440, and 0 if it's left out.
+
+    {"id": "A3", "airline": "A", "scheduled": "2027-01-07 08:00", "notice": 40}
+
+A revision at 08:30 can move that flight up to 09:10, but no sooner. In rationing, swaps and refills,
+a slot that's too soon counts as one that it can't reach.
+
+- It goes for any flight on the ground, even a canceled one, and an update doesn't waive it.
+- An airborne flight needs none, even if it takes off in that revision.
+- The day's first planning ignores it. The library's swaps and refills count it from the last revision.
+- A flight isn't put back just because its time is near. If that one already has 08:40, the revision's
+  rationing and refill can leave it there, or give it any later slot. A swap always needs the full
+  notice, for both flights.
+
 ## The library
 It's in src/landing/, and does no input or output. [examples/demo.stet](examples/demo.stet) is a
 short program that uses it. Another project adds it with `stet add PATH/src/landing fog/landing`, and
@@ -150,10 +166,12 @@ then writes `import fog/landing { Capacity, Flight, Plan }`.
 | `landing.shares_by_airline(plan)` | Returns each airline's share of the delay. |
 
 You can go on swapping, canceling and refilling as news comes in, but only `revise` rations again. A
-call that's refused fails with a `Refusal`, and changes nothing.
+call that's refused fails with a `Refusal`, and changes nothing. A `Flight`'s `notice` may be left
+out, and only counts once `plan.is_revised`.
 
 ## What's proved, and what's tested
-All of this is proved of the library, for any input and any order of calls.
+All of this is proved of the library, for any input and any order of calls. In a revised plan, what
+a flight can reach allows for its notice, as described above.
 
 **Every plan**
 - No two flights get the same slot, and none of the capacity's hours has more landings than its rate.
@@ -165,6 +183,10 @@ All of this is proved of the library, for any input and any order of calls.
   reach.
 - The past never changes. Once a plan is revised at some time, no call adds or removes a slot before
   that time, or changes who has one. That covers any method that's added later.
+- Once a plan is revised, no call leaves a flight on the ground with an earlier time than before,
+  unless that's at least its notice after the last revision. That covers any later method too.
+- No flight is held back for more than its notice, or at all if it's airborne or the plan has never
+  been revised.
 
 **Rationing**
 - It accepts every day on which there's any way to land all the flights, unless an id is repeated.
@@ -230,6 +252,8 @@ All of this is proved of the library, for any input and any order of calls.
 - Each step of `Plan.for_day` is proved, but that it makes every valid swap, in order and before the
   cancellations, and returns the refill's moves, is only tested. The same goes for a revision that has
   swaps.
+- That a whole day's swaps ignore notice, and that a revision's swaps need it even for the flight that
+  goes later, is only tested.
 - The checks of a revision's news, swaps and cancellations are proved, but that `revise` passes on
   each of their refusals is only tested. So is the line that hands its new rates to the capacity.
 - The command is only tested: reading the request and its dates, the printed report and the exit
