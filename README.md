@@ -185,8 +185,8 @@ a flight can reach allows for its notice, as described above.
   that time, or changes who has one. That covers any method that's added later.
 - Once a plan is revised, no call leaves a flight on the ground with an earlier time than before,
   unless that's at least its notice after the last revision. That covers any later method too.
-- No flight is held back for more than its notice, or at all if it's airborne or the plan has never
-  been revised.
+- Notice only rules out the slots that are less than that long after the last revision. It rules out
+  none for an airborne flight, or in a plan that has never been revised.
 
 **Rationing**
 - It accepts every day on which there's any way to land all the flights, unless an id is repeated.
