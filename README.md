@@ -170,21 +170,21 @@ call that's refused fails with a `Refusal`, and changes nothing. A `Flight`'s `n
 out, and only counts once `plan.is_revised`.
 
 ## What's proved, and what's tested
-All of this is proved of the library, for any input and any order of calls. In a revised plan, what
-a flight can reach allows for its notice, as described above.
+These rules are proved of the library, for any input and any order of calls, with the gaps that are
+listed at the end. In a revised plan, a flight can't reach a slot that gives it too little
+[notice](#notice), but it needs none to keep its time or go later, except in a swap.
 
 **Every plan**
 - No two flights get the same slot, and none of the capacity's hours has more landings than its rate.
 - No flight lands at a time that it can't reach.
-- No flight is lost or has two slots, and each one that isn't canceled has a slot. That last is a
-  claim of the `Plan` type, so it covers any call that's added later.
+- No flight is lost or has two slots, and each one that isn't canceled has a slot.
 - No flight waits past a slot that it could still reach and that was never handed out.
 - No airborne flight is canceled, or waits behind a flight on the ground whose slot it could still
   reach.
 - The past never changes. Once a plan is revised at some time, no call adds or removes a slot before
-  that time, or changes who has one. That covers any method that's added later.
-- Once a plan is revised, no call leaves a flight on the ground with an earlier time than before,
-  unless that's at least its notice after the last revision. That covers any later method too.
+  that time, or changes who has one.
+- Once a plan is revised, a flight on the ground is only moved up to a time that's at least its
+  notice after the last revision.
 - Notice only rules out the slots that are less than that long after the last revision. It rules out
   none for an airborne flight, or in a plan that has never been revised.
 
@@ -195,24 +195,26 @@ a flight can reach allows for its notice, as described above.
 - Each flight on the ground uses its airline's first unused turn. It never gets a slot while another
   airline has an earlier unused turn and a waiting flight that can reach it.
 - An airline's flights on the ground are served in schedule order, with ties as listed, and one is
-  only passed over for a slot that it can't reach. If none on the ground is late, that holds across
-  airlines too.
+  only passed over for a slot that it can't reach. In the day's first rationing, if none on the
+  ground is late, that holds across airlines too.
 
-**A whole day**
+**A whole day** (`Plan.for_day`)
 - It's only refused for lack of capacity if there's no way to land the flights that aren't canceled,
   and the refusal names one of those.
+- Just the listed flights are canceled, and no released slot is left empty that a later flight could
+  reach.
 - Its rationed times follow the rules above, with the canceled flights taken to be on time.
 - If it's accepted, it gets the same plan and moves, and so the same shares, whatever the canceled
   flights' earliest times are.
 
-**Swapping and canceling**
+**Swapping and canceling** (`plan.swap` and `plan.cancel`)
 - A swap goes through just when both flights are in the plan, they're one airline's, neither is
   airborne, landed or canceled, and each can reach the other's slot. It moves nobody else.
 - Any of the plan's flights that isn't airborne or landed can be canceled, and that changes no other
   flight.
 - The reason that's given for refusing either is true, and is about a flight that was asked for.
 
-**Filling gaps**
+**Filling gaps** (`plan.fill_gaps`)
 - It never makes a flight later or moves an airborne one, and leaves no released slot empty that a
   later flight could still reach.
 - At every link of a chain, the slot goes to the next flight of the airline that canceled, of those
@@ -222,12 +224,14 @@ a flight can reach allows for its notice, as described above.
 - The earliest gap is filled first, no flight moves twice in one refill, and each link of a chain
   fills the slot that the last one left.
 
-**Revising**
+**Revising** (`plan.revise`)
 - It leaves the slots before its time as they were, and a refused revision changes nothing.
 - If the plan's gaps are filled, a revision with no news, or only valid takeoffs, is accepted unless
   it's earlier than the last. It changes no flight's time, and has no changes or moves.
-- The hours that have begun keep their rates, and the new rates follow. Takeoffs and updates change
-  just what step 3 says, and every flight keeps its rationed time.
+- The hours that have begun keep their rates, and the new rates follow. Every flight keeps its
+  rationed time.
+- Takeoffs and updates change just what step 3 of [Revising a plan](#revising-a-plan) says.
+  A takeoff changes nothing for a flight that's already airborne.
 - Without swaps, the plan is a rationing by the rules above in the plan's current order, followed by
   the cancellations and a refill, whose moves are the ones returned.
 - The changes are exactly the uncanceled flights whose times differ, in slot order.
@@ -243,19 +247,22 @@ a flight can reach allows for its notice, as described above.
   the percentages miss 100 by at most 0.05 for each airline.
 
 **Where the proofs stop**
+- The command makes all its swaps and cancellations through `Plan.for_day` and `plan.revise`. Their
+  plans are proved to keep the rules under "Every plan", but these things are only tested:
+  - They make each valid swap, in order and before the cancellations, and a swap moves nobody else.
+  - They refuse each bad swap, cancellation or piece of news, and give the true reason.
+  - A whole day's swaps ignore notice, and a revision's need it even for the flight that goes later.
+  - A whole day, or a revision that has swaps, ends with the refill above and returns its moves.
+  - A revision that has swaps begins with the rationing above.
+  - A revision uses the rates that it's given. How they replace the old ones is proved.
+- Nothing limits how far a revision with news puts a flight back. If the flight has a notice, that
+  can be hours even when the rates only rise, as [REVIEWS.md](REVIEWS.md) shows.
 - Each of the eight calls above ends, and all but `shares_by_airline` never panic. That one checks its
   sums and one index at run time, and it would take over a billion flights to overflow a sum. Nothing
   is proved about time or memory.
 - That the flights left without a slot wait in schedule order, and that a refusal names the first of
   them, is only tested.
 - That turns don't change which slots have a landing is only tested.
-- Each step of `Plan.for_day` is proved, but that it makes every valid swap, in order and before the
-  cancellations, and returns the refill's moves, is only tested. The same goes for a revision that has
-  swaps.
-- That a whole day's swaps ignore notice, and that a revision's swaps need it even for the flight that
-  goes later, is only tested.
-- The checks of a revision's news, swaps and cancellations are proved, but that `revise` passes on
-  each of their refusals is only tested. So is the line that hands its new rates to the capacity.
 - The command is only tested: reading the request and its dates, the printed report and the exit
   codes. Its indexes and sums are checked at run time where the compiler couldn't prove them safe.
 
