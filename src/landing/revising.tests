@@ -310,3 +310,34 @@ test "notice is ignored until the first revision, even if that's at minute 0" {
   plan.cancel("A1")
   expect plan.fill_gaps().map(describe)[0] == "A2 40>0 for A1"
 }
+
+// An airline's flights 1 to 9.
+fn nine_flights(airline: Str, scheduled: Minute) -> List<Flight> {
+  List.filled_by(9, at => due("{airline}{at + 1}", scheduled))
+}
+
+// The flights that land, as in "A2@20 B1@30".
+fn arrivals(plan: Plan) -> Text {
+  ids = plan.bookings.map(booking => copy booking.flight.id)
+  ids.filter_map(id => plan.arrival(id).map(time => "{id}@{time}")).join(" ")
+}
+
+// A2 and B1 to B9 follow these flights, and A2 wins 20 when A1 is canceled with the day.
+fn won_by_canceling(first: [Flight]) -> Plan {
+  flights = first + [due("A2", 20)] + nine_flights("B", 20)
+  Plan.for_day(Capacity { start: 0, per_hour: [3] }, flights, [], ["A1"]).0
+}
+
+test "a place that was won by canceling is kept when the fog lifts" {
+  var plan = won_by_canceling([due("A1", 10)])
+  (_, moves) = plan.revise(Revision { at: 0, per_hour: [6] })
+  expect arrivals(plan) == "A2@20 B1@30 B2@40 B3@50 B4@60 B5@70 B6@80 B7@90 B8@100 B9@110"
+  expect empty_slots(plan) == [10] and moves.is_empty()
+  expect saved(plan)[0] == 20
+}
+
+test "a place that was won by canceling is kept when another airline's flight is late" {
+  var plan = won_by_canceling([due("C1", 0), due("A1", 0)])
+  expect revise(edit plan, Revision { at: 0, updates: [update("C1", 300)] }) == ["C1 0>300"]
+  expect empty_slots(plan) == [0]
+}
