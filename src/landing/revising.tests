@@ -341,3 +341,22 @@ test "a place that was won by canceling is kept when another airline's flight is
   expect revise(edit plan, Revision { at: 0, updates: [update("C1", 300)] }) == ["C1 0>300"]
   expect empty_slots(plan) == [0]
 }
+
+// B1, B2, this flight, C1 to C9 and A2, so that it's given 40.
+fn third_in_line(flight: Flight) -> Plan {
+  ahead: List<Flight> = [due("B1", 0), due("B2", 0), flight]
+  three_an_hour(ahead + nine_flights("C", 0) + [due("A2", 0)])
+}
+
+test "a flight that can't move up as far as its turn takes the first slot that it can reach" {
+  var plan = third_in_line(each(Flight { ..due("A1", 0), notice: 30 }, due("A1", 0, earliest: 30)))
+  _ = plan.revise(Revision { at: 0, per_hour: [6] })
+  expect arrivals(plan)
+    == "B1@0 B2@10 C1@20 A1@30 C2@40 C3@50 C4@60 C5@70 C6@80 C7@90 C8@100 C9@110 A2@120"
+}
+
+test "a flight keeps its time when a late flight's slot is too soon for it" {
+  var plan = third_in_line(Flight { ..due("A1", 0), notice: 30 })
+  expect revise(edit plan, Revision { at: 15, updates: [update("B2", 60)] })
+    == ["C1 60>20", "B2 20>60"]
+}
