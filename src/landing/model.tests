@@ -504,3 +504,47 @@ test "once the gaps are filled, takeoffs alone change no time" (day: Day, picks:
     expect day.schedule().all(flight => plan.arrival(flight.id) == before.arrival(flight.id))
   }
 }
+
+// Multiplies the rate of each hour that starts at or after `at` by 1, 2 or 3.
+fn draw_multiples(capacity: Capacity, at: Int, edit rng: random.Rng) -> List<u32> {
+  var rates = List<u32>()
+  for hour in 0..hours {
+    if capacity.start + hour * 60 >= at { rates.push(capacity.rate(hour) * u32(1 + rng.below(3))) }
+  }
+
+  rates
+}
+
+test "once the gaps are filled, multiplying the rates makes no flight later" (
+  sketch: Day,
+  seed: u32,
+) {
+  var rng = random.new(seed)
+  day = sketch.filled_up(edit rng)
+  flights = day.schedule()
+  canceled = day.cancellations(u32(rng.below(1 << 30) & rng.below(1 << 30)))
+  var plan = Plan.for_day(day.capacity(), flights, [], canceled).0 catch :no_slot(_) { return }
+  for _ in 0..4 {
+    at = plan.now + rng.below(40)
+    before = copy plan
+    _ = plan.revise(Revision { at, per_hour: draw_multiples(plan.capacity, at, edit rng) })
+    for flight in flights {
+      had = before.arrival(flight.id) else continue
+      expect plan.arrival(flight.id) is some(time) and time <= had
+    }
+
+    // The fog comes back with other news, so that the next round has a revised plan to speed up.
+    var setback = Revision { at, per_hour: [u32(4 + rng.below(4))] }
+    for flight in plan.bookings.map(booking => booking.flight) {
+      if not (plan.arrival(flight.id) is some(time) and time >= at) { continue }
+      match rng.below(8) {
+        0 => setback.updates.push(Update { id: flight.id, earliest: rng.below(240) })
+        1 => setback.takeoffs.push(flight.id)
+        2 if not flight.is_airborne => setback.cancellations.push(flight.id)
+        else => {}
+      }
+    }
+
+    _ = plan.revise(setback)
+  }
+}

@@ -93,6 +93,9 @@ pub fn Plan.revise(edit self, revision: Revision) -> (List<Change>, List<Move>) 
       and result.1.is_empty()
   }
 
+  // Once they're filled, multiplying the rates is accepted too, and makes no flight later.
+  claim if was.is_sped_up_by(revision) { succeeds and nobody_is_put_back(was, self) }
+
   if revision.at < @now { fail Refusal.before_last_revision }
   bookings = @bookings_for(revision)
   prove keeps_past(revision.at, @slots, @bookings, bookings)

@@ -1,4 +1,5 @@
 // Flights and capacities for the library's tests.
+import random
 import ./capacity { Capacity, Minute }
 import ./flight { Flight, Notice }
 import ./plan { Move }
@@ -49,6 +50,22 @@ pub table Need | notice: Notice {
   short        | 9
   medium       | 30
   long         | 75
+}
+
+// The same day, with more flights up to 20. Most generated days have too few for one flight to take
+// another's turn.
+pub fn Day.filled_up(take self, edit rng: random.Rng) -> Day {
+  while @flights.size < 20 {
+    @flights.push(Sketch {
+      airline: Airline.all[rng.below(Airline.all.size)],
+      scheduled: rng.below(91),
+      earliest: rng.below(91),
+      kind: Kind.all[rng.below(Kind.all.size)],
+      need: Need.all[rng.below(Need.all.size)],
+    })
+  }
+
+  self
 }
 
 pub fn Day.capacity(self) -> Capacity {
