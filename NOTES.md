@@ -7,7 +7,7 @@
 1. No two flights get the same slot, and no hour has more landings than its capacity.
 2. No flight is given a time that it can't reach.
 3. No flight is lost from the plan, or lands twice. In any plan that a caller can hold, each flight that isn't canceled has a slot.
-4. A place in the schedule belongs to the airline. In rationing, an airborne flight that can reach a slot takes it. No flight on the ground is given a slot while another airline has an earlier unused turn and a waiting flight that can reach it. A slot is only skipped if no waiting flight can reach it. A revision rations the slots from its time on in the same way, with the plan's current order in place of the schedule's.
+4. A place in the schedule belongs to the airline. In rationing, an airborne flight that can reach a slot takes it. No flight on the ground is given a slot while another airline has an earlier unused turn that can be spent on it, and a waiting flight that can reach it. A slot is only skipped if no waiting flight can reach it. A revision rations the slots from its time on in the same way, with the plan's current order in place of the schedule's. There, and only there, a turn waits for the flight that gave it: it's never spent on a slot that this flight can't reach. It doesn't wait if the flight is canceled, in that revision or before, or if after the news it can't reach the time that it had.
 5. Filling gaps never makes a flight later.
 6. A released slot that hasn't passed is offered first to the airline that released it. So is each slot that's left behind along its chain.
 7. An airline can swap only its own flights, and a swap moves nobody else.
@@ -21,6 +21,7 @@
 15. If a plan's gaps are filled, a revision with no news, or only takeoffs, changes no flight's time.
 16. A revision's changes are exactly the uncanceled flights whose times it changed. A refused revision changes nothing.
 17. Once a plan is revised, no flight on the ground is moved up to a time for which it has too little notice.
+18. If a plan's gaps are filled, a revision that only multiplies the coming hours' rates by whole numbers of 1 or more makes no flight later.
 
 ## Other rules
 - Each flight on the ground gives its airline one turn, and the day's first turns are in original schedule order. An airline spends its first unused turn on its first waiting flight, in schedule order, that can reach the slot. A turn that it can't use yet keeps its place. An airborne flight neither earns nor uses one.

@@ -68,11 +68,17 @@ fn rationed(capacity: Capacity, flights: [Flight]) -> List<Cell> {
   )
 }
 
-// The flights that find no slot follow the last, in cells of their own.
-fn served(take cells: List<Cell>, in_order: [Flight], warned: Told = Told {}) -> List<Cell> {
+// The flights that find no slot follow the last, in cells of their own. `waited_for` has those
+// whose turns wait for them.
+fn served(
+  take cells: List<Cell>,
+  in_order: [Flight],
+  warned: Told = Told {},
+  waited_for: [Flight] = [],
+) -> List<Cell> {
   var in_air = in_order.filter(flight => flight.is_airborne)
   var on_ground = in_order.filter(flight => not flight.is_airborne)
-  var turns = on_ground.map(flight => flight.airline)
+  var turns = copy on_ground
   for edit cell in cells {
     if in_air.find_where(flight => reaches(flight, cell, warned)) is some(at) {
       cell.flight = in_air.remove(at)
@@ -80,8 +86,10 @@ fn served(take cells: List<Cell>, in_order: [Flight], warned: Told = Told {}) ->
     }
 
     for turn in 0..turns.size {
+      giver = turns[turn]
+      if not reaches(giver, cell, warned) and waited_for.has(giver) { continue }
       at = on_ground.find_where(
-        flight => flight.airline == turns[turn] and reaches(flight, cell, warned)
+        flight => flight.airline == giver.airline and reaches(flight, cell, warned)
       ) else continue
       cell.flight = on_ground.remove(at)
       _ = turns.remove(turn)
@@ -342,10 +350,15 @@ fn Airport.ration_again(edit self, revision: Revision, warned: Told) {
     }
   }
 
+  waited_for = @cells
+    .filter(cell => cell.flight is some(flight) and reaches(flight, cell))
+    .filter_map(cell => cell.flight)
+    .filter(flight => not revision.cancellations.has(flight.id))
   canceled = @cells.filter_map(cell => cell.released_by)
   open = empty_cells(Capacity { start: @start, per_hour: @rates })
     .filter(cell => cell.time >= revision.at)
-  @cells = served(open, @cells.filter_map(cell => cell.flight else cell.released_by), warned)
+  in_order = @cells.filter_map(cell => cell.flight else cell.released_by)
+  @cells = served(open, in_order, warned, waited_for)
   for flight in canceled { @release(flight.id) }
 }
 
@@ -430,7 +443,13 @@ fn revise_both(
   airport = next
 }
 
-test "revisions match the model, with other calls between them" (day: Day, seed: u32) {
+test "revisions match the model, with other calls between them" (
+  sketch: Day,
+  is_full: Bool,
+  seed: u32,
+) {
+  var rng = random.new(seed)
+  day = if is_full { sketch.filled_up(edit rng) } else { sketch }
   capacity = day.capacity()
   flights = day.schedule()
   var airport = Airport {
@@ -441,7 +460,7 @@ test "revisions match the model, with other calls between them" (day: Day, seed:
 
   if flights.is_empty() or strands_a_flight(airport.cells) { return }
 
-  var plan = Plan.ration(capacity, flights), rng = random.new(seed), at = 0
+  var plan = Plan.ration(capacity, flights), at = 0
   for _ in 0..6 {
     at += rng.below(40)
     pairs = List.filled_by(

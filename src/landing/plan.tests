@@ -68,7 +68,7 @@ test "an airborne flight neither earns nor uses a turn of its airline's" {
 test "slots can go out as the flights are listed, with the airborne ones still first" {
   flights = [due("A2", 5), due("B1", 3), due("A1", 0), airborne("C2", 9, 0), airborne("C1", 0, 0)]
   unserved = flights.map(flight => Booking { flight, rationed: none })
-  draft = hand_out_slots(six_an_hour(), 0, unserved, :as_listed)
+  draft = hand_out_slots(six_an_hour(), 0, unserved, :as_listed, awaited: Set())
   expect draft.finish(is_revised: false).outline() == "C2@0 C1@10 A2@20 B1@30 A1@40"
 }
 

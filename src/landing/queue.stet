@@ -9,6 +9,7 @@ pub type Queue {
   pub readonly flights: List<Flight>,
   pub readonly waiting: List<Size>,
   pub readonly turns: List<Size>,
+  pub readonly is_awaited: List<Bool>,  // Whether each flight's turn waits for it.
 
   // Each slot searches the whole queue, which is twice as slow if it reads the flights themselves.
   ready: List<Minute>,
@@ -18,7 +19,7 @@ pub type Queue {
   claim are_places(@waiting, @flights.size) and are_places(@turns, @flights.size)
   claim @ready.size == @flights.size
     and every place, flight in @flights { @ready[place] == flight.ready() }
-  claim are_owners(@owners, @flights)
+  claim are_owners(@owners, @flights) and @is_awaited.size == @flights.size
   // An airline has a turn for each flight that's waiting.
   claim is_permutation(owners_of(@owners, @waiting), owners_of(@owners, @turns))
   // A flight only lets another use its turn if some flight behind it is ready sooner.
@@ -27,7 +28,8 @@ pub type Queue {
 // The places of the flight that gets a slot, and of the turn that it uses.
 pub data Served { place: Size, turn: Size }
 
-pub fn Queue.new(take flights: List<Flight>) -> Queue {
+// `awaited` has the ids of the flights whose turns can't be spent on a slot that they can't reach.
+pub fn Queue.new(take flights: List<Flight>, awaited: Set<Text>) -> Queue {
   proved require has_airborne_first(flights)
   claim result.flights == old flights
   claim result.waiting.size == result.flights.size and result.turns == result.waiting
@@ -37,6 +39,7 @@ pub fn Queue.new(take flights: List<Flight>) -> Queue {
   Queue {
     ready: flights.map(flight => flight.ready()),
     owners: number_owners(flights),
+    is_awaited: flights.map(flight => awaited.has(flight.id)),
     flights,
     waiting: places,
     turns: places,
@@ -69,8 +72,8 @@ fn number_owners(flights: [Flight]) -> List<Size> {
   owners
 }
 
-// Uses the first turn whose airline has a waiting flight that can reach `time`, on the first such
-// flight. If no flight can reach it, nothing changes.
+// Uses the first open turn whose airline has a waiting flight that can reach `time`, on the first
+// such flight. If no flight can reach it, nothing changes.
 pub fn Queue.serve(edit self, time: Minute) -> Served? {
   claim terminates
   claim never panics
@@ -130,7 +133,9 @@ fn Queue.next_in_line(self, time: Minute) -> (Int, Int)? {
     if @ready[place] <= time { can_use[@owners[place]] = true }
   }
 
-  turn = try @turns.find_where(place => can_use[@owners[place]])
+  turn = try @turns.find_where(
+    place => can_use[@owners[place]] and (not @is_awaited[place] or @ready[place] <= time)
+  )
   owner = @owners[@turns[turn]]
   at = @waiting.find_where(place => @owners[place] == owner and @ready[place] <= time)
     else panic("a turn is only chosen if it can be used")

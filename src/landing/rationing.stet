@@ -80,7 +80,7 @@ fn first_draft(capacity: Capacity, flights: [Flight]) -> Draft {
 
   refuse_repeated_ids(flights)
   unserved = flights.map(flight => Booking { flight, rationed: none })
-  var draft = hand_out_slots(capacity, 0, unserved, :by_schedule)
+  var draft = hand_out_slots(capacity, 0, unserved, :by_schedule, awaited: Set())
   spec served = draft
   for at in 0..draft.slots.size { draft.bookings[at].rationed = draft.slots[at].time }
 
@@ -90,8 +90,14 @@ fn first_draft(capacity: Capacity, flights: [Flight]) -> Draft {
 }
 
 // Rations the slots from `now` until they run out. The flights that are left stay in the draft
-// without one.
-fn hand_out_slots(capacity: Capacity, now: Minute, unserved: [Booking], order: Order) -> Draft {
+// without one. `awaited` has the ids of those whose turns wait for them.
+fn hand_out_slots(
+  capacity: Capacity,
+  now: Minute,
+  unserved: [Booking],
+  order: Order,
+  awaited: Set<Text>,
+) -> Draft {
   spec flights = flights_of(unserved)
 
   proved require unserved.all_distinct(booking => booking.flight.id)
@@ -105,7 +111,7 @@ fn hand_out_slots(capacity: Capacity, now: Minute, unserved: [Booking], order: O
   claim is_by_turns(flights, order, result.slots, flights_of(result.bookings))
 
   line = unserved.sorted_by(booking => order.priority(booking.flight))
-  var queue = Queue(line.map(booking => booking.with_notice()))
+  var queue = Queue(line.map(booking => booking.with_notice()), awaited)
   spec in_order = queue.flights
 
   // The sort is stable, so flights that tie stay as listed.

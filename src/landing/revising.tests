@@ -360,3 +360,25 @@ test "a flight keeps its time when a late flight's slot is too soon for it" {
   expect revise(edit plan, Revision { at: 15, updates: [update("B2", 60)] })
     == ["C1 60>20", "B2 20>60"]
 }
+
+test "a canceled flight's turn doesn't wait for it" {
+  var plan = third_in_line(Flight { ..due("A1", 0), notice: 30 })
+  var faster = Revision { at: 0, per_hour: [6] }
+  if each(true, false) { faster.cancellations.push("A1") } else { plan.cancel("A1") }
+  _ = plan.revise(faster)
+  expect arrivals(plan)
+    == "B1@0 B2@10 A2@20 C1@30 C2@40 C3@50 C4@60 C5@70 C6@80 C7@90 C8@100 C9@110"
+  expect empty_slots(plan) == [120]
+}
+
+test "a turn doesn't wait for a flight that can't keep its time" {
+  var plan = three_an_hour([
+    due("A1", 0),
+    due("B1", 0),
+    due("A2", 0, earliest: 40),
+    due("B2", 0),
+    due("A3", 0),
+  ])
+  _ = plan.revise(Revision { at: 0, updates: [update("A1", 30)] })
+  expect arrivals(plan) == "A3@0 B1@20 A1@40 B2@60 A2@80"
+}

@@ -51,8 +51,13 @@ pub fn Plan.revise(edit self, revision: Revision) -> (List<Change>, List<Move>) 
 
   // Without swaps, the moves are a refill of the new rationing, once its flights are canceled.
   claim if succeeds and revision.swaps.is_empty() {
-    rationed =
-      ration_again(was.capacity_after(revision), revision.at, was.slots, was.bookings_for(revision))
+    rationed = ration_again(
+      was.capacity_after(revision),
+      revision.at,
+      was.slots,
+      was.bookings_for(revision),
+      revision.cancellations,
+    )
     @slots == rationed.slots
       and is_refill(
         @now,
@@ -100,7 +105,8 @@ pub fn Plan.revise(edit self, revision: Revision) -> (List<Change>, List<Move>) 
   bookings = @bookings_for(revision)
   prove keeps_past(revision.at, @slots, @bookings, bookings)
   proof takeoffs_leave_it_settled(self, revision, @bookings_after(revision), bookings)
-  var draft = ration_again(@capacity_after(revision), revision.at, @slots, bookings)
+  var draft =
+    ration_again(@capacity_after(revision), revision.at, @slots, bookings, revision.cancellations)
   spec again = draft
   proof still_complete(self, bookings, again)
   prove if revision.cancellations.is_empty() {
@@ -127,7 +133,13 @@ fn Plan.capacity_after(self, revision: Revision) -> Capacity {
 }
 
 // Keeps the slots before `now` as they are, and hands out the later ones to all the other flights.
-fn ration_again(capacity: Capacity, now: Minute, slots: [Slot], bookings: [Booking]) -> Draft {
+fn ration_again(
+  capacity: Capacity,
+  now: Minute,
+  slots: [Slot],
+  bookings: [Booking],
+  cancellations: [Text],
+) -> Draft {
   spec kept = count_passed(now, slots)
 
   proved require are_in_order(slots) and slots.size <= bookings.size
@@ -161,7 +173,8 @@ fn ration_again(capacity: Capacity, now: Minute, slots: [Slot], bookings: [Booki
   claim if is_settled(capacity, now, slots, bookings) { result.repeats(slots, bookings) }
 
   passed = count_passed(now, slots)
-  rest = hand_out_slots(capacity, now, bookings[passed..], :as_listed)
+  awaited = awaited_flights(slots[passed..], bookings[passed..], cancellations)
+  rest = hand_out_slots(capacity, now, bookings[passed..], :as_listed, awaited)
   spec rationed = rest
   whole = Draft {
     capacity: rest.capacity,
@@ -172,6 +185,26 @@ fn ration_again(capacity: Capacity, now: Minute, slots: [Slot], bookings: [Booki
 
   proof whole_plan_repeats(slots, bookings, passed, rationed, whole)
   whole
+}
+
+// The ids of the flights whose turns wait for them, so that a slot which is too soon doesn't cost
+// one its place. If a flight is canceled or can't keep its time, its airline may use the turn at
+// once.
+fn awaited_flights(slots: [Slot], bookings: [Booking], cancellations: [Text]) -> Set<Text> {
+  proved require slots.size <= bookings.size
+
+  canceled = Set.of(cancellations)
+  var awaited = Set<Text>()
+  for at, slot in slots {
+    flight = bookings[at].flight
+    if not bookings[at].is_canceled
+        and not canceled.has(flight.id)
+        and flight.can_reach(slot.time) {
+      awaited.add(flight.id)
+    }
+  }
+
+  awaited
 }
 
 fn count_passed(now: Minute, slots: [Slot]) -> Size {
