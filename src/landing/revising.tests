@@ -264,10 +264,39 @@ test "a swap needs notice, in a revision or after one" {
   expect plan.swap("A2", "A3") fails :cannot_reach("A3", "A2")
 }
 
-test "a swap needs notice for the flight that goes later too" {
-  var plan = six_with_notice(["A2"], 60)
-  expect plan.revise(Revision { at: 21, swaps: [("A2", "A3")] }) fails :cannot_reach("A2", "A3")
-  expect revise(edit plan, Revision { at: 20, swaps: [("A2", "A3")] }) == ["A3 80>40", "A2 40>80"]
+// A1 to A4, which are given 0, 20, 40 and 60. A3's notice is 60, and A4 has this one.
+fn four_with_notice(notice: Notice) -> Plan {
+  three_an_hour([
+    due("A1", 0),
+    due("A2", 0),
+    Flight { ..due("A3", 0), notice: 60 },
+    Flight { ..due("A4", 0), notice },
+  ])
+}
+
+test "a revision's swap only needs notice for the flight that moves up" {
+  swapping = Revision { at: 30, swaps: [("A3", "A4")] }
+  var plan = four_with_notice(11)
+  expect plan.revise(swapping) fails :cannot_reach("A4", "A3")
+
+  plan = four_with_notice(10)
+  expect revise(edit plan, swapping) == ["A4 60>40", "A3 40>60"]
+  expect plan.revise(swapping) fails :cannot_reach("A3", "A4")
+}
+
+test "a revision's swaps can leave a flight at a time that's within its notice" {
+  var plan = four_with_notice(10)
+  expect revise(edit plan, Revision { at: 30, swaps: [("A3", "A3")] }).is_empty()
+  expect revise(edit plan, Revision { at: 30, swaps: [("A3", "A4"), ("A3", "A4")] }).is_empty()
+}
+
+test "a later swap only needs notice for the flight that moves up" {
+  var plan = four_with_notice(10)
+  _ = plan.revise(Revision { at: 30 })
+  plan.swap("A3", "A3")
+  plan.swap("A3", "A4")
+  expect arrivals(plan) == "A1@0 A2@20 A4@40 A3@60"
+  expect plan.swap("A3", "A4") fails :cannot_reach("A3", "A4")
 }
 
 test "a later refill counts notice from the last revision" {
