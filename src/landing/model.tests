@@ -173,12 +173,11 @@ fn swap_cells(
   edit cells: List<Cell>,
   first_id: Str,
   second_id: Str,
-  revised_at: Int? = none,
+  warned: Told = Told {},
 ) -> Bool {
   (first, one) = locate(cells, first_id) else return false
   (second, other) = locate(cells, second_id) else return false
   if one.is_airborne or other.is_airborne or one.airline != other.airline { return false }
-  warned = Told { at: revised_at }
   if not reaches(one, cells[second], warned) or not reaches(other, cells[first], warned) {
     return false
   }
@@ -413,7 +412,11 @@ fn revise_both(
   warned = told(revision.at, airport.cells)
   next.ration_again(revision, warned)
   for (one, other) in swaps {
-    if swap_cells(edit next.cells, one, other, revision.at) { revision.swaps.push((one, other)) }
+    revision.swaps.push((one, other))
+    if not swap_cells(edit next.cells, one, other, warned) {
+      expect plan.revise(revision) fails refusal and refusal is not :no_slot(_)
+      _ = revision.swaps.pop()
+    }
   }
 
   for id in revision.cancellations { next.release(id) }
@@ -472,7 +475,7 @@ test "revisions match the model, with other calls between them" (
     expect_same(plan, airport.past + airport.cells)
 
     (one, other) = pairs[0]
-    if swap_cells(edit airport.cells, one, other, airport.revised_at) {
+    if swap_cells(edit airport.cells, one, other, told(airport.revised_at, airport.cells)) {
       plan.swap(one, other)
     } else {
       expect plan.swap(one, other) fails _

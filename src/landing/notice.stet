@@ -9,6 +9,15 @@ fn count_notice(now: Minute, slots: [Slot], take bookings: List<Booking>) -> Lis
   claim never panics
   claim counts_notice(now, slots, old bookings, result)
 
+  // Notice never stops a flight from keeping its time or going later.
+  claim every at, booking in result {
+    every time: Minute {
+      if now <= held_time(slots, at) <= time {
+        booking.can_reach(time) == booking.flight.can_reach(time)
+      }
+    }
+  }
+
   for at in count_passed(now, slots)..bookings.size {
     held = slots.get(at)?.time else last_minute
     bookings[at].not_before = min(bookings[at].flight.notice_ends(now), held)

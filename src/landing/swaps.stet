@@ -16,8 +16,22 @@ pub fn Plan.swap(edit self, first_id: Str, second_id: Str) fails Refusal {
     every second, other in old @bookings {
       if one.flight.id == first_id and other.flight.id == second_id {
         succeeds
-            == (may_take(one, other, @slots.get(second), @now, @is_revised)
-              and may_take(other, one, @slots.get(first), @now, @is_revised))
+            == (may_take(
+              one,
+              other,
+              held_time(@slots, first),
+              @slots.get(second),
+              @now,
+              @is_revised,
+            )
+              and may_take(
+                other,
+                one,
+                held_time(@slots, second),
+                @slots.get(first),
+                @now,
+                @is_revised,
+              ))
           and if succeeds {
             @bookings == (old @bookings).with_item_at(first, other).with_item_at(second, one)
           }
@@ -73,8 +87,8 @@ fn find_swap(
     every second, other in bookings {
       if one.flight.id == first_id and other.flight.id == second_id {
         succeeds
-            == (may_take(one, other, slots.get(second), now, is_revised)
-              and may_take(other, one, slots.get(first), now, is_revised))
+            == (may_take(one, other, held_time(slots, first), slots.get(second), now, is_revised)
+              and may_take(other, one, held_time(slots, second), slots.get(first), now, is_revised))
           and if succeeds { result == (first, second) }
       }
     }
@@ -121,7 +135,7 @@ spec fn explains_swap(
 ) -> Bool {
   if refusal is :unknown_flight(id) { return ids.has(id) and not has_flight(bookings, id) }
   if refusal is :landed(id) { return ids.has(id) and has_landed(now, slots, bookings, id) }
-  any one in bookings {
+  any own, one in bookings {
     any at, other in bookings {
       ids.has(one.flight.id) and ids.has(other.flight.id) and match refusal {
         :airborne(id) => id == one.flight.id and one.flight.is_airborne
@@ -132,18 +146,18 @@ spec fn explains_swap(
         :cannot_reach(id, holder) => id == one.flight.id
           and holder == other.flight.id
           and slots.get(at) is some(slot)
-          and not (one.flight.can_reach(slot.time)
-            and (not is_revised or has_notice(one.flight, now, slot.time)))
+          and not can_land(one, held_time(slots, own), slot.time, now, is_revised)
         else => false
       }
     }
   }
 }
 
-// Whether `taker` may have the slot that `holder` has now, which may be none.
+// Whether `taker`, whose time is `had`, may have the slot that `holder` has now, which may be none.
 spec fn may_take(
   taker: Booking,
   holder: Booking,
+  had: Int,
   slot: Slot?,
   now: Minute,
   is_revised: Bool,
@@ -152,8 +166,12 @@ spec fn may_take(
     and not taker.flight.is_airborne
     and not taker.is_canceled
     and if slot is some(held) {
-      held.time >= now
-        and taker.flight.can_reach(held.time)
-        and (not is_revised or has_notice(taker.flight, now, held.time))
+      held.time >= now and can_land(taker, had, held.time, now, is_revised)
     }
+}
+
+// A flight needs no notice to keep its time or go later.
+spec fn can_land(booking: Booking, had: Int, time: Minute, now: Minute, is_revised: Bool) -> Bool {
+  booking.flight.can_reach(time)
+    and (not is_revised or time >= had or has_notice(booking.flight, now, time))
 }
