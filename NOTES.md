@@ -1,7 +1,7 @@
 # Notes
 
 ## Open questions about the spec
-- Should a flight whose own slot is already within its notice lose that slot? Read to the letter, the ticket on notice says so: at 08:30, a flight that has 08:40 and needs 30 minutes would be put back to 09:00. That breaks rule 15, which outranks the ticket. So in a revision's rationing and refill, a flight can still reach the time that it had, or any later one. That holds in a revision with news too, since otherwise news of another flight would cost it its turn (rule 4), or leave it without a slot when there's room for it (rule 8). No rule needs that of a swap, so both of its flights need their full notice, even the one that goes later. Should that one be let off too?
+None.
 
 ## Rules that must always hold
 1. No two flights get the same slot, and no hour has more landings than its capacity.
@@ -20,7 +20,7 @@
 14. No airborne flight waits behind one on the ground whose slot it could still reach.
 15. If a plan's gaps are filled, a revision with no news, or only takeoffs, changes no flight's time.
 16. A revision's changes are exactly the uncanceled flights whose times it changed. A refused revision changes nothing.
-17. Once a plan is revised, no flight on the ground is moved up to a time for which it has too little notice.
+17. Once a plan is revised, no flight on the ground is moved up to a time for which it has too little notice. Notice never stops a flight from keeping its time or going later, in rationing, refills or swaps.
 18. If a plan's gaps are filled, a revision that only multiplies the coming hours' rates by whole numbers of 1 or more makes no flight later.
 
 ## Other rules
@@ -41,7 +41,7 @@
 - A slot at the very minute of a revision is still open. A revision may come before the capacity's start, and its rates then replace them all.
 - A canceled flight never lands, even once its slot has passed. So canceling it again still changes nothing, and an update of it is still ignored, though two in one revision are refused.
 - A flight that a revision cancels keeps the earliest time that the plan had for it. If it was reported late before that revision, its airline can't swap it into a slot before that time, and its empty slot stays late.
-- For notice, the time that a flight had is the one before the whole revision or refill, so a revision's refill can give back what its rationing took. A canceled flight had the time of its empty slot or, if it holds none, the last minute of the year 9999.
+- For notice, the time that a flight had is the one before the whole revision or, for the library's swap or refill, before that call. So a revision's swaps and refill can give back what its rationing took. A canceled flight had the time of its empty slot or, if it holds none, the last minute of the year 9999.
 - A flight that has landed is refused as landed, even if it was airborne. One that takes off can't be swapped or canceled in the same revision, as it's airborne by then. An airborne flight can be updated, and a takeoff may be listed twice.
 - A revision with several faults is refused for the first, in this order: its time, takeoffs, updates, swaps, cancellations, and a flight without a slot.
 - A revision's moves start from the slots that its own rationing and swaps gave, and its changes from the times before it. Another slot in the same minute is no change.

@@ -85,7 +85,7 @@ fn draft_day(
 
   var draft = first_draft(capacity, flights)
   spec rationed = draft.bookings
-  moves = draft.swap_cancel_and_refill(swaps, cancellations, is_revised: false)
+  moves = draft.swap_cancel_and_refill(swaps, cancellations)
   prove flights_of(after_canceling(rationed, cancellations)) == flights_of(rationed)
   (draft, moves)
 }
@@ -95,9 +95,7 @@ fn Draft.swap_cancel_and_refill(
   edit self,
   swaps: [(Text, Text)],
   cancellations: [Text],
-  is_revised: Bool,
 ) -> List<Move> {
-  proved require is_within_notice(@now, is_revised, @bookings)
   claim terminates
   claim never panics
   claim never fails :no_slot(_)
@@ -125,7 +123,7 @@ fn Draft.swap_cancel_and_refill(
     invariant keeps_past(@now, @slots, old @bookings, @bookings)
     invariant if swaps.is_empty() { @bookings == old @bookings }
 
-    @swap(first, second, is_revised)
+    @swap(first, second)
   }
 
   spec swapped = @bookings

@@ -1,8 +1,7 @@
 // Keeps a flight on the ground from being moved up to a time for which it has too little notice.
 part of plan
 
-// Counts each flight's notice from `now`, unless its slot has passed. It needs none for the time
-// that it already has, or else every revision would put back the flights that are about to leave.
+// Counts each flight's notice from `now`, unless its slot has passed.
 fn count_notice(now: Minute, slots: [Slot], take bookings: List<Booking>) -> List<Booking> {
   proved require are_in_order(slots) and slots.size <= bookings.size
   claim terminates
@@ -19,11 +18,16 @@ fn count_notice(now: Minute, slots: [Slot], take bookings: List<Booking>) -> Lis
   }
 
   for at in count_passed(now, slots)..bookings.size {
-    held = slots.get(at)?.time else last_minute
-    bookings[at].not_before = min(bookings[at].flight.notice_ends(now), held)
+    bookings[at].not_before = soonest_with_notice(bookings[at].flight, now, slots.get(at))
   }
 
   bookings
+}
+
+// The first minute that its notice allows a flight which is told at `now`. It needs none to keep
+// the time that it holds, or to go later.
+fn soonest_with_notice(flight: Flight, now: Minute, held: Slot?) -> Minute {
+  min(flight.notice_ends(now), held?.time else last_minute)
 }
 
 // Whether a flight that's told at `now` has enough notice to land at `time`.

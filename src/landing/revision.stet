@@ -113,7 +113,7 @@ pub fn Plan.revise(edit self, revision: Revision) -> (List<Change>, List<Move>) 
     after_canceling(draft.bookings, revision.cancellations) == draft.bookings
   }
 
-  moves = draft.swap_cancel_and_refill(revision.swaps, revision.cancellations, is_revised: true)
+  moves = draft.swap_cancel_and_refill(revision.swaps, revision.cancellations)
   spec expected = after_canceling(bookings, revision.cancellations)
   proof only_the_rest_are_stranded(draft, expected, count_passed(revision.at, @slots))
   revised = draft.finish(is_revised: true)

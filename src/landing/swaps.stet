@@ -54,29 +54,31 @@ pub fn Plan.swap(edit self, first_id: Str, second_id: Str) fails Refusal {
 
   claim is_permutation(@bookings, old @bookings)
 
-  (first, second) = find_swap(@now, @is_revised, @slots, @bookings, first_id, second_id)
+  (first, second) = find_swap(@now, @slots, @bookings, first_id, second_id, recounts: @is_revised)
   @bookings.swap(first, second)
 }
 
-// The same, where either flight may still be waiting for a slot.
-fn Draft.swap(edit self, first_id: Str, second_id: Str, is_revised: Bool) {
-  proved require is_within_notice(@now, is_revised, @bookings)
+// The same, where either flight may still be waiting for a slot. A revision has already counted the
+// notice, from the times that the flights had before it began.
+fn Draft.swap(edit self, first_id: Str, second_id: Str) {
   claim @capacity == old @capacity and @now == old @now and @slots == old @slots
   claim keeps_past(@now, @slots, old @bookings, @bookings)
   claim is_permutation(@bookings, old @bookings)
 
-  (first, second) = find_swap(@now, is_revised, @slots, @bookings, first_id, second_id)
+  (first, second) = find_swap(@now, @slots, @bookings, first_id, second_id, recounts: false)
   @bookings.swap(first, second)
 }
 
-// Returns the places of the two flights, if they may trade them.
+// Returns the places of the two flights, if they may trade them. If it `recounts` their notice,
+// that's against the times that they have now, so one that's been put back has no claim to its old
+// time.
 fn find_swap(
   now: Minute,
-  is_revised: Bool,
   slots: [Slot],
   bookings: [Booking],
   first_id: Str,
   second_id: Str,
+  recounts: Bool,
 ) -> (Int, Int) {
   proved require bookings.all_distinct(booking => booking.flight.id)
   claim if succeeds {
@@ -87,8 +89,8 @@ fn find_swap(
     every second, other in bookings {
       if one.flight.id == first_id and other.flight.id == second_id {
         succeeds
-            == (may_take(one, other, held_time(slots, first), slots.get(second), now, is_revised)
-              and may_take(other, one, held_time(slots, second), slots.get(first), now, is_revised))
+            == (may_take(one, other, held_time(slots, first), slots.get(second), now, recounts)
+              and may_take(other, one, held_time(slots, second), slots.get(first), now, recounts))
           and if succeeds { result == (first, second) }
       }
     }
@@ -96,7 +98,7 @@ fn find_swap(
 
   claim succeeds
     or (fails refusal
-      and explains_swap(now, is_revised, slots, bookings, refusal, [first_id, second_id]))
+      and explains_swap(now, recounts, slots, bookings, refusal, [first_id, second_id]))
 
   first = find_on_ground(now, slots, bookings, first_id)
   second = find_on_ground(now, slots, bookings, second_id)
@@ -106,19 +108,26 @@ fn find_swap(
   one = bookings[first].flight
   other = bookings[second].flight
   if one.airline != other.airline { fail Refusal.different_airlines(one.id, other.id) }
-  if slots.get(second) is some(slot) and not can_swap_to(one, slot.time, now, is_revised) {
+  if not can_swap_to(bookings[first], slots.get(first), slots.get(second), now, recounts) {
     fail Refusal.cannot_reach(one.id, other.id)
   }
 
-  if slots.get(first) is some(slot) and not can_swap_to(other, slot.time, now, is_revised) {
+  if not can_swap_to(bookings[second], slots.get(second), slots.get(first), now, recounts) {
     fail Refusal.cannot_reach(other.id, one.id)
   }
 
   (first, second)
 }
 
-fn can_swap_to(flight: Flight, time: Minute, now: Minute, is_revised: Bool) -> Bool {
-  flight.can_reach(time) and (not is_revised or time >= flight.notice_ends(now))
+fn can_swap_to(booking: Booking, from: Slot?, to: Slot?, now: Minute, recounts: Bool) -> Bool {
+  time = to?.time else return true
+  not_before = if recounts {
+    soonest_with_notice(booking.flight, now, from)
+  } else {
+    booking.not_before
+  }
+
+  booking.flight.can_reach(time) and time >= not_before
 }
 
 spec fn has_flight(bookings: [Booking], id: Str) -> Bool {
@@ -127,7 +136,7 @@ spec fn has_flight(bookings: [Booking], id: Str) -> Bool {
 
 spec fn explains_swap(
   now: Minute,
-  is_revised: Bool,
+  recounts: Bool,
   slots: [Slot],
   bookings: [Booking],
   refusal: Refusal,
@@ -146,7 +155,7 @@ spec fn explains_swap(
         :cannot_reach(id, holder) => id == one.flight.id
           and holder == other.flight.id
           and slots.get(at) is some(slot)
-          and not can_land(one, held_time(slots, own), slot.time, now, is_revised)
+          and not can_land(one, held_time(slots, own), slot.time, now, recounts)
         else => false
       }
     }
@@ -160,18 +169,22 @@ spec fn may_take(
   had: Int,
   slot: Slot?,
   now: Minute,
-  is_revised: Bool,
+  recounts: Bool,
 ) -> Bool {
   taker.flight.airline == holder.flight.airline
     and not taker.flight.is_airborne
     and not taker.is_canceled
     and if slot is some(held) {
-      held.time >= now and can_land(taker, had, held.time, now, is_revised)
+      held.time >= now and can_land(taker, had, held.time, now, recounts)
     }
 }
 
 // A flight needs no notice to keep its time or go later.
-spec fn can_land(booking: Booking, had: Int, time: Minute, now: Minute, is_revised: Bool) -> Bool {
+spec fn can_land(booking: Booking, had: Int, time: Minute, now: Minute, recounts: Bool) -> Bool {
   booking.flight.can_reach(time)
-    and (not is_revised or time >= had or has_notice(booking.flight, now, time))
+    and if recounts {
+      time >= had or has_notice(booking.flight, now, time)
+    } else {
+      time >= booking.not_before
+    }
 }
