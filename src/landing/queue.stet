@@ -32,6 +32,7 @@ pub data Served { place: Size, turn: Size }
 pub fn Queue.new(take flights: List<Flight>, awaited: Set<Text>) -> Queue {
   proved require has_airborne_first(flights)
   claim result.flights == old flights
+  claim result.is_awaited == result.flights.map(flight => awaited.has(flight.id))
   claim result.waiting.size == result.flights.size and result.turns == result.waiting
   claim every at, place in result.waiting { place == at }
 
@@ -75,9 +76,10 @@ fn number_owners(flights: [Flight]) -> List<Size> {
 // Uses the first open turn whose airline has a waiting flight that can reach `time`, on the first
 // such flight. If no flight can reach it, nothing changes.
 pub fn Queue.serve(edit self, time: Minute) -> Served? {
+  proved require @may_go_on_to(time)
   claim terminates
   claim never panics
-  claim @flights == old @flights
+  claim @flights == old @flights and @is_awaited == old @is_awaited
   claim if result is none {
     @waiting == old @waiting
       and @turns == old @turns
@@ -96,6 +98,7 @@ pub fn Queue.serve(edit self, time: Minute) -> Served? {
 pub spec fn serves(before: Queue, after: Queue, time: Minute, served: Served) -> Bool {
   flights = before.flights
   after.flights == flights
+    and after.is_awaited == before.is_awaited
     and (any at, place in before.waiting {
       place == served.place and after.waiting == before.waiting.without(at)
     })
@@ -104,11 +107,14 @@ pub spec fn serves(before: Queue, after: Queue, time: Minute, served: Served) ->
     })
     and flights[served.place].can_reach(time)
     and may_use(flights, served.place, served.turn)
+    and before.is_open(served.turn, time)
     and every place in before.waiting {
       if flights[place].can_reach(time) {
         (place >= served.place or not stay_in_order(flights, flights[place], flights[served.place]))
           and every turn in before.turns {
-            turn >= served.turn or not may_use(flights, place, turn)
+            turn >= served.turn
+              or not may_use(flights, place, turn)
+              or not before.is_open(turn, time)
           }
       }
     }
@@ -116,6 +122,7 @@ pub spec fn serves(before: Queue, after: Queue, time: Minute, served: Served) ->
 
 // Returns the positions in `turns` and in `waiting` of who gets a slot at `time`.
 fn Queue.next_in_line(self, time: Minute) -> (Int, Int)? {
+  proved require @may_go_on_to(time)
   claim terminates
   claim never panics
   claim if result is some((turn, at)) {
@@ -131,6 +138,12 @@ fn Queue.next_in_line(self, time: Minute) -> (Int, Int)? {
     }
 
     if @ready[place] <= time { can_use[@owners[place]] = true }
+  }
+
+  prove every place in @waiting {
+    if @ready[place] <= time { @has_open_turn(@owners[place], time) }
+  } by {
+    some_turn_is_open(self, place, time)
   }
 
   turn = try @turns.find_where(
@@ -156,15 +169,48 @@ pub spec fn Queue.can_fill(self, time: Minute) -> Bool {
   any place in @waiting { @flights[place].can_reach(time) }
 }
 
-spec fn Queue.is_next(self, time: Int, turn: Int, at: Int) -> Bool {
+// A turn is open unless it's waiting for a flight that can't reach `time`.
+pub spec fn Queue.is_open(self, turn: Int, time: Minute) -> Bool {
+  0 <= turn < @flights.size and (not @is_awaited[turn] or @flights[turn].can_reach(time))
+}
+
+spec fn Queue.has_open_turn(self, owner: Size, time: Minute) -> Bool {
+  any turn in @turns { @owners[turn] == owner and @is_open(turn, time) }
+}
+
+// Whether each flight that has been served could reach `time`, as it can if slots go out in order.
+pub spec fn Queue.may_go_on_to(self, time: Minute) -> Bool {
+  every turn in @turns { @waiting.has(turn) or @flights[turn].can_reach(time) }
+}
+
+// Turns that wait can't leave a slot empty. Each is matched by a waiting flight that can't reach
+// the slot, so an airline with one that can has a turn to spare.
+proof fn some_turn_is_open(queue: Queue, place: Size, time: Minute) {
+  require queue.may_go_on_to(time), queue.waiting.has(place), queue.ready[place] <= time
+  claim queue.has_open_turn(queue.owners[place], time)
+
+  owner = queue.owners[place]
+  if not queue.has_open_turn(owner, time) {
+    turns = queue.turns.filter(turn => Int(queue.owners.get(turn) else 0) == owner)
+    waiting = queue.waiting.filter(other => Int(queue.owners.get(other) else 0) == owner)
+    prove turns.size == owners_of(queue.owners, queue.turns).count(other => other == owner)
+    prove waiting.size == owners_of(queue.owners, queue.waiting).count(other => other == owner)
+    prove turns.size == waiting.size
+    pigeonhole(turns + [place], other => other, waiting)
+  }
+}
+
+spec fn Queue.is_next(self, time: Minute, turn: Int, at: Int) -> Bool {
   0 <= turn < @turns.size
     and 0 <= at < @waiting.size
     and @owners[@waiting[at]] == @owners[@turns[turn]]
     and @ready[@waiting[at]] <= time
+    and @is_open(@turns[turn], time)
     and every rival, place in @waiting {
       if @ready[place] <= time {
-        (rival >= at or @owners[place] != @owners[@turns[turn]])
-          and every earlier in 0..turn { @owners[@turns[earlier]] != @owners[place] }
+        (rival >= at or @owners[place] != @owners[@turns[turn]]) and every earlier in 0..turn {
+          @owners[@turns[earlier]] != @owners[place] or not @is_open(@turns[earlier], time)
+        }
       }
     }
 }
@@ -181,7 +227,7 @@ proof fn stay_matched(owners: [Size], waiting: [Size], turns: [Size], at: Int, t
 
 // An airborne flight's turn is its own, and a flight that's on time can use its own as soon as a
 // later one could, so the first turn that can be used doesn't reorder those.
-proof fn keeps_order(queue: Queue, time: Int, turn: Int, at: Int) {
+proof fn keeps_order(queue: Queue, time: Minute, turn: Int, at: Int) {
   require queue.is_next(time, turn, at)
   claim if are_ready_in_order(queue.flights) { turn == at }
   claim every place in queue.waiting[..at] {

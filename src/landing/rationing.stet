@@ -45,7 +45,7 @@ pub fn Plan.ration(capacity: Capacity, flights: [Flight]) -> Plan fails Refusal 
   }
 
   claim if succeeds {
-    is_by_turns(flights, :by_schedule, result.slots, flights_of(result.bookings))
+    is_by_turns(flights, :by_schedule, Set(), result.slots, flights_of(result.bookings))
   }
 
   claim if succeeds {
@@ -70,7 +70,7 @@ fn first_draft(capacity: Capacity, flights: [Flight]) -> Draft {
       and result.now == 0
       and is_permutation(flights_of(result.bookings), flights)
       and is_by_priority(flights, :by_schedule, result.slots, flights_of(result.bookings))
-      and is_by_turns(flights, :by_schedule, result.slots, flights_of(result.bookings))
+      and is_by_turns(flights, :by_schedule, Set(), result.slots, flights_of(result.bookings))
       and every at, booking in result.bookings {
         not booking.is_canceled
           and booking.not_before == 0
@@ -108,7 +108,7 @@ fn hand_out_slots(
   claim every slot in result.slots { slot.time >= now }
   claim is_permutation(result.bookings, unserved)
   claim is_by_priority(flights, order, result.slots, flights_of(result.bookings))
-  claim is_by_turns(flights, order, result.slots, flights_of(result.bookings))
+  claim is_by_turns(flights, order, awaited, result.slots, flights_of(result.bookings))
 
   line = unserved.sorted_by(booking => order.priority(booking.flight))
   var queue = Queue(line.map(booking => booking.with_notice()), awaited)
@@ -160,7 +160,7 @@ fn hand_out_slots(
   }
 
   bookings.append(queue.waiting.map(place => line[place]))
-  proof rules_were_kept(flights, order, queue, slots, flights_of(bookings), landed, used)
+  proof rules_were_kept(flights, order, awaited, queue, slots, flights_of(bookings), landed, used)
   proof permutation_distinct(flights_of(bookings), flights, flight => flight.id)
   proof same_flights_same_bookings(bookings, unserved)
   proof airborne_are_ahead(flights, order, now, slots, bookings)

@@ -161,6 +161,7 @@ fn ration_again(
     and is_by_turns(
       flights_of(bookings[kept..]),
       :as_listed,
+      awaited_flights(slots[kept..], bookings[kept..], cancellations),
       result.slots[kept..],
       flights_of(result.bookings[kept..]),
     )
@@ -183,7 +184,7 @@ fn ration_again(
     bookings: bookings[..passed] + rest.bookings,
   }
 
-  proof whole_plan_repeats(slots, bookings, passed, rationed, whole)
+  proof whole_plan_repeats(slots, bookings, awaited, passed, rationed, whole)
   whole
 }
 
@@ -192,6 +193,14 @@ fn ration_again(
 // once.
 fn awaited_flights(slots: [Slot], bookings: [Booking], cancellations: [Text]) -> Set<Text> {
   proved require slots.size <= bookings.size
+  proved require bookings.all_distinct(booking => booking.flight.id)
+  claim terminates
+  claim never panics
+  claim every at, booking in bookings {
+    is_canceled = booking.is_canceled or cancellations.has(booking.flight.id)
+    keeps_time = at < slots.size and booking.flight.can_reach(slots[at].time)
+    result.has(booking.flight.id) == (keeps_time and not is_canceled)
+  }
 
   canceled = Set.of(cancellations)
   var awaited = Set<Text>()

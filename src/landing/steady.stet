@@ -88,46 +88,54 @@ proof fn the_rest_is_settled(
 }
 
 // Whether the draft is a rationing of `line`, in that order.
-spec fn Draft.rations(self, line: [Booking]) -> Bool {
+spec fn Draft.rations(self, line: [Booking], awaited: Set<Text>) -> Bool {
   have_passed(@now, @slots, 0)
     and is_permutation(@bookings, line)
     and is_by_priority(flights_of(line), :as_listed, @slots, flights_of(@bookings))
-    and is_by_turns(flights_of(line), :as_listed, @slots, flights_of(@bookings))
+    and is_by_turns(flights_of(line), :as_listed, awaited, @slots, flights_of(@bookings))
 }
 
 proof fn whole_plan_repeats(
   slots: [Slot],
   bookings: [Booking],
+  awaited: Set<Text>,
   passed: Int,
   rest: Draft,
   whole: Draft,
 ) {
   require have_passed(rest.now, slots, passed),
     slots.size <= bookings.size,
-    rest.rations(bookings[passed..])
+    rest.rations(bookings[passed..], awaited)
   require whole.now == rest.now, whole.slots == slots[..passed] + rest.slots
   require whole.bookings == bookings[..passed] + rest.bookings
   claim if is_settled(rest.capacity, rest.now, slots, bookings) { whole.repeats(slots, bookings) }
 
   if is_settled(rest.capacity, rest.now, slots, bookings) {
     the_rest_is_settled(rest.capacity, rest.now, slots, bookings, passed)
-    rationing_repeats(slots[passed..], bookings[passed..], rest)
+    rationing_repeats(slots[passed..], bookings[passed..], awaited, rest)
     prove whole.slots == slots
   }
 }
 
-proof fn rationing_repeats(slots: [Slot], line: [Booking], again: Draft) {
+proof fn rationing_repeats(slots: [Slot], line: [Booking], awaited: Set<Text>, again: Draft) {
   require is_settled(again.capacity, again.now, slots, line), have_passed(again.now, slots, 0)
-  require again.rations(line)
+  require again.rations(line, awaited)
   claim again.repeats(slots, line)
 
   places = again.bookings.map(booking => Int(line.find(booking) else 0))
   prove every earners: List<Flight> {
-    if uses_turns(flights_of(line), :as_listed, again.slots, flights_of(again.bookings), earners) {
+    if uses_turns(
+      flights_of(line),
+      :as_listed,
+      awaited,
+      again.slots,
+      flights_of(again.bookings),
+      earners,
+    ) {
       again.repeats(slots, line)
     }
   } by {
-    repeats_from(slots, line, again, places, earners, 0)
+    repeats_from(slots, line, awaited, again, places, earners, 0)
   }
 }
 
@@ -168,6 +176,7 @@ spec fn is_first_waiting(places: [Int], next: Int, first: Int) -> Bool {
 proof fn repeats_from(
   slots: [Slot],
   line: [Booking],
+  awaited: Set<Text>,
   again: Draft,
   places: [Int],
   earners: [Flight],
@@ -176,7 +185,14 @@ proof fn repeats_from(
   require is_settled(again.capacity, again.now, slots, line), have_passed(again.now, slots, 0)
   require have_passed(again.now, again.slots, 0), came_from(again.bookings, line, places)
   require is_by_priority(flights_of(line), :as_listed, again.slots, flights_of(again.bookings))
-  require uses_turns(flights_of(line), :as_listed, again.slots, flights_of(again.bookings), earners)
+  require uses_turns(
+    flights_of(line),
+    :as_listed,
+    awaited,
+    again.slots,
+    flights_of(again.bookings),
+    earners,
+  )
   require repeats_up_to(slots, again, places, earners, next)
   decreases slots.size - next
   claim again.repeats(slots, line)
@@ -186,8 +202,8 @@ proof fn repeats_from(
     first_waiting_is_due(slots, places, next, first)
     next_slot_repeats(slots, line, again, places, next, first)
     if next < slots.size {
-      next_time_repeats(slots, line, again, places, earners, next, first)
-      repeats_from(slots, line, again, places, earners, next + 1)
+      next_time_repeats(slots, line, awaited, again, places, earners, next, first)
+      repeats_from(slots, line, awaited, again, places, earners, next + 1)
     }
   }
 }
@@ -251,6 +267,7 @@ proof fn next_slot_repeats(
 proof fn next_time_repeats(
   slots: [Slot],
   line: [Booking],
+  awaited: Set<Text>,
   again: Draft,
   places: [Int],
   earners: [Flight],
@@ -260,7 +277,14 @@ proof fn next_time_repeats(
   require is_settled(again.capacity, again.now, slots, line), have_passed(again.now, slots, 0)
   require came_from(again.bookings, line, places), is_first_waiting(places, next, first)
   require is_by_priority(flights_of(line), :as_listed, again.slots, flights_of(again.bookings))
-  require uses_turns(flights_of(line), :as_listed, again.slots, flights_of(again.bookings), earners)
+  require uses_turns(
+    flights_of(line),
+    :as_listed,
+    awaited,
+    again.slots,
+    flights_of(again.bookings),
+    earners,
+  )
   require repeats_up_to(slots, again, places, earners, next)
   require next < slots.size, again.slots.get(next) == slots[next]
   require time_at(slots, places[first]) == time_at(slots, next)

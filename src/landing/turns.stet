@@ -2,16 +2,24 @@
 part of plan
 
 // Whether each slot went by the first turn that could be used. `served[at]` got `slots[at]`.
-spec fn is_by_turns(flights: [Flight], order: Order, slots: [Slot], served: [Flight]) -> Bool {
-  any earners: List<Flight> { uses_turns(flights, order, slots, served, earners) }
+spec fn is_by_turns(
+  flights: [Flight],
+  order: Order,
+  awaited: Set<Text>,
+  slots: [Slot],
+  served: [Flight],
+) -> Bool {
+  any earners: List<Flight> { uses_turns(flights, order, awaited, slots, served, earners) }
 }
 
-// `earners[at]` is the flight that earned the turn for `slots[at]`. No turn is used twice, and none
-// is passed over while it's unused and a waiting flight of its airline can reach the slot. An
-// airborne flight stands for itself, so no other flight's turn depends on it.
+// `earners[at]` is the flight that earned the turn for `slots[at]`. No turn is used twice, or while
+// it's waiting for its flight. No other is passed over while it's unused and a waiting flight of
+// its airline can reach the slot. An airborne flight stands for itself, so no other's turn depends
+// on it.
 spec fn uses_turns(
   flights: [Flight],
   order: Order,
+  awaited: Set<Text>,
   slots: [Slot],
   served: [Flight],
   earners: [Flight],
@@ -20,16 +28,23 @@ spec fn uses_turns(
     flights.has(earner)
       and not earners[..at].has(earner)
       and may_use_turn(served[at], earner)
+      and not holds_turn_back(earner, awaited, slots[at].time)
       and every unused in flights {
         every rival in at..served.size {
           if is_ahead(flights, order, unused, earner)
               and not earners[..at].has(unused)
+              and not holds_turn_back(unused, awaited, slots[at].time)
               and may_use_turn(served[rival], unused) {
             not served[rival].can_reach(slots[at].time)
           }
         }
       }
   }
+}
+
+// Whether this flight's turn is still waiting for it at `time`.
+spec fn holds_turn_back(earner: Flight, awaited: Set<Text>, time: Minute) -> Bool {
+  awaited.has(earner.id) and not earner.can_reach(time)
 }
 
 spec fn may_use_turn(flight: Flight, earner: Flight) -> Bool {
@@ -74,7 +89,7 @@ spec fn has_come_to(queue: Queue, slots: [Slot], landed: [Size], used: [Size]) -
     and are_split(landed, queue.waiting, queue.flights.size)
     and are_split(used, queue.turns, queue.flights.size)
     and every at, slot in slots {
-      was_due(queue.flights, landed[..at], used[..at], slot.time, landed[at], used[at])
+      was_due(queue, landed[..at], used[..at], slot.time, landed[at], used[at])
     }
 }
 
@@ -87,21 +102,28 @@ spec fn are_split(gone: [Size], left: [Size], size: Int) -> Bool {
 
 // Whether the flight at `place` was the one to get a slot at `time`, by the turn at `turn`.
 spec fn was_due(
-  flights: [Flight],
+  queue: Queue,
   landed: [Size],
   used: [Size],
   time: Minute,
   place: Size,
   turn: Size,
 ) -> Bool {
-  may_use(flights, place, turn) and flights[place].can_reach(time) and every rival: Size {
-    if rival < flights.size and not landed.has(rival) and flights[rival].can_reach(time) {
-      (rival >= place or not stay_in_order(flights, flights[rival], flights[place]))
-        and every earlier: Size {
-          earlier >= turn or used.has(earlier) or not may_use(flights, rival, earlier)
-        }
+  flights = queue.flights
+  may_use(flights, place, turn)
+    and queue.is_open(turn, time)
+    and flights[place].can_reach(time)
+    and every rival: Size {
+      if rival < flights.size and not landed.has(rival) and flights[rival].can_reach(time) {
+        (rival >= place or not stay_in_order(flights, flights[rival], flights[place]))
+          and every earlier: Size {
+            earlier >= turn
+              or used.has(earlier)
+              or not may_use(flights, rival, earlier)
+              or not queue.is_open(earlier, time)
+          }
+      }
     }
-  }
 }
 
 proof fn one_more_lands(
@@ -124,7 +146,7 @@ proof fn one_more_lands(
     one_more_goes(used, before.turns, before.flights.size, at)
   }
 
-  prove was_due(before.flights, landed, used, slot.time, served.place, served.turn)
+  prove was_due(before, landed, used, slot.time, served.place, served.turn)
   prove every at in 0..=slots.size {
     (landed + [served.place])[..at] == landed[..at] and (used + [served.turn])[..at] == used[..at]
   }
@@ -139,6 +161,7 @@ proof fn one_more_goes(gone: [Size], left: [Size], size: Int, at: Int) {
 proof fn rules_were_kept(
   flights: [Flight],
   order: Order,
+  awaited: Set<Text>,
   queue: Queue,
   slots: [Slot],
   served: [Flight],
@@ -149,13 +172,14 @@ proof fn rules_were_kept(
 
   require is_in_order(flights, order, queue.flights),
     queue.flights.all_distinct(flight => flight.id)
+  require queue.is_awaited == queue.flights.map(flight => awaited.has(flight.id))
   require has_come_to(queue, slots, landed, used)
   require served.size == places.size,
     every at, place in places { queue.flights.get(place) == served[at] }
 
   claim is_permutation(served, flights)
   claim is_by_priority(flights, order, slots, served)
-  claim is_by_turns(flights, order, slots, served)
+  claim is_by_turns(flights, order, awaited, slots, served)
 
   prove every at, place in places {
     place < queue.flights.size
@@ -174,6 +198,7 @@ proof fn rules_were_kept(
       every rival in at..served.size {
         if is_ahead(flights, order, unused, earners[at])
             and not earners[..at].has(unused)
+            and not holds_turn_back(unused, awaited, slot.time)
             and may_use_turn(served[rival], unused) {
           not served[rival].can_reach(slot.time)
         }
@@ -183,7 +208,7 @@ proof fn rules_were_kept(
     prove turn < used[at] and not used[..at].has(Size(turn))
   }
 
-  prove uses_turns(flights, order, slots, served, earners)
+  prove uses_turns(flights, order, awaited, slots, served, earners)
 }
 
 proof fn same_flights_same_bookings(served: [Booking], unserved: [Booking]) {
