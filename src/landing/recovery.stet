@@ -1,0 +1,132 @@
+// Proves that a refill gives each flight the slot that went by its own turn, if it only lost that
+// to its airline's canceled flights.
+part of plan
+
+// Whether a refill will give `slots[at]` to `earners[at]`, unless that flight is canceled.
+spec fn leads_to(now: Minute, slots: [Slot], bookings: [Booking], earners: [Booking]) -> Bool {
+  earners.size == slots.size <= bookings.size
+    and bookings.all_distinct(booking => booking.flight.id)
+    and earners.all_distinct(booking => booking.flight.id)
+    // Each slot is already with the right airline.
+    and (every at, earner in earners {
+      bookings.has(earner)
+        and bookings[at].flight.airline == earner.flight.airline
+        and (slots[at].time >= now or bookings[at] == earner)
+        and (earner.is_canceled or earner.can_reach(slots[at].time))
+    })
+    // No flight is ahead of the slot that it earned.
+    and (every at, booking in bookings {
+      booking.is_canceled or any earned, earner in earners { earned <= at and earner == booking }
+    })
+    // If it could use a sooner one, another flight has a better claim to that.
+    and every later, rival in earners {
+      every at in 0..later {
+        if slots[at].time >= now and can_use(rival, slots[at]) {
+          has_better_claim(bookings, earners[at], rival)
+        }
+      }
+    }
+}
+
+// Whether `earner` comes before `rival` for a slot that its own airline has released.
+spec fn has_better_claim(bookings: [Booking], earner: Booking, rival: Booking) -> Bool {
+  not earner.is_canceled and every at, booking in bookings {
+    every other in 0..at {
+      if booking == earner and bookings[other] == rival {
+        rival.flight.airline != earner.flight.airline
+      }
+    }
+  }
+}
+
+// Whether each of the first `end` slots has the flight that earned it, unless that's canceled.
+spec fn are_recovered(bookings: [Booking], earners: [Booking], end: Int) -> Bool {
+  0 <= end <= earners.size <= bookings.size
+    and every at in 0..end { earners[at].is_canceled or bookings[at] == earners[at] }
+}
+
+proof fn refill_recovers(
+  now: Minute,
+  slots: [Slot],
+  before: [Booking],
+  after: [Booking],
+  moves: [Move],
+  earners: [Booking],
+) {
+  require are_in_order(slots), leads_to(now, slots, before, earners)
+  require is_refill(now, slots, before, after, moves)
+  claim every at, booking in after { booking.is_canceled or earners.get(at) == booking }
+
+  prove every move in moves { move.to.time >= now }
+
+  moves_stay_on_course(now, slots, before, after, moves, earners, slots.size)
+  filled_slots_are_recovered(now, slots, after, earners, slots.size)
+}
+
+// The induction, move by move.
+proof fn moves_stay_on_course(
+  now: Minute,
+  slots: [Slot],
+  start: [Booking],
+  after: [Booking],
+  moves: [Move],
+  earners: [Booking],
+  end: Int,
+) {
+  require are_in_order(slots), leads_to(now, slots, start, earners), 0 <= end <= slots.size
+  require replay(slots, start, moves) is some(replayed) and replayed == after
+  require are_in_order(moves.map(move => move.to)), has_no_usable_gap(now, slots[..end], after)
+  require every move in moves { move.to.time >= now and slots[..end].has(move.to) }
+  decreases moves.size
+  claim leads_to(now, slots, after, earners)
+
+  if moves.last() is some(move)
+      and replay(slots, start, moves[..moves.size - 1]) is some(before)
+      and slots.find(move.to) is some(gap)
+      and before.find_where(booking => booking.flight == move.flight) is some(from) {
+    prove after == before.with_item_at(gap, before[from]).with_item_at(from, before[gap])
+    prove gap < end and gap < from
+    prove has_no_usable_gap(now, slots[..gap], before)
+    moves_stay_on_course(now, slots, start, before, moves[..moves.size - 1], earners, gap)
+    filled_slots_are_recovered(now, slots, before, earners, gap)
+    move_stays_on_course(now, slots, before, earners, gap, from)
+  }
+}
+
+proof fn filled_slots_are_recovered(
+  now: Minute,
+  slots: [Slot],
+  bookings: [Booking],
+  earners: [Booking],
+  end: Int,
+) {
+  require leads_to(now, slots, bookings, earners), 0 <= end <= slots.size
+  require has_no_usable_gap(now, slots[..end], bookings)
+  claim are_recovered(bookings, earners, end)
+
+  if end > 0 {
+    filled_slots_are_recovered(now, slots, bookings, earners, end - 1)
+  }
+}
+
+proof fn move_stays_on_course(
+  now: Minute,
+  slots: [Slot],
+  bookings: [Booking],
+  earners: [Booking],
+  gap: Int,
+  from: Int,
+) {
+  require leads_to(now, slots, bookings, earners), are_recovered(bookings, earners, gap)
+  require gap < slots.size, slots[gap].time >= now, bookings[gap].is_canceled, are_in_order(slots)
+  require is_next_in_line(bookings, from, gap, slots[gap])
+  claim leads_to(
+    now,
+    slots,
+    bookings.with_item_at(gap, bookings[from]).with_item_at(from, bookings[gap]),
+    earners,
+  )
+
+  // The flight that moves is the one that earned the gap.
+  prove bookings[from] == earners[gap]
+}
