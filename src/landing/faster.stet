@@ -1,4 +1,6 @@
-// Multiplying the rates makes no flight later.
+// Proves that multiplying the rates makes no flight later. There's still a slot at each of the old
+// times, so each turn is spent by its flight's old time (pace.stet). The flight gets that slot, in
+// the refill if not before (recovery.stet).
 part of plan
 
 // Whether the plan's gaps are filled, and this is a valid revision that only multiplies the rates.
@@ -21,12 +23,160 @@ spec fn multiplies_rates(before: Capacity, after: Capacity) -> Bool {
 }
 
 // Whether each flight that isn't canceled lands no later than it did.
-spec fn nobody_is_put_back(before: Plan, after: Plan) -> Bool {
-  every at, booking in after.bookings {
-    every was, same in before.bookings {
-      if booking.flight.id == same.flight.id and not same.is_canceled {
-        time_at(after.slots, at) <= time_at(before.slots, was)
+spec fn are_no_later(held: [Slot], before: [Booking], slots: [Slot], after: [Booking]) -> Bool {
+  every at, booking in after {
+    every was, same in before {
+      if booking.flight.id == same.flight.id and not booking.is_canceled {
+        time_at(slots, at) <= time_at(held, was)
       }
     }
+  }
+}
+
+// Whether the plan's gaps are filled, and the capacity has a slot at the time of each of its own.
+spec fn has_room(capacity: Capacity, now: Minute, slots: [Slot], bookings: [Booking]) -> Bool {
+  any same: List<Slot> {
+    have_same_times(same, slots) and still_fits(capacity, now, same, bookings)
+  }
+}
+
+spec fn have_same_times(one: [Slot], other: [Slot]) -> Bool {
+  one.size == other.size and every at, slot in one { slot.time == other[at].time }
+}
+
+// Whether every flight could be left where it is.
+spec fn still_fits(capacity: Capacity, now: Minute, slots: [Slot], bookings: [Booking]) -> Bool {
+  serves_airborne_first(now, slots, bookings)
+    and are_in_order(slots)
+    and (every at, slot in slots { capacity.offers(slot) and bookings[at].can_reach(slot.time) })
+    and bookings.all_distinct(booking => booking.flight.id)
+    and is_complete(slots, bookings)
+    and has_no_usable_gap(now, slots, bookings)
+}
+
+// The slot that has the same place in its hour, once the rates are multiplied.
+spec fn renumbered(before: Capacity, after: Capacity, slot: Slot) -> Slot {
+  hour = max(slot.time - before.start, 0) / 60
+  factor = Int(after.rate(hour)) / max(Int(before.rate(hour)), 1)
+  Slot { time: slot.time, number: u32.of(Int(slot.number) * factor) else 0 }
+}
+
+proof fn slot_is_kept(before: Capacity, after: Capacity, slot: Slot, later: Slot) {
+  require multiplies_rates(before, after), before.offers(slot), before.offers(later)
+  claim after.offers(renumbered(before, after, slot))
+  claim if slot.is_before(later) {
+    renumbered(before, after, slot).is_before(renumbered(before, after, later))
+  }
+
+  hour = (slot.time - before.start) / 60
+  rate = Int(before.rate(hour))
+  factor = Int(after.rate(hour)) / rate
+  prove after.rate(hour) == rate * factor and factor >= 1
+  minute_is_kept(slot.number, rate, factor)
+  if later.time == slot.time { minute_is_kept(later.number, rate, factor) }
+}
+
+proof fn minute_is_kept(number: Int, rate: Int, factor: Int) {
+  require 0 <= number < rate, factor >= 1
+  claim 0 <= number * factor < rate * factor
+  claim number * factor * 60 / (rate * factor) == number * 60 / rate
+}
+
+proof fn multiplying_leaves_room(
+  plan: Plan,
+  revision: Revision,
+  reported: [Booking],
+  bookings: [Booking],
+) {
+  spec capacity = plan.capacity_after(revision)
+
+  require plan.reflects(revision, revision.takeoffs, revision.updates, reported)
+  require counts_notice(revision.at, plan.slots, reported, bookings)
+
+  claim if plan.is_sped_up_by(revision) { has_room(capacity, revision.at, plan.slots, bookings) }
+
+  if plan.is_sped_up_by(revision) {
+    same = plan.slots.map(slot => renumbered(plan.capacity, capacity, slot))
+    prove every later, slot in same {
+      every at in 0..=later {
+        capacity.offers(same[at]) and (at == later or same[at].is_before(slot))
+      }
+    } by {
+      slot_is_kept(plan.capacity, capacity, plan.slots[at], plan.slots[later])
+    }
+
+    prove have_same_times(same, plan.slots) and still_fits(capacity, revision.at, same, bookings)
+  }
+}
+
+// Whether a refill will leave no flight of the draft later than it was.
+spec fn Draft.will_recover(self, slots: [Slot], bookings: [Booking]) -> Bool {
+  any earners: List<Booking> {
+    leads_to(@now, @slots, @bookings, earners) and are_no_later(slots, bookings, @slots, earners)
+  }
+}
+
+proof fn refilled_plan_is_no_later(
+  plan: Plan,
+  bookings: [Booking],
+  again: Draft,
+  after: [Booking],
+  moves: [Move],
+) {
+  require bookings.size == plan.bookings.size
+  require every at, was in plan.bookings { bookings[at].flight.id == was.flight.id }
+  claim if again.will_recover(plan.slots, bookings)
+      and is_refill(again.now, again.slots, again.bookings, after, moves) {
+    is_complete(again.slots, after) and are_no_later(plan.slots, plan.bookings, again.slots, after)
+  }
+
+  prove every earners: List<Booking> {
+    if leads_to(again.now, again.slots, again.bookings, earners)
+        and is_refill(again.now, again.slots, again.bookings, after, moves) {
+      every at, booking in after { booking.is_canceled or earners.get(at) == booking }
+    }
+  } by {
+    refill_recovers(again.now, again.slots, again.bookings, after, moves, earners)
+  }
+}
+
+proof fn whole_plan_recovers(
+  slots: [Slot],
+  bookings: [Booking],
+  awaited: Set<Text>,
+  passed: Int,
+  rest: Draft,
+  whole: Draft,
+) {
+  require have_passed(rest.now, slots, passed),
+    slots.size <= bookings.size,
+    rest.rations(bookings[passed..], awaited)
+  require whole.now == rest.now, whole.slots == slots[..passed] + rest.slots
+  require whole.bookings == bookings[..passed] + rest.bookings
+  claim if has_room(rest.capacity, rest.now, slots, bookings)
+      and awaits_all(awaited, bookings[passed..]) {
+    whole.will_recover(slots, bookings)
+  }
+
+  line = bookings[passed..]
+  prove every same: List<Slot> {
+    if have_same_times(same, slots)
+        and still_fits(rest.capacity, rest.now, same, bookings)
+        and awaits_all(awaited, line) {
+      rest.will_recover(slots[passed..], line)
+    }
+  } by {
+    rationing_recovers(same[passed..], line, awaited, rest)
+    prove have_same_times(same[passed..], slots[passed..])
+  }
+
+  prove every earners: List<Booking> {
+    if leads_to(rest.now, rest.slots, rest.bookings, earners)
+        and are_no_later(slots[passed..], line, rest.slots, earners) {
+      whole.will_recover(slots, bookings)
+    }
+  } by {
+    prove leads_to(whole.now, whole.slots, whole.bookings, bookings[..passed] + earners)
+    prove are_no_later(slots, bookings, whole.slots, bookings[..passed] + earners)
   }
 }

@@ -109,6 +109,7 @@ fn hand_out_slots(
   claim is_permutation(result.bookings, unserved)
   claim is_by_priority(flights, order, result.slots, flights_of(result.bookings))
   claim is_by_turns(flights, order, awaited, result.slots, flights_of(result.bookings))
+  claim are_left_in_order(flights, order, result.slots, flights_of(result.bookings))
 
   line = unserved.sorted_by(booking => order.priority(booking.flight))
   var queue = Queue(line.map(booking => booking.with_notice()), awaited)

@@ -99,12 +99,15 @@ pub fn Plan.revise(edit self, revision: Revision) -> (List<Change>, List<Move>) 
   }
 
   // Once they're filled, multiplying the rates is accepted too, and makes no flight later.
-  claim if was.is_sped_up_by(revision) { succeeds and nobody_is_put_back(was, self) }
+  claim if was.is_sped_up_by(revision) {
+    succeeds and are_no_later(was.slots, was.bookings, @slots, @bookings)
+  }
 
   if revision.at < @now { fail Refusal.before_last_revision }
   bookings = @bookings_for(revision)
   prove keeps_past(revision.at, @slots, @bookings, bookings)
   proof takeoffs_leave_it_settled(self, revision, @bookings_after(revision), bookings)
+  proof multiplying_leaves_room(self, revision, @bookings_after(revision), bookings)
   var draft =
     ration_again(@capacity_after(revision), revision.at, @slots, bookings, revision.cancellations)
   spec again = draft
@@ -114,6 +117,7 @@ pub fn Plan.revise(edit self, revision: Revision) -> (List<Change>, List<Move>) 
   }
 
   moves = draft.swap_cancel_and_refill(revision.swaps, revision.cancellations)
+  proof refilled_plan_is_no_later(self, bookings, again, draft.bookings, moves)
   spec expected = after_canceling(bookings, revision.cancellations)
   proof only_the_rest_are_stranded(draft, expected, count_passed(revision.at, @slots))
   revised = draft.finish(is_revised: true)
@@ -172,6 +176,9 @@ fn ration_again(
       flights_of(result.bookings[kept..]),
     )
   claim if is_settled(capacity, now, slots, bookings) { result.repeats(slots, bookings) }
+  claim if has_room(capacity, now, slots, bookings) and cancellations.is_empty() {
+    result.will_recover(slots, bookings)
+  }
 
   passed = count_passed(now, slots)
   awaited = awaited_flights(slots[passed..], bookings[passed..], cancellations)
@@ -185,6 +192,7 @@ fn ration_again(
   }
 
   proof whole_plan_repeats(slots, bookings, awaited, passed, rationed, whole)
+  proof whole_plan_recovers(slots, bookings, awaited, passed, rationed, whole)
   whole
 }
 

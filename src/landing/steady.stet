@@ -93,6 +93,7 @@ spec fn Draft.rations(self, line: [Booking], awaited: Set<Text>) -> Bool {
     and is_permutation(@bookings, line)
     and is_by_priority(flights_of(line), :as_listed, @slots, flights_of(@bookings))
     and is_by_turns(flights_of(line), :as_listed, awaited, @slots, flights_of(@bookings))
+    and are_left_in_order(flights_of(line), :as_listed, @slots, flights_of(@bookings))
 }
 
 proof fn whole_plan_repeats(

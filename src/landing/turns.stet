@@ -65,6 +65,18 @@ spec fn is_by_priority(flights: [Flight], order: Order, slots: [Slot], served: [
   }
 }
 
+// Whether the flights that are left without a slot wait in their own order.
+spec fn are_left_in_order(
+  flights: [Flight],
+  order: Order,
+  slots: [Slot],
+  served: [Flight],
+) -> Bool {
+  every later, flight in served {
+    every earlier in slots.size..later { not is_ahead(flights, order, flight, served[earlier]) }
+  }
+}
+
 spec fn none_is_late(flights: [Flight]) -> Bool {
   every flight in flights { flight.is_airborne or flight.earliest <= flight.scheduled }
 }
@@ -179,6 +191,7 @@ proof fn rules_were_kept(
 
   claim is_permutation(served, flights)
   claim is_by_priority(flights, order, slots, served)
+  claim are_left_in_order(flights, order, slots, served)
   claim is_by_turns(flights, order, awaited, slots, served)
 
   prove every at, place in places {
