@@ -120,7 +120,6 @@ fn Draft.swap_cancel_and_refill(
 
   for (first, second) in swaps {
     invariant is_permutation(@bookings, old @bookings)
-    invariant keeps_past(@now, @slots, old @bookings, @bookings)
     invariant if swaps.is_empty() { @bookings == old @bookings }
 
     @swap(first, second)

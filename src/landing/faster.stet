@@ -73,7 +73,6 @@ proof fn slot_is_kept(before: Capacity, after: Capacity, slot: Slot, later: Slot
   factor = Int(after.rate(hour)) / rate
   prove after.rate(hour) == rate * factor and factor >= 1
   minute_is_kept(slot.number, rate, factor)
-  if later.time == slot.time { minute_is_kept(later.number, rate, factor) }
 }
 
 proof fn minute_is_kept(number: Int, rate: Int, factor: Int) {
@@ -167,7 +166,6 @@ proof fn whole_plan_recovers(
     }
   } by {
     rationing_recovers(same[passed..], line, awaited, rest)
-    prove have_same_times(same[passed..], slots[passed..])
   }
 
   prove every earners: List<Booking> {

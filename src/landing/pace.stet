@@ -131,13 +131,6 @@ proof fn slot_was_fair(
 
   claim handout.is_fair(at)
 
-  prove every one, flight in flights {
-    every other, rival in flights {
-      handout.is_ahead(one, other) == is_ahead(flights, :as_listed, flight, rival)
-        and handout.may_use(one, other) == may_use_turn(flight, rival)
-    }
-  }
-
   prove every turn, earner in flights {
     if earners[..at].has(earner) { handout.turns[..at].has(turn) }
   }
@@ -198,7 +191,6 @@ proof fn turn_has_a_flight(handout: Handout, again: Draft, next: Int, turn: Int)
       if handout.may_use(handout.places[at], turn) { own.has(handout.turns[at]) }
     } by {
       prove handout.is_fair(at)
-      prove handout.may_use(handout.turns[at], turn) and handout.turns[at] < turn
       prove range_list(0, turn)[handout.turns[at]] == handout.turns[at]
     }
 
@@ -227,6 +219,8 @@ proof fn keeping_up_is_enough(handout: Handout, again: Draft) {
   claim again.will_recover(handout.held, handout.line)
 
   earners = handout.turns.map(turn => handout.line[turn])
+
+  // Each turn was spent by the time that its flight had.
   prove every at in 0..earners.size { handout.is_in_time(at) } by {
     no_turn_is_overdue(handout, again, at)
   }

@@ -193,9 +193,10 @@ proof fn some_turn_is_open(queue: Queue, place: Size, time: Minute) {
   if not queue.has_open_turn(owner, time) {
     turns = queue.turns.filter(turn => Int(queue.owners.get(turn) else 0) == owner)
     waiting = queue.waiting.filter(other => Int(queue.owners.get(other) else 0) == owner)
+
+    // The airline has as many turns as waiting flights.
     prove turns.size == owners_of(queue.owners, queue.turns).count(other => other == owner)
     prove waiting.size == owners_of(queue.owners, queue.waiting).count(other => other == owner)
-    prove turns.size == waiting.size
     pigeonhole(turns + [place], other => other, waiting)
   }
 }

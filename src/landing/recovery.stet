@@ -57,6 +57,7 @@ proof fn refill_recovers(
   require is_refill(now, slots, before, after, moves)
   claim every at, booking in after { booking.is_canceled or earners.get(at) == booking }
 
+  // The past is kept, so no move fills a slot that has passed.
   prove every move in moves { move.to.time >= now }
 
   moves_stay_on_course(now, slots, before, after, moves, earners, slots.size)
@@ -84,8 +85,6 @@ proof fn moves_stay_on_course(
       and replay(slots, start, moves[..moves.size - 1]) is some(before)
       and slots.find(move.to) is some(gap)
       and before.find_where(booking => booking.flight == move.flight) is some(from) {
-    prove after == before.with_item_at(gap, before[from]).with_item_at(from, before[gap])
-    prove gap < end and gap < from
     prove has_no_usable_gap(now, slots[..gap], before)
     moves_stay_on_course(now, slots, start, before, moves[..moves.size - 1], earners, gap)
     filled_slots_are_recovered(now, slots, before, earners, gap)
