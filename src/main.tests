@@ -262,6 +262,17 @@ test "a revision's swap is refused for too little notice" with scenarios {
   })
 }
 
+test "a flight that's swapped later within its notice can't be swapped back" with scenarios {
+  with_tool(() => {
+    swapping = `{"at": "2027-01-07 23:30", "swaps": [["A1", "A2"]]}`
+    request = late_night(["A1", "A2"], "\"revisions\": [{swapping}, {swapping}]")
+    expect run_command("", input: with_notice(request, "A1", "60")) == CommandResult {
+      exit_code: 1,
+      stderr: "slots: revision 2: flight A1 can't reach the slot of flight A2\n",
+    }
+  })
+}
+
 test "notice changes nothing in the report of a day without revisions" {
   request = late_night(["A1", "B1", "A2", "B2", "A3", "B3"], `"cancellations": ["A1"]`)
     .replace("[6]", "[3]")

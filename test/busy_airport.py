@@ -196,3 +196,10 @@ after, *_ = run(canceled, [lifted])
 assert after.keys() == before.keys() - set(lifted["cancellations"]), "a flight was lost"
 spare = [after[name] - at - flights[name]["notice"] for name in waiting if after.get(name, before[name]) < before[name]]
 assert min(spare) == 0
+
+# Doubling the rates makes no flight later, whatever the notices and the cancellations.
+for hour in 2, 12, len(RATES) - 1:
+    doubled = {"at": stamp(hour * 60 - 7), "per_hour": [2 * rate for rate in RATES[hour:]]}
+    after, *_ = run(canceled, [doubled])
+    assert after != before and after.keys() == before.keys()
+    assert [name for name in before if after[name] > before[name]] == []

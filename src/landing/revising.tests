@@ -208,7 +208,7 @@ test "an update doesn't waive the notice, but a takeoff does" {
   expect revise(edit plan, Revision { ..sooner, takeoffs: ["A1"] }) == ["A1 120>40"]
 }
 
-test "a canceled flight's turn isn't spent on a slot that's too soon" {
+test "a canceled flight isn't given a slot that's too soon" {
   var plan = six_with_notice(["B1", "A2", "B2", "A3", "B3"], 20)
   expect revise(edit plan, Revision { at: 0, per_hour: [12], cancellations: ["A2"] })
     == ["A3 80>25", "B2 60>30", "B3 100>35", "A3 35>25 for A2", "B3 40>35 for A2"]
@@ -410,4 +410,13 @@ test "a turn doesn't wait for a flight that can't keep its time" {
   ])
   _ = plan.revise(Revision { at: 0, updates: [update("A1", 30)] })
   expect arrivals(plan) == "A3@0 B1@20 A1@40 B2@60 A2@80"
+}
+
+test "a late flight can be swapped back if its update follows in a second revision" {
+  var plan = three_an_hour(["A1", "B1", "A2"].map(id => due(id, 0)))
+  swapping = Revision { at: 0, swaps: [("A1", "A2")] }
+  updates = [update("A1", 40)]
+  expect plan.revise(Revision { ..swapping, updates }) fails :cannot_reach("A1", "A2")
+  expect revise(edit plan, swapping) == ["A2 40>0", "A1 0>40"]
+  expect revise(edit plan, Revision { at: 0, updates }).is_empty()
 }
