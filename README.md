@@ -12,8 +12,8 @@ When fog cuts an airport's arrival rate, this library shares out the landing slo
 4. **Revise.** As the day goes on, the slots that haven't passed can be rationed again, with new
    rates and news of the flights.
 
-A flight that's canceled with the day is rationed and swapped by its scheduled time alone, so its
-airline loses nothing by having reported it late.
+A flight that's canceled with the day is rationed and swapped by its scheduled time alone, so it
+makes no difference whether its airline reported it late.
 
 ## The command
 
@@ -86,7 +86,8 @@ an hour, and these revisions. Only `at` is required.
 3. **News.** A takeoff makes a flight airborne, with the time of its slot as its earliest. Then an
    update sets a flight's earliest time, unless it's canceled, in this revision or before.
 4. **The slots from `at` on are rationed again,** with the plan's current order in place of the
-   schedule's, so airlines keep the places that they won. Canceled flights take part too.
+   schedule's, so airlines keep the places that they won. Canceled flights take part too. Here
+   [a turn waits](#turns-in-a-revision) for the flight that gave it.
 5. **Swap, cancel and refill.** If that leaves a flight without a slot, the revision is refused.
 
 The command prints
@@ -133,6 +134,16 @@ Each revision takes about as long as planning the flights that are left, so revi
 flights every hour takes 5 s. A plan keeps a rate for every hour up to its newest rates. That only
 matters if they're thousands of years on: in the year 9999, it takes up to 800 MB.
 
+### Turns in a revision
+A turn waits for the flight that gave it. It can't be spent on a slot that this flight can't reach,
+whether for its schedule, its earliest time or its notice. Meanwhile it keeps its place, and later
+turns may pass it. Then it's spent as usual, on the airline's first waiting flight that can reach the
+slot. So a flight doesn't lose its place because a slot opens up that's too soon for it.
+
+Two kinds of turn don't wait, so the airline's other flights can use them at once:
+- that of a flight which is canceled, in this revision or before
+- that of a flight which, after this revision's news, can't reach the time that it had
+
 ## Notice
 A flight may have a `notice`: the minutes of warning that it needs, to board and fly here. It's a
 whole number from 0 to 1440, and 0 if it's left out.
@@ -145,9 +156,17 @@ a slot that's too soon counts as one that it can't reach.
 - It goes for any flight on the ground, even a canceled one, and an update doesn't waive it.
 - An airborne flight needs none, even if it takes off in that revision.
 - The day's first planning ignores it. The library's swaps and refills count it from the last revision.
-- A flight isn't put back just because its time is near. If that one already has 08:40, the revision's
-  rationing and refill can leave it there, or give it any later slot. A swap always needs the full
-  notice, for both flights.
+- A flight needs none to keep its time or go later. If that one already has 08:40, rationing, swaps
+  and refills can leave it there, or give it any later slot. Its time is the one that it had before
+  the whole revision or, for the library's swap or refill, before that call.
+
+## Limits
+- A flight that misses its slot counts as landed, so report it late by then.
+- An airborne flight that diverts can't be taken out.
+- A late flight that's canceled with the day is rationed as if on time. If no other flight can reach
+  its slot, its airline loses that place.
+- A revision's swaps follow its rationing. To swap a late flight back, send the swap first, and its
+  update in a second revision, which may be at the same minute.
 
 ## The library
 It's in src/landing/, and does no input or output. [examples/demo.stet](examples/demo.stet) is a
@@ -172,7 +191,7 @@ out, and only counts once `plan.is_revised`.
 ## What's proved, and what's tested
 These rules are proved of the library, for any input and any order of calls, with the gaps that are
 listed at the end. In a revised plan, a flight can't reach a slot that gives it too little
-[notice](#notice), but it needs none to keep its time or go later, except in a swap.
+[notice](#notice), but it needs none to keep its time or go later.
 
 **Every plan**
 - No two flights get the same slot, and none of the capacity's hours has more landings than its rate.
@@ -192,8 +211,9 @@ listed at the end. In a revised plan, a flight can't reach a slot that gives it 
 - It accepts every day on which there's any way to land all the flights, unless an id is repeated.
   A refusal says which of the two went wrong.
 - An airborne flight that can reach a slot gets it, in schedule order, with ties as listed.
-- Each flight on the ground uses its airline's first unused turn. It never gets a slot while another
-  airline has an earlier unused turn and a waiting flight that can reach it.
+- Each flight on the ground uses the first of its airline's unused turns that can be spent on its slot.
+  It never gets a slot while another airline has an earlier such turn and a waiting flight that can
+  reach it. In the day's first rationing, a turn can be spent on any slot.
 - An airline's flights on the ground are served in schedule order, with ties as listed, and one is
   only passed over for a slot that it can't reach. In the day's first rationing, if none on the
   ground is late, that holds across airlines too.
@@ -228,12 +248,16 @@ listed at the end. In a revised plan, a flight can't reach a slot that gives it 
 - It leaves the slots before its time as they were, and a refused revision changes nothing.
 - If the plan's gaps are filled, a revision with no news, or only valid takeoffs, is accepted unless
   it's earlier than the last. It changes no flight's time, and has no changes or moves.
+- If they're filled, one that only multiplies the coming hours' rates by whole numbers of 1 or more
+  is likewise accepted, and makes no flight later.
 - The hours that have begun keep their rates, and the new rates follow. Every flight keeps its
   rationed time.
 - Takeoffs and updates change just what step 3 of [Revising a plan](#revising-a-plan) says.
   A takeoff changes nothing for a flight that's already airborne.
 - Without swaps, the plan is a rationing by the rules above in the plan's current order, followed by
   the cancellations and a refill, whose moves are the ones returned.
+- In that rationing, a turn can be spent on just the slots that its own flight can reach. If that
+  flight is canceled, or after the news can't reach the time that it had, it can be spent on any.
 - The changes are exactly the uncanceled flights whose times differ, in slot order.
 - It's only refused for lack of capacity if there's no way to land the flights that are still to
   come, and the refusal names one of those. Without swaps, nothing else is refused but an earlier
@@ -251,17 +275,17 @@ listed at the end. In a revised plan, a flight can't reach a slot that gives it 
   plans are proved to keep the rules under "Every plan", but these things are only tested:
   - They make each valid swap, in order and before the cancellations, and a swap moves nobody else.
   - They refuse each bad swap, cancellation or piece of news, and give the true reason.
-  - A whole day's swaps ignore notice, and a revision's need it even for the flight that goes later.
+  - A whole day's swaps ignore notice, and a revision's only need it for a time that's sooner than
+    the flight had before that revision.
   - A whole day, or a revision that has swaps, ends with the refill above and returns its moves.
   - A revision that has swaps begins with the rationing above.
   - A revision uses the rates that it's given. How they replace the old ones is proved.
-- Nothing limits how far a revision with news puts a flight back. If the flight has a notice, that
-  can be hours even when the rates only rise, as [REVIEWS.md](REVIEWS.md) shows.
+- Nothing limits how far a revision with other news puts a flight back. Even a higher rate can make
+  a flight later if it isn't a multiple of the old one, since the slots then fall on other minutes.
 - Each of the eight calls above ends, and all but `shares_by_airline` never panic. That one checks its
   sums and one index at run time, and it would take over a billion flights to overflow a sum. Nothing
   is proved about time or memory.
-- That the flights left without a slot wait in schedule order, and that a refusal names the first of
-  them, is only tested.
+- That a refusal names the first in line of the flights left without a slot is only tested.
 - That turns don't change which slots have a landing is only tested.
 - The command is only tested: reading the request and its dates, the printed report and the exit
   codes. Its indexes and sums are checked at run time where the compiler couldn't prove them safe.
