@@ -295,6 +295,27 @@ test "a notice is a whole number of minutes, up to a day" with scenarios {
   })
 }
 
+test "airlines are told apart by case, and capitals are listed first" {
+  ids = ["A1", "B1", "a1"]
+  swapping = late_night(ids, `"swaps": [["A1", "a1"]]`)
+  expect plan_and_report(swapping) fails Refusal(:different_airlines("A1", "a1"))
+
+  canceling = late_night(ids, `"cancellations": ["A1"]`).replace("[6]", "[3]")
+  expect plan_and_report(canceling).ends_with("""
+    Moves
+    Canceled  Flight  From     To     Why
+    A1        B1      23:50    23:30  A can't use it
+              a1      00:10+1  23:50  A can't use it
+
+    Delay by airline, in minutes
+    Airline  Landing  Canceled  Saved  Delay   Share
+    A              0         1      0      0    0.0%
+    B              1         0     20      0    0.0%
+    a              1         0     20     20  100.0%
+
+    """)
+}
+
 test "a damaged request is planned or refused, and never panics" (position: u16, new_byte: u8?) {
   var source = copy each(fog, revised).bytes
   at = Int(position) % source.size

@@ -420,3 +420,63 @@ test "a late flight can be swapped back if its update follows in a second revisi
   expect revise(edit plan, swapping) == ["A2 40>0", "A1 0>40"]
   expect revise(edit plan, Revision { at: 0, updates }).is_empty()
 }
+
+test "a swap can only give back a time that's within a flight's notice in the same revision" {
+  day = three_an_hour([due("A1", 0), Flight { ..due("A2", 0), notice: 60 }, due("A3", 0)])
+  late = Revision { at: 0, updates: [update("A1", 20)] }
+  swaps: List<(Text, Text)> = [("A1", "A2")]
+  var plan = copy day
+  expect revise(edit plan, Revision { ..late, swaps }) == ["A3 40>0", "A1 0>40"]
+  expect plan.arrival("A2") == 20
+
+  plan = day
+  _ = plan.revise(late)
+  expect arrivals(plan) == "A3@0 A1@20 A2@40"
+  expect plan.revise(Revision { at: 0, swaps }) fails :cannot_reach("A2", "A1")
+  expect plan.swap("A1", "A2") fails :cannot_reach("A2", "A1")
+}
+
+test "a revision with several faults is refused for the first" {
+  var plan = three_an_hour(["A1", "B1", "A2", "B2"].map(id => due(id, 0)))
+  var faulty = Revision {
+    at: 10,
+    takeoffs: ["X1"],
+    updates: [update("A1", 60)],
+    swaps: [("B1", "A2")],
+    cancellations: ["X2"],
+    per_hour: [0],
+  }
+
+  expect plan.revise(faulty) fails :unknown_flight("X1")
+  faulty.takeoffs.clear()
+  expect plan.revise(faulty) fails :landed("A1")
+  faulty.updates.clear()
+  expect plan.revise(faulty) fails :different_airlines("B1", "A2")
+  faulty.swaps.clear()
+  expect plan.revise(faulty) fails :unknown_flight("X2")
+  faulty.cancellations.clear()
+  expect plan.revise(faulty) fails :no_slot("B2")
+}
+
+test "a flight that was rationed no slot still has no rationed time once the airport opens" {
+  flights = ["A1", "B1", "B2", "A2"].map(id => due(id, 0))
+  var plan = Plan.for_day(Capacity { start: 0, per_hour: [3, 0] }, flights, [], ["A1"]).0
+  _ = plan.revise(Revision { at: 0, per_hour: [6] })
+  expect arrivals(plan) == "A2@0 B1@10 B2@20"
+  expect empty_slots(plan) == [30]
+  expect plan.bookings[0].rationed is none
+  expect saved(plan) == [0, 30]
+}
+
+test "a move within one minute is listed, but is no change and saves nothing" {
+  var plan = Plan.ration(Capacity { start: 0, per_hour: [120] }, [due("A1", 0), due("B1", 0)])
+  expect revise(edit plan, Revision { at: 0, cancellations: ["A1"] }) == ["B1 0>0 for A1"]
+  expect saved(plan) == [0, 0]
+}
+
+test "notice counts from a revision that comes before the capacity starts" {
+  flights = [due("A1", 60), Flight { ..due("B1", 60), notice: 60 }]
+  var plan = Plan.ration(Capacity { start: 60, per_hour: [3] }, flights)
+  expect revise(edit plan, Revision { at: 30, per_hour: [4] }) == ["B1 80>90"]
+  expect saved(plan) == [0, -10]
+}

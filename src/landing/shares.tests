@@ -46,6 +46,12 @@ test "landing early is no delay, and nobody has a share of none" {
   expect by_airline(plan) == [Share { airline: "A", landing: 1 }]
 }
 
+test "an airborne flight is delayed until the capacity starts" {
+  plan = Plan.ration(Capacity { start: 60, per_hour: [3] }, [due("A1", 60), airborne("B1", 30, 30)])
+  expect (plan.arrival("B1"), plan.arrival("A1")) == (60, 80)
+  expect by_airline(plan).map(share => share.delay) == [20, 30]
+}
+
 test "each airline answers for just its own flights" (day: Day, cancels_every_third: Bool) {
   flights = day.schedule()
   first = Plan.ration(day.capacity(), flights) catch :no_slot(_) { return }
