@@ -54,18 +54,7 @@ pub fn Plan.fill_gaps(edit self) -> List<Move> {
   claim never panics
   claim @capacity == old @capacity and @now == old @now and @slots == old @slots
   claim @is_revised == old @is_revised
-  claim is_refill(
-    @now,
-    @slots,
-    if @is_revised { count_notice(@now, @slots, old @bookings) } else { old @bookings },
-    @bookings,
-    result,
-  )
-
-  // A flight that has been put back since notice was counted has no claim to its old time.
-  if @is_revised {
-    @bookings = count_notice(@now, @slots, replace(edit @bookings, []))
-  }
+  claim is_refill(@now, @slots, old @bookings, @bookings, result)
 
   var draft = Draft {
     capacity: copy @capacity,

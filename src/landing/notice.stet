@@ -1,4 +1,6 @@
 // Keeps a flight on the ground from being moved up to a time for which it has too little notice.
+// Every step reads that from `Booking.not_before`. It's counted again when a revision begins, and
+// when a revision or a swap may have put a flight back. Moving a flight up can't change it.
 part of plan
 
 // Counts each flight's notice from `now`, unless its slot has passed.
@@ -18,16 +20,15 @@ fn count_notice(now: Minute, slots: [Slot], take bookings: List<Booking>) -> Lis
   }
 
   for at in count_passed(now, slots)..bookings.size {
-    bookings[at].not_before = soonest_with_notice(bookings[at].flight, now, slots.get(at))
+    bookings[at].count_notice(now, slots.get(at))
   }
 
   bookings
 }
 
-// The first minute that its notice allows a flight which is told at `now`. It needs none to keep
-// the time that it holds, or to go later.
-fn soonest_with_notice(flight: Flight, now: Minute, held: Slot?) -> Minute {
-  min(flight.notice_ends(now), held?.time else last_minute)
+// The flight is told at `now`. It needs no notice to keep the time that it holds, or to go later.
+fn Booking.count_notice(edit self, now: Minute, held: Slot?) {
+  @not_before = min(@flight.notice_ends(now), held?.time else last_minute)
 }
 
 // Whether a flight that's told at `now` has enough notice to land at `time`.
@@ -59,6 +60,33 @@ spec fn is_within_notice(now: Minute, is_revised: Bool, bookings: [Booking]) -> 
   every booking in bookings {
     booking.not_before <= if is_revised { booking.flight.notice_ends(now) } else { 0 }
   }
+}
+
+// Whether each flight that's still to land has its notice counted from the time that it has now.
+spec fn is_notice_current(now: Minute, slots: [Slot], bookings: [Booking]) -> Bool {
+  every at, booking in bookings {
+    if not booking.is_canceled and not has_passed(now, slots, at) {
+      booking.not_before == min(booking.flight.notice_ends(now), held_time(slots, at))
+    }
+  }
+}
+
+// What `can_reach` means, for each flight of any plan that's still to land.
+pub proof fn reach_allows_for_notice(plan: Plan, time: Minute) {
+  require time >= plan.now
+  claim every at, booking in plan.bookings {
+    if not booking.is_canceled and not has_passed(plan.now, plan.slots, at) {
+      needs_notice = plan.is_revised and time < held_time(plan.slots, at)
+      booking.can_reach(time)
+        == (booking.flight.can_reach(time)
+          and if needs_notice { has_notice(booking.flight, plan.now, time) })
+    }
+  }
+}
+
+// The bookings apart from their notice, which in a plan follows from their times.
+spec fn without_notice(bookings: [Booking]) -> [Booking] {
+  bookings.map(booking => Booking { ..booking, not_before: 0 })
 }
 
 // Whether each flight that has an earlier time than before has enough notice of it, counted from

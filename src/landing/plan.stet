@@ -18,6 +18,7 @@ pub type Plan {
   claim is_sound(@capacity, @now, @slots, @bookings)
   claim is_complete(@slots, @bookings)
   claim is_within_notice(@now, @is_revised, @bookings)
+  claim if @is_revised { is_notice_current(@now, @slots, @bookings) }
   // Once it's revised, no flight on the ground is moved up with too little notice.
   claim every method {
     if @is_revised { gives_notice(old self, self) } else { not old @is_revised }
@@ -28,7 +29,8 @@ pub type Plan {
   }
 
 // A plan in the making, in which a flight may still be waiting for a slot. Its fields and methods
-// are private, so that callers only see what `finish` has accepted.
+// are private, so that callers only see what `finish` has accepted. No airline is told of a draft's
+// times, so its notice is counted from those of the plan that it will replace.
 type Draft { capacity: Capacity, now: Minute, slots: List<Slot>, bookings: List<Booking> }
   claim is_sound(@capacity, @now, @slots, @bookings)
 
@@ -36,9 +38,11 @@ pub data Booking {
   flight: Flight,
   rationed: Minute?,          // The time that the flight was first given, if a slot was left.
   is_canceled: Bool = false,  // If so, its slot is empty, and belongs to its airline.
-  not_before: Minute = 0,     // Sooner slots gave too little notice, when that was last counted.
+  not_before: Minute = 0,     // A sooner slot would give it too little notice.
 }
 
+// Whether the flight may be given this time, allowing for its notice. A plan keeps that up to date
+// for each flight that's still to land.
 fn Booking.can_reach(self, time: Minute) -> Bool {
   claim result == @with_notice().can_reach(time)
 
@@ -171,7 +175,8 @@ pub fn Plan.arrival(self, id: Str) -> Minute? {
   if @bookings[at].is_canceled { none } else { @slots.get(at)?.time }
 }
 
-// Fails if a flight that isn't canceled has no slot, and names the first that's waiting for one.
+// Makes the draft's times the ones that the airlines are told, and that notice counts from. Fails
+// if a flight that isn't canceled has no slot, and names the first that's waiting for one.
 fn Draft.finish(take self, is_revised: Bool) -> Plan {
   proved require is_within_notice(@now, is_revised, @bookings)
   claim succeeds == is_complete(old @slots, old @bookings)
@@ -187,14 +192,20 @@ fn Draft.finish(take self, is_revised: Bool) -> Plan {
       and result.now == old @now
       and result.is_revised == is_revised
       and result.slots == old @slots
-      and result.bookings == old @bookings
+      and if is_revised {
+        counts_notice(result.now, result.slots, old @bookings, result.bookings)
+      } else {
+        result.bookings == old @bookings
+      }
   }
 
   if @bookings[@slots.size..].first_where(booking => not booking.is_canceled) is some(stranded) {
     fail Refusal.no_slot(stranded.flight.id)
   }
 
-  Plan { capacity: @capacity, now: @now, is_revised, slots: @slots, bookings: @bookings }
+  Draft { capacity, now, slots, bookings: drafted } = take self
+  bookings = if is_revised { count_notice(now, slots, drafted) } else { drafted }
+  Plan { capacity, now, is_revised, slots, bookings }
 }
 
 fn find(bookings: [Booking], id: Str) -> Int? {

@@ -36,36 +36,33 @@ pub fn Plan.revise(edit self, revision: Revision) -> (List<Change>, List<Move>) 
       and has_no_usable_gap(@now, @slots, @bookings)
   }
 
-  // The plan has the new rates, and the same bookings but for the news, the notice and the
-  // cancellations.
-  claim if succeeds {
-    @capacity == was.capacity_after(revision)
-      and is_permutation(
-        @bookings,
-        after_canceling(was.bookings_for(revision), revision.cancellations),
-      )
-  }
-
+  claim if succeeds { @capacity == was.capacity_after(revision) }
   claim if succeeds { gives_notice(was, self) }
   claim if succeeds { result.0 == changes_up_to(was, self, @slots.size) }
 
-  // Without swaps, the moves are a refill of the new rationing, once its flights are canceled.
-  claim if succeeds and revision.swaps.is_empty() {
-    rationed = ration_again(
-      was.capacity_after(revision),
-      revision.at,
-      was.slots,
-      was.bookings_for(revision),
-      revision.cancellations,
-    )
-    @slots == rationed.slots
-      and is_refill(
-        @now,
-        @slots,
-        after_canceling(rationed.bookings, revision.cancellations),
-        @bookings,
-        result.1,
-      )
+  // Before its notice is counted from its new times, the plan has the same bookings but for the
+  // news and the cancellations. Without swaps, the moves are a refill of the new rationing.
+  claim if succeeds {
+    bookings = was.bookings_for(revision)
+    canceled = revision.cancellations
+    rationed =
+      ration_again(was.capacity_after(revision), revision.at, was.slots, bookings, canceled)
+    any drafted: List<Booking> {
+      counts_notice(@now, @slots, drafted, @bookings)
+        and is_permutation(drafted, after_canceling(bookings, canceled))
+        and is_sound(@capacity, @now, @slots, drafted)
+        and has_no_usable_gap(@now, @slots, drafted)
+        and if revision.swaps.is_empty() {
+          @slots == rationed.slots
+            and is_refill(
+              @now,
+              @slots,
+              after_canceling(rationed.bookings, canceled),
+              drafted,
+              result.1,
+            )
+        }
+    }
   }
 
   // Without swaps, nothing else is refused but bad news, a bad cancellation or the lack of a slot.
@@ -120,8 +117,8 @@ pub fn Plan.revise(edit self, revision: Revision) -> (List<Change>, List<Move>) 
   proof refilled_plan_is_no_later(self, bookings, again, draft.bookings, moves)
   spec expected = after_canceling(bookings, revision.cancellations)
   proof only_the_rest_are_stranded(draft, expected, count_passed(revision.at, @slots))
+  prove is_permutation(draft.bookings, expected)
   revised = draft.finish(is_revised: true)
-  prove is_permutation(revised.bookings, expected)
   changes = changes_between(self, revised)
   self = revised
   (changes, moves)

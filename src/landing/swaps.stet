@@ -16,24 +16,12 @@ pub fn Plan.swap(edit self, first_id: Str, second_id: Str) fails Refusal {
     every second, other in old @bookings {
       if one.flight.id == first_id and other.flight.id == second_id {
         succeeds
-            == (may_take(
-              one,
-              other,
-              held_time(@slots, first),
-              @slots.get(second),
-              @now,
-              @is_revised,
-            )
-              and may_take(
-                other,
-                one,
-                held_time(@slots, second),
-                @slots.get(first),
-                @now,
-                @is_revised,
-              ))
+            == (may_take(one, other, @slots.get(second), @now)
+              and may_take(other, one, @slots.get(first), @now))
           and if succeeds {
-            @bookings == (old @bookings).with_item_at(first, other).with_item_at(second, one)
+            without_notice(@bookings) == without_notice(
+              (old @bookings).with_item_at(first, other).with_item_at(second, one)
+            )
           }
       }
     }
@@ -41,8 +29,7 @@ pub fn Plan.swap(edit self, first_id: Str, second_id: Str) fails Refusal {
 
   // A refusal gives a reason that's true, of these flights.
   claim succeeds
-    or (fails refusal
-      and explains_swap(@now, @is_revised, @slots, @bookings, refusal, [first_id, second_id]))
+    or (fails refusal and explains_swap(@now, @slots, @bookings, refusal, [first_id, second_id]))
 
   // No airline loses a slot to another, and nobody else is moved.
   claim every at, booking in old @bookings {
@@ -52,33 +39,34 @@ pub fn Plan.swap(edit self, first_id: Str, second_id: Str) fails Refusal {
         or @bookings[at] == booking)
   }
 
-  claim is_permutation(@bookings, old @bookings)
+  claim is_permutation(without_notice(@bookings), without_notice(old @bookings))
 
-  (first, second) = find_swap(@now, @slots, @bookings, first_id, second_id, recounts: @is_revised)
+  (first, second) = find_swap(@now, @slots, @bookings, first_id, second_id)
   @bookings.swap(first, second)
+  if @is_revised {
+    @bookings[first].count_notice(@now, @slots.get(first))
+    @bookings[second].count_notice(@now, @slots.get(second))
+  }
 }
 
-// The same, where either flight may still be waiting for a slot. A revision has already counted the
-// notice, from the times that the flights had before it began.
+// The same, where either flight may still be waiting for a slot. Neither is told of its time yet,
+// so a later step can give back the one that it had.
 fn Draft.swap(edit self, first_id: Str, second_id: Str) {
   claim @capacity == old @capacity and @now == old @now and @slots == old @slots
   claim keeps_past(@now, @slots, old @bookings, @bookings)
   claim is_permutation(@bookings, old @bookings)
 
-  (first, second) = find_swap(@now, @slots, @bookings, first_id, second_id, recounts: false)
+  (first, second) = find_swap(@now, @slots, @bookings, first_id, second_id)
   @bookings.swap(first, second)
 }
 
-// Returns the places of the two flights, if they may trade them. If it `recounts` their notice,
-// that's against the times that they have now, so one that's been put back has no claim to its old
-// time.
+// Returns the places of the two flights, if they may trade them.
 fn find_swap(
   now: Minute,
   slots: [Slot],
   bookings: [Booking],
   first_id: Str,
   second_id: Str,
-  recounts: Bool,
 ) -> (Int, Int) {
   proved require bookings.all_distinct(booking => booking.flight.id)
   claim if succeeds {
@@ -89,16 +77,15 @@ fn find_swap(
     every second, other in bookings {
       if one.flight.id == first_id and other.flight.id == second_id {
         succeeds
-            == (may_take(one, other, held_time(slots, first), slots.get(second), now, recounts)
-              and may_take(other, one, held_time(slots, second), slots.get(first), now, recounts))
+            == (may_take(one, other, slots.get(second), now)
+              and may_take(other, one, slots.get(first), now))
           and if succeeds { result == (first, second) }
       }
     }
   }
 
   claim succeeds
-    or (fails refusal
-      and explains_swap(now, recounts, slots, bookings, refusal, [first_id, second_id]))
+    or (fails refusal and explains_swap(now, slots, bookings, refusal, [first_id, second_id]))
 
   first = find_on_ground(now, slots, bookings, first_id)
   second = find_on_ground(now, slots, bookings, second_id)
@@ -108,26 +95,15 @@ fn find_swap(
   one = bookings[first].flight
   other = bookings[second].flight
   if one.airline != other.airline { fail Refusal.different_airlines(one.id, other.id) }
-  if not can_swap_to(bookings[first], slots.get(first), slots.get(second), now, recounts) {
+  if slots.get(second) is some(slot) and not bookings[first].can_reach(slot.time) {
     fail Refusal.cannot_reach(one.id, other.id)
   }
 
-  if not can_swap_to(bookings[second], slots.get(second), slots.get(first), now, recounts) {
+  if slots.get(first) is some(slot) and not bookings[second].can_reach(slot.time) {
     fail Refusal.cannot_reach(other.id, one.id)
   }
 
   (first, second)
-}
-
-fn can_swap_to(booking: Booking, from: Slot?, to: Slot?, now: Minute, recounts: Bool) -> Bool {
-  time = to?.time else return true
-  not_before = if recounts {
-    soonest_with_notice(booking.flight, now, from)
-  } else {
-    booking.not_before
-  }
-
-  booking.flight.can_reach(time) and time >= not_before
 }
 
 spec fn has_flight(bookings: [Booking], id: Str) -> Bool {
@@ -136,7 +112,6 @@ spec fn has_flight(bookings: [Booking], id: Str) -> Bool {
 
 spec fn explains_swap(
   now: Minute,
-  recounts: Bool,
   slots: [Slot],
   bookings: [Booking],
   refusal: Refusal,
@@ -144,7 +119,7 @@ spec fn explains_swap(
 ) -> Bool {
   if refusal is :unknown_flight(id) { return ids.has(id) and not has_flight(bookings, id) }
   if refusal is :landed(id) { return ids.has(id) and has_landed(now, slots, bookings, id) }
-  any own, one in bookings {
+  any one in bookings {
     any at, other in bookings {
       ids.has(one.flight.id) and ids.has(other.flight.id) and match refusal {
         :airborne(id) => id == one.flight.id and one.flight.is_airborne
@@ -155,36 +130,17 @@ spec fn explains_swap(
         :cannot_reach(id, holder) => id == one.flight.id
           and holder == other.flight.id
           and slots.get(at) is some(slot)
-          and not can_land(one, held_time(slots, own), slot.time, now, recounts)
+          and not one.can_reach(slot.time)
         else => false
       }
     }
   }
 }
 
-// Whether `taker`, whose time is `had`, may have the slot that `holder` has now, which may be none.
-spec fn may_take(
-  taker: Booking,
-  holder: Booking,
-  had: Int,
-  slot: Slot?,
-  now: Minute,
-  recounts: Bool,
-) -> Bool {
+// Whether `taker` may have the slot that `holder` has now, which may be none.
+spec fn may_take(taker: Booking, holder: Booking, slot: Slot?, now: Minute) -> Bool {
   taker.flight.airline == holder.flight.airline
     and not taker.flight.is_airborne
     and not taker.is_canceled
-    and if slot is some(held) {
-      held.time >= now and can_land(taker, had, held.time, now, recounts)
-    }
-}
-
-// A flight needs no notice to keep its time or go later.
-spec fn can_land(booking: Booking, had: Int, time: Minute, now: Minute, recounts: Bool) -> Bool {
-  booking.flight.can_reach(time)
-    and if recounts {
-      time >= had or has_notice(booking.flight, now, time)
-    } else {
-      time >= booking.not_before
-    }
+    and if slot is some(held) { held.time >= now and taker.can_reach(held.time) }
 }
