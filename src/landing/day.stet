@@ -36,7 +36,7 @@ pub fn Plan.for_day(
     result.0.capacity == capacity
       and result.0.now == 0
       and not result.0.is_revised
-      and is_permutation(flights_of(result.0.bookings), as_planned(flights, cancellations))
+      and is_permutation(flights_with_notice(result.0.bookings), as_planned(flights, cancellations))
       and cancels_just(result.0.bookings, cancellations)
       and has_no_usable_gap(0, result.0.slots, result.0.bookings)
   }
@@ -77,7 +77,7 @@ fn draft_day(
     result.0.capacity == capacity
       and result.0.now == 0
       and is_within_notice(0, false, result.0.bookings)
-      and is_permutation(flights_of(result.0.bookings), flights)
+      and is_permutation(flights_with_notice(result.0.bookings), flights)
       and cancels_just(result.0.bookings, cancellations)
       and has_no_usable_gap(0, result.0.slots, result.0.bookings)
       and is_rationed_as(result.0.bookings, first_draft(capacity, flights).bookings)
@@ -86,7 +86,8 @@ fn draft_day(
   var draft = first_draft(capacity, flights)
   spec rationed = draft.bookings
   moves = draft.swap_cancel_and_refill(swaps, cancellations)
-  prove flights_of(after_canceling(rationed, cancellations)) == flights_of(rationed)
+  prove flights_with_notice(after_canceling(rationed, cancellations))
+    == flights_with_notice(rationed)
   (draft, moves)
 }
 
@@ -102,7 +103,7 @@ fn Draft.swap_cancel_and_refill(
   claim never fails :before_last_revision
   claim @capacity == old @capacity and @now == old @now and @slots == old @slots
   claim if swaps.is_empty()
-      and are_on_ground(flights_of(old @bookings), cancellations)
+      and are_on_ground(flights_with_notice(old @bookings), cancellations)
       and not cancellations.any(id => has_landed(@now, @slots, old @bookings, id)) {
     succeeds
   }
@@ -176,15 +177,15 @@ spec fn cancels_just(bookings: [Booking], ids: [Text]) -> Bool {
 }
 
 proof fn the_rest_are_flying(draft: Draft, flights: [Flight], canceled: [Text]) {
-  require is_permutation(flights_of(draft.bookings), flights),
+  require is_permutation(flights_with_notice(draft.bookings), flights),
     cancels_just(draft.bookings, canceled)
   claim is_permutation(
-    flying_of(draft.bookings),
+    flying_with_notice(draft.bookings),
     flights.filter(flight => not canceled.has(flight.id)),
   )
 
-  prove flying_of(draft.bookings)
-    == flights_of(draft.bookings).filter(flight => not canceled.has(flight.id))
+  prove flying_with_notice(draft.bookings)
+    == flights_with_notice(draft.bookings).filter(flight => not canceled.has(flight.id))
 }
 
 proof fn the_rest_are_as_given(flights: [Flight], planned: [Flight], canceled: [Text]) {

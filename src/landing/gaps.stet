@@ -35,7 +35,7 @@ fn Draft.cancel(edit self, id: Str) {
     and @slots == old @slots
     and @bookings.size == old @bookings.size
   claim succeeds
-    == (flights_of(old @bookings).any(flight => flight.id == id and not flight.is_airborne)
+    == (flights_with_notice(old @bookings).any(flight => flight.id == id and not flight.is_airborne)
       and not has_landed(@now, @slots, old @bookings, id))
   claim if succeeds {
     every at, was in old @bookings {

@@ -87,8 +87,8 @@ proof fn rationing_recovers(held: [Slot], line: [Booking], awaited: Set<Text>, a
   claim again.will_recover(held, line)
 
   places = again.bookings.map(booking => Int(line.find(booking) else 0))
-  flights = flights_of(line)
-  served = flights_of(again.bookings)
+  flights = flights_with_notice(line)
+  served = flights_with_notice(again.bookings)
   prove came_from(again.bookings, line, places)
   prove every at, place in places { flights[place] == served[at] }
   prove every place, flight in flights { flights.find(flight) == place }
@@ -117,7 +117,7 @@ proof fn slot_was_fair(
   earners: [Flight],
   at: Int,
 ) {
-  spec flights = flights_of(handout.line)
+  spec flights = flights_with_notice(handout.line)
 
   require every place, flight in flights { flights.find(flight) == place }
   require served.size == handout.places.size,

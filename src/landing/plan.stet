@@ -87,14 +87,14 @@ spec fn are_same_before(time: Minute, one: Plan, other: Plan) -> Bool {
   }
 }
 
-// Until a plan is revised, these are just its bookings' flights.
-spec fn flights_of(bookings: [Booking]) -> [Flight] {
+// The flights as rationing sees them. Until a plan is revised, that's just as they were given.
+spec fn flights_with_notice(bookings: [Booking]) -> [Flight] {
   bookings.map(booking => booking.with_notice())
 }
 
-// The flights that aren't canceled.
-spec fn flying_of(bookings: [Booking]) -> [Flight] {
-  flights_of(bookings.filter(booking => not booking.is_canceled))
+// The same, for just the flights that aren't canceled.
+spec fn flying_with_notice(bookings: [Booking]) -> [Flight] {
+  flights_with_notice(bookings.filter(booking => not booking.is_canceled))
 }
 
 spec fn are_in_order(slots: [Slot]) -> Bool {
@@ -180,7 +180,8 @@ pub fn Plan.arrival(self, id: Str) -> Minute? {
 fn Draft.finish(take self, is_revised: Bool) -> Plan {
   proved require is_within_notice(@now, is_revised, @bookings)
   claim succeeds == is_complete(old @slots, old @bookings)
-  claim succeeds or (fails :no_slot(id) and flying_of(old @bookings).any(flight => flight.id == id))
+  claim succeeds
+    or (fails :no_slot(id) and flying_with_notice(old @bookings).any(flight => flight.id == id))
   claim if fails :no_slot(id) {
     (old @bookings)[old @slots.size..].any(
       booking => booking.flight.id == id and not booking.is_canceled

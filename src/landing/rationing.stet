@@ -37,7 +37,10 @@ pub fn Plan.ration(capacity: Capacity, flights: [Flight]) -> Plan fails Refusal 
     result.capacity == capacity and result.now == 0 and not result.is_revised
   }
 
-  claim if succeeds { is_permutation(flights_of(result.bookings), flights) }
+  claim if succeeds {
+    is_permutation(flights_with_notice(result.bookings), flights)
+  }
+
   claim if succeeds {
     every at, booking in result.bookings {
       not booking.is_canceled and booking.rationed == result.slots[at].time
@@ -45,11 +48,11 @@ pub fn Plan.ration(capacity: Capacity, flights: [Flight]) -> Plan fails Refusal 
   }
 
   claim if succeeds {
-    is_by_turns(flights, :by_schedule, Set(), result.slots, flights_of(result.bookings))
+    is_by_turns(flights, :by_schedule, Set(), result.slots, flights_with_notice(result.bookings))
   }
 
   claim if succeeds {
-    is_by_priority(flights, :by_schedule, result.slots, flights_of(result.bookings))
+    is_by_priority(flights, :by_schedule, result.slots, flights_with_notice(result.bookings))
   }
 
   claim if succeeds { wastes_no_slot(capacity, 0, result.slots, result.bookings) }
@@ -68,9 +71,15 @@ fn first_draft(capacity: Capacity, flights: [Flight]) -> Draft {
   claim if succeeds {
     result.capacity == capacity
       and result.now == 0
-      and is_permutation(flights_of(result.bookings), flights)
-      and is_by_priority(flights, :by_schedule, result.slots, flights_of(result.bookings))
-      and is_by_turns(flights, :by_schedule, Set(), result.slots, flights_of(result.bookings))
+      and is_permutation(flights_with_notice(result.bookings), flights)
+      and is_by_priority(flights, :by_schedule, result.slots, flights_with_notice(result.bookings))
+      and is_by_turns(
+        flights,
+        :by_schedule,
+        Set(),
+        result.slots,
+        flights_with_notice(result.bookings),
+      )
       and every at, booking in result.bookings {
         not booking.is_canceled
           and booking.not_before == 0
@@ -84,8 +93,8 @@ fn first_draft(capacity: Capacity, flights: [Flight]) -> Draft {
   spec served = draft
   for at in 0..draft.slots.size { draft.bookings[at].rationed = draft.slots[at].time }
 
-  prove flights_of(unserved) == flights
-    and flights_of(draft.bookings) == flights_of(served.bookings)
+  prove flights_with_notice(unserved) == flights
+    and flights_with_notice(draft.bookings) == flights_with_notice(served.bookings)
   draft
 }
 
@@ -98,7 +107,7 @@ fn hand_out_slots(
   order: Order,
   awaited: Set<Text>,
 ) -> Draft {
-  spec flights = flights_of(unserved)
+  spec flights = flights_with_notice(unserved)
 
   proved require unserved.all_distinct(booking => booking.flight.id)
   proved require cancels_no_airborne(unserved)
@@ -107,9 +116,9 @@ fn hand_out_slots(
   claim result.capacity == capacity and result.now == now
   claim every slot in result.slots { slot.time >= now }
   claim is_permutation(result.bookings, unserved)
-  claim is_by_priority(flights, order, result.slots, flights_of(result.bookings))
-  claim is_by_turns(flights, order, awaited, result.slots, flights_of(result.bookings))
-  claim are_left_in_order(flights, order, result.slots, flights_of(result.bookings))
+  claim is_by_priority(flights, order, result.slots, flights_with_notice(result.bookings))
+  claim is_by_turns(flights, order, awaited, result.slots, flights_with_notice(result.bookings))
+  claim are_left_in_order(flights, order, result.slots, flights_with_notice(result.bookings))
 
   line = unserved.sorted_by(booking => order.priority(booking.flight))
   var queue = Queue(line.map(booking => booking.with_notice()), awaited)
@@ -161,8 +170,17 @@ fn hand_out_slots(
   }
 
   bookings.append(queue.waiting.map(place => line[place]))
-  proof rules_were_kept(flights, order, awaited, queue, slots, flights_of(bookings), landed, used)
-  proof permutation_distinct(flights_of(bookings), flights, flight => flight.id)
+  proof rules_were_kept(
+    flights,
+    order,
+    awaited,
+    queue,
+    slots,
+    flights_with_notice(bookings),
+    landed,
+    used,
+  )
+  proof permutation_distinct(flights_with_notice(bookings), flights, flight => flight.id)
   proof same_flights_same_bookings(bookings, unserved)
   proof airborne_are_ahead(flights, order, now, slots, bookings)
   Draft { capacity, now, slots, bookings }

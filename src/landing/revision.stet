@@ -69,7 +69,7 @@ pub fn Plan.revise(edit self, revision: Revision) -> (List<Change>, List<Move>) 
   claim if revision.at >= was.now
       and revision.swaps.is_empty()
       and was.bookings_after(revision) returns reported
-      and are_on_ground(flights_of(reported), revision.cancellations)
+      and are_on_ground(flights_with_notice(reported), revision.cancellations)
       and not revision.cancellations.any(
         id => has_landed(revision.at, was.slots, was.bookings, id)
       ) {
@@ -80,7 +80,7 @@ pub fn Plan.revise(edit self, revision: Revision) -> (List<Change>, List<Move>) 
   // and the refusal names one of those.
   claim if fails :no_slot(id) {
     reported = after_canceling(was.bookings_for(revision), revision.cancellations)
-    to_come = flying_of(reported[count_passed(revision.at, was.slots)..])
+    to_come = flying_with_notice(reported[count_passed(revision.at, was.slots)..])
     to_come.any(flight => flight.id == id) and every way: List<Slot> {
       not lands_everyone(was.capacity_after(revision), revision.at, to_come, way)
     }
@@ -160,17 +160,17 @@ fn ration_again(
     and result.slots[..kept] == slots[..kept]
     and result.bookings[..kept] == bookings[..kept]
     and is_by_turns(
-      flights_of(bookings[kept..]),
+      flights_with_notice(bookings[kept..]),
       :as_listed,
       awaited_flights(slots[kept..], bookings[kept..], cancellations),
       result.slots[kept..],
-      flights_of(result.bookings[kept..]),
+      flights_with_notice(result.bookings[kept..]),
     )
     and is_by_priority(
-      flights_of(bookings[kept..]),
+      flights_with_notice(bookings[kept..]),
       :as_listed,
       result.slots[kept..],
-      flights_of(result.bookings[kept..]),
+      flights_with_notice(result.bookings[kept..]),
     )
   claim if is_settled(capacity, now, slots, bookings) { result.repeats(slots, bookings) }
   claim if has_room(capacity, now, slots, bookings) and cancellations.is_empty() {

@@ -14,7 +14,7 @@ spec fn lands_everyone(capacity: Capacity, now: Minute, flights: [Flight], way: 
 proof fn stranded_only_if_too_few(draft: Draft, passed: Int, flying: [Flight]) {
   require has_no_usable_gap(draft.now, draft.slots, draft.bookings)
   require have_passed(draft.now, draft.slots, passed)
-  require is_permutation(flying_of(draft.bookings[passed..]), flying)
+  require is_permutation(flying_with_notice(draft.bookings[passed..]), flying)
   claim every way: List<Slot> {
     is_complete(draft.slots, draft.bookings)
       or not lands_everyone(draft.capacity, draft.now, flying, way)
@@ -33,7 +33,7 @@ proof fn only_the_rest_are_stranded(draft: Draft, bookings: [Booking], passed: I
   require is_permutation(draft.bookings, bookings),
     keeps_past(draft.now, draft.slots, bookings, draft.bookings)
 
-  spec to_come = flying_of(bookings[passed..])
+  spec to_come = flying_with_notice(bookings[passed..])
 
   claim every way: List<Slot> {
     is_complete(draft.slots, draft.bookings)
@@ -54,7 +54,7 @@ proof fn trace_rush(draft: Draft, passed: Int, flying: [Flight], first: Int, sin
   require has_no_usable_gap(draft.now, draft.slots, draft.bookings),
     passed <= first <= draft.slots.size
   require have_passed(draft.now, draft.slots, passed)
-  require is_permutation(flying_of(draft.bookings[passed..]), flying)
+  require is_permutation(flying_with_notice(draft.bookings[passed..]), flying)
   require every slot: Slot {
     if draft.capacity.offers(slot) and slot.time >= since { draft.slots.has(slot) }
   }
@@ -75,8 +75,10 @@ proof fn trace_rush(draft: Draft, passed: Int, flying: [Flight], first: Int, sin
     trace_rush(draft, passed, flying, first - 1, sooner)
   } else {
     prove flying.count(flight => soonest(flight, draft.now) >= since)
-      == flying_of(draft.bookings[passed..]).count(flight => soonest(flight, draft.now) >= since)
-    prove flying_of(draft.bookings[passed..]).count(flight => soonest(flight, draft.now) >= since)
+      == flying_with_notice(draft.bookings[passed..])
+        .count(flight => soonest(flight, draft.now) >= since)
+    prove flying_with_notice(draft.bookings[passed..])
+        .count(flight => soonest(flight, draft.now) >= since)
       == count_ready_from(draft.now, draft.bookings[passed..], since)
     too_few_slots(draft.capacity, draft.now, flying, since, draft.slots[first..])
   }

@@ -91,9 +91,25 @@ proof fn the_rest_is_settled(
 spec fn Draft.rations(self, line: [Booking], awaited: Set<Text>) -> Bool {
   have_passed(@now, @slots, 0)
     and is_permutation(@bookings, line)
-    and is_by_priority(flights_of(line), :as_listed, @slots, flights_of(@bookings))
-    and is_by_turns(flights_of(line), :as_listed, awaited, @slots, flights_of(@bookings))
-    and are_left_in_order(flights_of(line), :as_listed, @slots, flights_of(@bookings))
+    and is_by_priority(
+      flights_with_notice(line),
+      :as_listed,
+      @slots,
+      flights_with_notice(@bookings),
+    )
+    and is_by_turns(
+      flights_with_notice(line),
+      :as_listed,
+      awaited,
+      @slots,
+      flights_with_notice(@bookings),
+    )
+    and are_left_in_order(
+      flights_with_notice(line),
+      :as_listed,
+      @slots,
+      flights_with_notice(@bookings),
+    )
 }
 
 proof fn whole_plan_repeats(
@@ -126,11 +142,11 @@ proof fn rationing_repeats(slots: [Slot], line: [Booking], awaited: Set<Text>, a
   places = again.bookings.map(booking => Int(line.find(booking) else 0))
   prove every earners: List<Flight> {
     if uses_turns(
-      flights_of(line),
+      flights_with_notice(line),
       :as_listed,
       awaited,
       again.slots,
-      flights_of(again.bookings),
+      flights_with_notice(again.bookings),
       earners,
     ) {
       again.repeats(slots, line)
@@ -185,13 +201,18 @@ proof fn repeats_from(
 ) {
   require is_settled(again.capacity, again.now, slots, line), have_passed(again.now, slots, 0)
   require have_passed(again.now, again.slots, 0), came_from(again.bookings, line, places)
-  require is_by_priority(flights_of(line), :as_listed, again.slots, flights_of(again.bookings))
+  require is_by_priority(
+    flights_with_notice(line),
+    :as_listed,
+    again.slots,
+    flights_with_notice(again.bookings),
+  )
   require uses_turns(
-    flights_of(line),
+    flights_with_notice(line),
     :as_listed,
     awaited,
     again.slots,
-    flights_of(again.bookings),
+    flights_with_notice(again.bookings),
     earners,
   )
   require repeats_up_to(slots, again, places, earners, next)
@@ -277,13 +298,18 @@ proof fn next_time_repeats(
 ) {
   require is_settled(again.capacity, again.now, slots, line), have_passed(again.now, slots, 0)
   require came_from(again.bookings, line, places), is_first_waiting(places, next, first)
-  require is_by_priority(flights_of(line), :as_listed, again.slots, flights_of(again.bookings))
+  require is_by_priority(
+    flights_with_notice(line),
+    :as_listed,
+    again.slots,
+    flights_with_notice(again.bookings),
+  )
   require uses_turns(
-    flights_of(line),
+    flights_with_notice(line),
     :as_listed,
     awaited,
     again.slots,
-    flights_of(again.bookings),
+    flights_with_notice(again.bookings),
     earners,
   )
   require repeats_up_to(slots, again, places, earners, next)
@@ -291,8 +317,8 @@ proof fn next_time_repeats(
   require time_at(slots, places[first]) == time_at(slots, next)
   claim repeats_up_to(slots, again, places, earners, next + 1)
 
-  flights = flights_of(line)
-  served = flights_of(again.bookings)
+  flights = flights_with_notice(line)
+  served = flights_with_notice(again.bookings)
   prove every at, place in places { flights[place] == served[at] }
   prove every place, flight in flights { flights.find(flight) == place }
   if served[next].is_airborne {

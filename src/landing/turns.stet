@@ -225,7 +225,7 @@ proof fn rules_were_kept(
 }
 
 proof fn same_flights_same_bookings(served: [Booking], unserved: [Booking]) {
-  require is_permutation(flights_of(served), flights_of(unserved))
+  require is_permutation(flights_with_notice(served), flights_with_notice(unserved))
   require unserved.all_distinct(booking => booking.flight.id)
   require every booking in served { unserved.has(booking) }
   claim is_permutation(served, unserved)
@@ -240,6 +240,7 @@ proof fn airborne_are_ahead(
   slots: [Slot],
   bookings: [Booking],
 ) {
-  require is_by_priority(flights, order, slots, flights_of(bookings)), cancels_no_airborne(bookings)
+  require is_by_priority(flights, order, slots, flights_with_notice(bookings)),
+    cancels_no_airborne(bookings)
   claim serves_airborne_first(now, slots, bookings)
 }
