@@ -27,7 +27,7 @@ spec fn are_no_later(held: [Slot], before: [Booking], slots: [Slot], after: [Boo
   every at, booking in after {
     every was, same in before {
       if booking.flight.id == same.flight.id and not booking.is_canceled {
-        time_at(slots, at) <= time_at(held, was)
+        held_time(slots, at) <= held_time(held, was)
       }
     }
   }
@@ -44,14 +44,13 @@ spec fn have_same_times(one: [Slot], other: [Slot]) -> Bool {
   one.size == other.size and every at, slot in one { slot.time == other[at].time }
 }
 
-// Whether every flight could be left where it is.
+// What's left of `is_sound` once there are more slots, in a plan whose gaps are filled. Every
+// flight could be left where it is, though that would waste the new ones.
 spec fn still_fits(capacity: Capacity, now: Minute, slots: [Slot], bookings: [Booking]) -> Bool {
-  serves_airborne_first(now, slots, bookings)
-    and are_in_order(slots)
-    and (every at, slot in slots { capacity.offers(slot) and bookings[at].can_reach(slot.time) })
-    and bookings.all_distinct(booking => booking.flight.id)
-    and is_complete(slots, bookings)
+  is_feasible(capacity, slots, bookings)
     and has_no_usable_gap(now, slots, bookings)
+    and is_complete(slots, bookings)
+    and serves_airborne_first(now, slots, bookings)
 }
 
 // The slot that has the same place in its hour, once the rates are multiplied.

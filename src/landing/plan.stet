@@ -59,6 +59,15 @@ fn Booking.with_notice(self) -> Flight {
 }
 
 spec fn is_sound(capacity: Capacity, now: Minute, slots: [Slot], bookings: [Booking]) -> Bool {
+  is_feasible(capacity, slots, bookings)
+    // No flight waits past a slot that it could still reach, and that was never handed out.
+    and wastes_no_slot(capacity, now, slots, bookings)
+    // Swaps and refills never cost an airborne flight its place.
+    and serves_airborne_first(now, slots, bookings)
+}
+
+// Whether the flights could land like this, fairly or not.
+spec fn is_feasible(capacity: Capacity, slots: [Slot], bookings: [Booking]) -> Bool {
   // Each slot is one of the airport's, is listed once, and has one booking.
   slots.size <= bookings.size
     and (every slot in slots { capacity.offers(slot) })
@@ -66,11 +75,7 @@ spec fn is_sound(capacity: Capacity, now: Minute, slots: [Slot], bookings: [Book
     // No flight has two slots.
     and bookings.all_distinct(booking => booking.flight.id)
     // No flight has a time that it can't reach.
-    and (every at, slot in slots { bookings[at].can_reach(slot.time) })
-    // No flight waits past a slot that it could still reach, and that was never handed out.
-    and wastes_no_slot(capacity, now, slots, bookings)
-    // Swaps and refills never cost an airborne flight its place.
-    and serves_airborne_first(now, slots, bookings)
+    and every at, slot in slots { bookings[at].can_reach(slot.time) }
 }
 
 // Whether every flight that isn't canceled has a slot.

@@ -16,33 +16,34 @@ spec fn Plan.is_steady_for(self, revision: Revision) -> Bool {
 spec fn keeps_times(slots: [Slot], before: [Booking], after: [Booking]) -> Bool {
   every at, booking in after {
     every was, same in before {
-      if booking.flight.id == same.flight.id { time_at(slots, at) == time_at(slots, was) }
+      if booking.flight.id == same.flight.id { share_a_time(slots, at, was) }
     }
   }
 }
 
-// A booking without a slot counts as later than any minute.
-spec fn time_at(slots: [Slot], at: Int) -> Int {
-  if 0 <= at < slots.size { slots[at].time } else { 1 << 40 }
+// Whether two places have slots in the same minute, or both have none.
+spec fn share_a_time(slots: [Slot], one: Int, other: Int) -> Bool {
+  slots.get(one)?.time == slots.get(other)?.time
 }
 
-// What's left of `is_sound` after takeoffs, in a plan whose gaps are filled. An airborne flight may
-// now be behind one on the ground, but only in its own minute.
+// What's left of `is_sound` after takeoffs, in a plan whose gaps are filled.
 spec fn is_settled(capacity: Capacity, now: Minute, slots: [Slot], bookings: [Booking]) -> Bool {
-  slots.size <= bookings.size
-    and (every slot in slots { capacity.offers(slot) })
-    and are_in_order(slots)
-    and bookings.all_distinct(booking => booking.flight.id)
-    and (every at, slot in slots { bookings[at].can_reach(slot.time) })
-    and wastes_no_slot(capacity, now, slots, bookings)
+  is_feasible(capacity, slots, bookings)
     and has_no_usable_gap(now, slots, bookings)
-    and every later, booking in bookings {
-      every earlier, slot in slots {
-        if booking.flight.is_airborne and now <= slot.time < time_at(slots, later) {
-          bookings[earlier].flight.is_airborne or not booking.can_reach(slot.time)
-        }
+    and wastes_no_slot(capacity, now, slots, bookings)
+    and delays_no_airborne(now, slots, bookings)
+}
+
+// Like `serves_airborne_first`, but an airborne flight may be behind others in its own minute.
+spec fn delays_no_airborne(now: Minute, slots: [Slot], bookings: [Booking]) -> Bool {
+  every later, booking in bookings {
+    every earlier in 0..min(later, slots.size) {
+      time = slots[earlier].time
+      if booking.flight.is_airborne and time >= now and not share_a_time(slots, earlier, later) {
+        bookings[earlier].flight.is_airborne or not booking.can_reach(time)
       }
     }
+  }
 }
 
 spec fn Draft.repeats(self, slots: [Slot], bookings: [Booking]) -> Bool {
@@ -177,7 +178,7 @@ spec fn repeats_up_to(
     and earners.size == again.slots.size <= places.size == again.bookings.size
     and every at in 0..end {
       again.slots[at] == slots[at]
-        and time_at(slots, places[at]) == time_at(slots, at)
+        and share_a_time(slots, places[at], at)
         and earners[at] == again.bookings[at].with_notice()
         and (earners[at].is_airborne or is_first_waiting(places, at, at))
     }
@@ -244,13 +245,13 @@ spec fn first_waiting(places: [Int], next: Int) -> Int {
 proof fn first_waiting_is_due(slots: [Slot], places: [Int], next: Int, first: Int) {
   require are_in_order(slots), is_first_waiting(places, next, first), next <= slots.size
   require places.all_distinct(place => place), every place in places { 0 <= place < places.size }
-  require every at in 0..next { time_at(slots, places[at]) == time_at(slots, at) }
-  claim time_at(slots, places[first]) == time_at(slots, next)
+  require every at in 0..next { share_a_time(slots, places[at], at) }
+  claim share_a_time(slots, places[first], next)
 
   // If it had a later place, the flights that are waiting wouldn't all fit behind it.
   pigeonhole_in_range(places[next..], place => place, places[first], places.size)
-  due = time_at(slots, places[first])
-  if due < time_at(slots, next) {
+  due = held_time(slots, places[first])
+  if not share_a_time(slots, places[first], next) {
     // If it had an earlier minute, the slots up to then would have had one flight too many.
     end = slots.find_where(slot => slot.time > due) else slots.size
     pigeonhole_in_range(places[..end] + [places[first]], place => place, 0, end)
@@ -270,7 +271,7 @@ proof fn next_slot_repeats(
   require have_passed(again.now, again.slots, 0), came_from(again.bookings, line, places)
   require is_first_waiting(places, next, first), next <= min(slots.size, again.slots.size)
   require every at in 0..next { again.slots[at] == slots[at] }
-  require time_at(slots, places[first]) == time_at(slots, next)
+  require share_a_time(slots, places[first], next)
   claim again.slots.get(next) == slots.get(next)
 
   if next < slots.size {
@@ -314,7 +315,7 @@ proof fn next_time_repeats(
   )
   require repeats_up_to(slots, again, places, earners, next)
   require next < slots.size, again.slots.get(next) == slots[next]
-  require time_at(slots, places[first]) == time_at(slots, next)
+  require share_a_time(slots, places[first], next)
   claim repeats_up_to(slots, again, places, earners, next + 1)
 
   flights = flights_with_notice(line)
@@ -323,7 +324,7 @@ proof fn next_time_repeats(
   prove every place, flight in flights { flights.find(flight) == place }
   if served[next].is_airborne {
     // One from a later minute would already have been ahead of the first flight that's waiting.
-    prove time_at(slots, places[next]) == time_at(slots, next)
+    prove share_a_time(slots, places[next], next)
   } else {
     // The first flight that's waiting still has its own turn.
     prove flights.has(served[first]) and not earners[..next].has(served[first])
