@@ -109,8 +109,9 @@ proof fn multiplying_leaves_room(
 
 // Whether a refill will leave no flight of the draft later than it was.
 spec fn Draft.will_recover(self, slots: [Slot], bookings: [Booking]) -> Bool {
-  any earners: List<Booking> {
-    leads_to(@now, @slots, @bookings, earners) and are_no_later(slots, bookings, @slots, earners)
+  any claimants: List<Booking> {
+    leads_to(@now, @slots, @bookings, claimants)
+      and are_no_later(slots, bookings, @slots, claimants)
   }
 }
 
@@ -128,13 +129,13 @@ proof fn refilled_plan_is_no_later(
     is_complete(again.slots, after) and are_no_later(plan.slots, plan.bookings, again.slots, after)
   }
 
-  prove every earners: List<Booking> {
-    if leads_to(again.now, again.slots, again.bookings, earners)
+  prove every claimants: List<Booking> {
+    if leads_to(again.now, again.slots, again.bookings, claimants)
         and is_refill(again.now, again.slots, again.bookings, after, moves) {
-      every at, booking in after { booking.is_canceled or earners.get(at) == booking }
+      every at, booking in after { booking.is_canceled or claimants.get(at) == booking }
     }
   } by {
-    refill_recovers(again.now, again.slots, again.bookings, after, moves, earners)
+    refill_recovers(again.now, again.slots, again.bookings, after, moves, claimants)
   }
 }
 
@@ -167,13 +168,13 @@ proof fn whole_plan_recovers(
     rationing_recovers(same[passed..], line, awaited, rest)
   }
 
-  prove every earners: List<Booking> {
-    if leads_to(rest.now, rest.slots, rest.bookings, earners)
-        and are_no_later(slots[passed..], line, rest.slots, earners) {
+  prove every claimants: List<Booking> {
+    if leads_to(rest.now, rest.slots, rest.bookings, claimants)
+        and are_no_later(slots[passed..], line, rest.slots, claimants) {
       whole.will_recover(slots, bookings)
     }
   } by {
-    prove leads_to(whole.now, whole.slots, whole.bookings, bookings[..passed] + earners)
-    prove are_no_later(slots, bookings, whole.slots, bookings[..passed] + earners)
+    prove leads_to(whole.now, whole.slots, whole.bookings, bookings[..passed] + claimants)
+    prove are_no_later(slots, bookings, whole.slots, bookings[..passed] + claimants)
   }
 }

@@ -218,33 +218,33 @@ proof fn keeping_up_is_enough(handout: Handout, again: Draft) {
   require handout.describes(again), handout.keeps_up(handout.slots.size)
   claim again.will_recover(handout.held, handout.line)
 
-  earners = handout.turns.map(turn => handout.line[turn])
+  claimants = handout.turns.map(turn => handout.line[turn])
 
   // Each turn was spent by the time that its flight had.
-  prove every at in 0..earners.size { handout.is_in_time(at) } by {
+  prove every at in 0..claimants.size { handout.is_in_time(at) } by {
     no_turn_is_overdue(handout, again, at)
   }
 
-  prove every later, rival in earners {
+  prove every later, rival in claimants {
     every at in 0..later {
-      if can_use(rival, again.slots[at]) { has_better_claim(again.bookings, earners[at], rival) }
+      if can_use(rival, again.slots[at]) { has_better_claim(again.bookings, claimants[at], rival) }
     }
   } by {
     first_turn_has_better_claim(handout, again, at, later)
   }
 
-  prove earners.all_distinct(earner => earner.flight.id)
-  prove every at, earner in earners {
-    again.bookings.has(earner)
-      and again.bookings[at].flight.airline == earner.flight.airline
-      and (earner.is_canceled or earner.can_reach(again.slots[at].time))
+  prove claimants.all_distinct(claimant => claimant.flight.id)
+  prove every at, claimant in claimants {
+    again.bookings.has(claimant)
+      and again.bookings[at].flight.airline == claimant.flight.airline
+      and (claimant.is_canceled or claimant.can_reach(again.slots[at].time))
   } by {
     prove handout.is_fair(at) and handout.places.has(handout.turns[at])
   }
 
-  no_turn_is_overdue(handout, again, earners.size)
-  prove leads_to(again.now, again.slots, again.bookings, earners)
-  prove are_no_later(handout.held, handout.line, again.slots, earners)
+  no_turn_is_overdue(handout, again, claimants.size)
+  prove leads_to(again.now, again.slots, again.bookings, claimants)
+  prove are_no_later(handout.held, handout.line, again.slots, claimants)
 }
 
 proof fn first_turn_has_better_claim(handout: Handout, again: Draft, at: Int, later: Int) {
