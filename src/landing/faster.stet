@@ -139,38 +139,30 @@ proof fn refilled_plan_is_no_later(
   }
 }
 
-proof fn whole_plan_recovers(
-  slots: [Slot],
-  bookings: [Booking],
-  awaited: Set<Text>,
-  passed: Int,
-  rest: Draft,
-  whole: Draft,
-) {
-  require have_passed(rest.now, slots, passed),
-    slots.size <= bookings.size,
-    rest.rations(bookings[passed..], awaited)
-  require whole.now == rest.now, whole.slots == slots[..passed] + rest.slots
-  require whole.bookings == bookings[..passed] + rest.bookings
-  claim if has_room(rest.capacity, rest.now, slots, bookings)
-      and awaits_all(awaited, bookings[passed..]) {
+proof fn whole_plan_recovers(handout: Handout, slots: [Slot], bookings: [Booking], whole: Draft) {
+  spec is_all_awaited = awaits_all(handout.awaited, handout.line)
+
+  require handout.is_by_rules(), handout.continues(slots, bookings, whole)
+
+  claim if is_all_awaited and has_room(whole.capacity, whole.now, slots, bookings) {
     whole.will_recover(slots, bookings)
   }
 
-  line = bookings[passed..]
+  passed = slots.size - handout.held.size
+  rest = handout.draft
   prove every same: List<Slot> {
-    if have_same_times(same, slots)
-        and still_fits(rest.capacity, rest.now, same, bookings)
-        and awaits_all(awaited, line) {
-      rest.will_recover(slots[passed..], line)
+    if is_all_awaited
+        and have_same_times(same, slots)
+        and still_fits(rest.capacity, rest.now, same, bookings) {
+      rest.will_recover(handout.held, handout.line)
     }
   } by {
-    rationing_recovers(same[passed..], line, awaited, rest)
+    rationing_recovers(Handout { ..handout, held: same[passed..] })
   }
 
   prove every claimants: List<Booking> {
     if leads_to(rest.now, rest.slots, rest.bookings, claimants)
-        and are_no_later(slots[passed..], line, rest.slots, claimants) {
+        and are_no_later(handout.held, handout.line, rest.slots, claimants) {
       whole.will_recover(slots, bookings)
     }
   } by {

@@ -1,6 +1,6 @@
 // A landing plan: which flight has which slot.
 part rationing, turns, swaps, gaps, chains, day, revision, news, notice, shortage, steady
-part faster, pace, recovery
+part handout, faster, pace, recovery
 
 import ./capacity { Capacity, Minute, Rates, Slot, is_no_later, last_minute }
 import ./flight { Flight }

@@ -188,8 +188,7 @@ fn ration_again(
     bookings: bookings[..passed] + rest.bookings,
   }
 
-  proof whole_plan_repeats(slots, bookings, awaited, passed, rationed, whole)
-  proof whole_plan_recovers(slots, bookings, awaited, passed, rationed, whole)
+  proof rationing_keeps_places(slots, bookings, awaited, passed, rationed, whole)
   whole
 }
 

@@ -88,99 +88,31 @@ proof fn the_rest_is_settled(
   claim is_settled(capacity, now, slots[passed..], bookings[passed..])
 }
 
-// Whether the draft is a rationing of `line`, in that order.
-spec fn Draft.rations(self, line: [Booking], awaited: Set<Text>) -> Bool {
-  have_passed(@now, @slots, 0)
-    and is_permutation(@bookings, line)
-    and is_by_priority(
-      flights_with_notice(line),
-      :as_listed,
-      @slots,
-      flights_with_notice(@bookings),
-    )
-    and is_by_turns(
-      flights_with_notice(line),
-      :as_listed,
-      awaited,
-      @slots,
-      flights_with_notice(@bookings),
-    )
-    and are_left_in_order(
-      flights_with_notice(line),
-      :as_listed,
-      @slots,
-      flights_with_notice(@bookings),
-    )
-}
+proof fn whole_plan_repeats(handout: Handout, slots: [Slot], bookings: [Booking], whole: Draft) {
+  require handout.is_by_rules(), handout.continues(slots, bookings, whole)
+  claim if is_settled(whole.capacity, whole.now, slots, bookings) { whole.repeats(slots, bookings) }
 
-proof fn whole_plan_repeats(
-  slots: [Slot],
-  bookings: [Booking],
-  awaited: Set<Text>,
-  passed: Int,
-  rest: Draft,
-  whole: Draft,
-) {
-  require have_passed(rest.now, slots, passed),
-    slots.size <= bookings.size,
-    rest.rations(bookings[passed..], awaited)
-  require whole.now == rest.now, whole.slots == slots[..passed] + rest.slots
-  require whole.bookings == bookings[..passed] + rest.bookings
-  claim if is_settled(rest.capacity, rest.now, slots, bookings) { whole.repeats(slots, bookings) }
-
-  if is_settled(rest.capacity, rest.now, slots, bookings) {
-    the_rest_is_settled(rest.capacity, rest.now, slots, bookings, passed)
-    rationing_repeats(slots[passed..], bookings[passed..], awaited, rest)
+  if is_settled(whole.capacity, whole.now, slots, bookings) {
+    the_rest_is_settled(whole.capacity, whole.now, slots, bookings, slots.size - handout.held.size)
+    repeats_from(handout, 0)
     prove whole.slots == slots
   }
 }
 
-proof fn rationing_repeats(slots: [Slot], line: [Booking], awaited: Set<Text>, again: Draft) {
-  require is_settled(again.capacity, again.now, slots, line), have_passed(again.now, slots, 0)
-  require again.rations(line, awaited)
-  claim again.repeats(slots, line)
-
-  places = again.bookings.map(booking => Int(line.find(booking) else 0))
-  prove every earners: List<Flight> {
-    if uses_turns(
-      flights_with_notice(line),
-      :as_listed,
-      awaited,
-      again.slots,
-      flights_with_notice(again.bookings),
-      earners,
-    ) {
-      again.repeats(slots, line)
-    }
-  } by {
-    repeats_from(slots, line, awaited, again, places, earners, 0)
-  }
-}
-
-// Whether `served[at]` is `line[places[at]]`, with each place once.
-spec fn came_from(served: [Booking], line: [Booking], places: [Int]) -> Bool {
-  places.size == served.size == line.size
-    and places.all_distinct(place => place)
-    and (every at, place in places { 0 <= place < line.size and served[at] == line[place] })
-    and every place, _ in line { places.has(place) }
+spec fn Handout.is_settled(self) -> Bool {
+  @is_by_rules() and is_settled(@draft.capacity, @draft.now, @held, @line)
 }
 
 // Whether the first `end` slots are the old ones, each with a flight that had that time. Each used
 // its own turn, and none on the ground has passed another flight.
-spec fn repeats_up_to(
-  slots: [Slot],
-  again: Draft,
-  places: [Int],
-  earners: [Flight],
-  end: Int,
-) -> Bool {
-  0 <= end <= min(slots.size, again.slots.size)
-    and earners.size == again.slots.size <= places.size == again.bookings.size
+spec fn Handout.repeats_up_to(self, end: Int) -> Bool {
+  0 <= end <= min(@held.size, @draft.slots.size)
+    and @turns.size == @draft.slots.size <= @places.size == @draft.bookings.size
     and every at in 0..end {
-      again.slots[at] == slots[at]
-        and share_a_time(slots, places[at], at)
-        and earners[at] == again.bookings[at].with_notice()
-        and (earners[at].is_airborne or is_first_waiting(places, at, at))
+      @draft.slots[at] == @held[at]
+        and share_a_time(@held, @places[at], at)
+        and @turns[at] == @places[at]
+        and (@draft.bookings[at].flight.is_airborne or is_first_waiting(@places, at, at))
     }
 }
 
@@ -191,42 +123,18 @@ spec fn is_first_waiting(places: [Int], next: Int, first: Int) -> Bool {
 }
 
 // The induction, slot by slot.
-proof fn repeats_from(
-  slots: [Slot],
-  line: [Booking],
-  awaited: Set<Text>,
-  again: Draft,
-  places: [Int],
-  earners: [Flight],
-  next: Int,
-) {
-  require is_settled(again.capacity, again.now, slots, line), have_passed(again.now, slots, 0)
-  require have_passed(again.now, again.slots, 0), came_from(again.bookings, line, places)
-  require is_by_priority(
-    flights_with_notice(line),
-    :as_listed,
-    again.slots,
-    flights_with_notice(again.bookings),
-  )
-  require uses_turns(
-    flights_with_notice(line),
-    :as_listed,
-    awaited,
-    again.slots,
-    flights_with_notice(again.bookings),
-    earners,
-  )
-  require repeats_up_to(slots, again, places, earners, next)
-  decreases slots.size - next
-  claim again.repeats(slots, line)
+proof fn repeats_from(handout: Handout, next: Int) {
+  require handout.is_settled(), handout.repeats_up_to(next)
+  decreases handout.held.size - next
+  claim handout.draft.repeats(handout.held, handout.line)
 
-  if next < places.size {
-    first = first_waiting(places, next)
-    first_waiting_is_due(slots, places, next, first)
-    next_slot_repeats(slots, line, again, places, next, first)
-    if next < slots.size {
-      next_time_repeats(slots, line, awaited, again, places, earners, next, first)
-      repeats_from(slots, line, awaited, again, places, earners, next + 1)
+  if next < handout.places.size {
+    first = first_waiting(handout.places, next)
+    first_waiting_is_due(handout.held, handout.places, next, first)
+    next_slot_repeats(handout, next, first)
+    if next < handout.held.size {
+      next_time_repeats(handout, next, first)
+      repeats_from(handout, next + 1)
     }
   }
 }
@@ -259,80 +167,47 @@ proof fn first_waiting_is_due(slots: [Slot], places: [Int], next: Int, first: In
 }
 
 // Neither plan skips a slot that a waiting flight can reach.
-proof fn next_slot_repeats(
-  slots: [Slot],
-  line: [Booking],
-  again: Draft,
-  places: [Int],
-  next: Int,
-  first: Int,
-) {
-  require is_settled(again.capacity, again.now, slots, line), have_passed(again.now, slots, 0)
-  require have_passed(again.now, again.slots, 0), came_from(again.bookings, line, places)
-  require is_first_waiting(places, next, first), next <= min(slots.size, again.slots.size)
-  require every at in 0..next { again.slots[at] == slots[at] }
-  require share_a_time(slots, places[first], next)
-  claim again.slots.get(next) == slots.get(next)
+proof fn next_slot_repeats(handout: Handout, next: Int, first: Int) {
+  spec held = handout.held
+  spec slots = handout.draft.slots
 
-  if next < slots.size {
-    prove next < again.slots.size and not slots[next].is_before(again.slots[next])
+  require handout.is_settled(), handout.repeats_up_to(next)
+  require is_first_waiting(handout.places, next, first),
+    share_a_time(held, handout.places[first], next)
+
+  claim slots.get(next) == held.get(next)
+
+  if next < held.size {
+    prove next < slots.size and not held[next].is_before(slots[next])
   }
 
-  if next < again.slots.size {
-    slot = again.slots[next]
-
+  if next < slots.size {
     // So the old plan can't have skipped this slot.
-    prove next < slots.size and not slot.is_before(slots[next])
+    prove next < held.size and not slots[next].is_before(held[next])
   }
 }
 
 // The next slot goes to the first flight that's waiting, or to an airborne one of the same minute.
-proof fn next_time_repeats(
-  slots: [Slot],
-  line: [Booking],
-  awaited: Set<Text>,
-  again: Draft,
-  places: [Int],
-  earners: [Flight],
-  next: Int,
-  first: Int,
-) {
-  require is_settled(again.capacity, again.now, slots, line), have_passed(again.now, slots, 0)
-  require came_from(again.bookings, line, places), is_first_waiting(places, next, first)
-  require is_by_priority(
-    flights_with_notice(line),
-    :as_listed,
-    again.slots,
-    flights_with_notice(again.bookings),
-  )
-  require uses_turns(
-    flights_with_notice(line),
-    :as_listed,
-    awaited,
-    again.slots,
-    flights_with_notice(again.bookings),
-    earners,
-  )
-  require repeats_up_to(slots, again, places, earners, next)
-  require next < slots.size, again.slots.get(next) == slots[next]
-  require share_a_time(slots, places[first], next)
-  claim repeats_up_to(slots, again, places, earners, next + 1)
+proof fn next_time_repeats(handout: Handout, next: Int, first: Int) {
+  spec places = handout.places
+  spec turns = handout.turns
 
-  flights = flights_with_notice(line)
-  served = flights_with_notice(again.bookings)
-  prove every at, place in places { flights[place] == served[at] }
-  prove every place, flight in flights { flights.find(flight) == place }
-  if served[next].is_airborne {
+  require handout.is_settled(), handout.repeats_up_to(next)
+  require is_first_waiting(places, next, first), share_a_time(handout.held, places[first], next)
+  require next < handout.held.size, handout.draft.slots.get(next) == handout.held[next]
+
+  claim handout.repeats_up_to(next + 1)
+
+  // The first flight that's waiting still has its own turn.
+  prove handout.is_fair(next) and not turns[..next].has(places[first])
+
+  // So that turn isn't ahead of the one that was used.
+  prove not handout.is_ahead(places[first], turns[next])
+  if handout.line[places[next]].flight.is_airborne {
     // One from a later minute would already have been ahead of the first flight that's waiting.
-    prove share_a_time(slots, places[next], next)
+    prove share_a_time(handout.held, places[next], next)
   } else {
-    // The first flight that's waiting still has its own turn.
-    prove flights.has(served[first]) and not earners[..next].has(served[first])
-
-    // So that turn isn't ahead of the one that was used.
-    prove not is_ahead(flights, :as_listed, served[first], earners[next])
-    turn = flights.find(earners[next]) else 0
-    earner = places.find(turn) else 0
-    prove places[earner] == turn and served[earner] == earners[next]
+    prove places.has(turns[next])
+    prove turns[next] == places[first]
   }
 }
