@@ -108,19 +108,11 @@ fn Draft.swap_cancel_and_refill(
     succeeds
   }
 
-  claim if succeeds {
-    is_permutation(@bookings, after_canceling(old @bookings, cancellations))
-      and has_no_usable_gap(@now, @slots, @bookings)
-      and keeps_past(@now, @slots, old @bookings, @bookings)
-      and keeps_past(@now, @slots, after_canceling(old @bookings, cancellations), @bookings)
-  }
-
-  claim if succeeds and swaps.is_empty() {
-    is_refill(@now, @slots, after_canceling(old @bookings, cancellations), @bookings, result)
-  }
+  claim if succeeds { @follows(old self, swaps, cancellations, result) }
 
   for (first, second) in swaps {
     invariant is_permutation(@bookings, old @bookings)
+    invariant keeps_past(@now, @slots, old @bookings, @bookings)
     invariant if swaps.is_empty() { @bookings == old @bookings }
 
     @swap(first, second)
@@ -129,12 +121,35 @@ fn Draft.swap_cancel_and_refill(
   spec swapped = @bookings
   for done, id in cancellations {
     invariant @bookings == after_canceling(swapped, cancellations[..done])
+    invariant keeps_past(@now, @slots, old @bookings, @bookings)
 
     @cancel(id)
   }
 
   prove @bookings == after_canceling(swapped, cancellations)
+  prove keeps_past(@now, @slots, after_canceling(old @bookings, cancellations), @bookings)
+  proof canceling_ignores_order(swapped, old @bookings, cancellations)
   @fill_gaps()
+}
+
+// Whether this draft is `rationed` after the swaps, the cancellations and a refill. The refill and
+// its `moves` are only spelled out if there are no swaps.
+spec fn Draft.follows(
+  self,
+  rationed: Draft,
+  swaps: [(Text, Text)],
+  cancellations: [Text],
+  moves: [Move],
+) -> Bool {
+  released = after_canceling(rationed.bookings, cancellations)
+  @capacity == rationed.capacity
+    and @now == rationed.now
+    and @slots == rationed.slots
+    and is_permutation(@bookings, released)
+    and has_no_usable_gap(@now, @slots, @bookings)
+    and keeps_past(@now, @slots, rationed.bookings, @bookings)
+    and keeps_past(@now, @slots, released, @bookings)
+    and if swaps.is_empty() { is_refill(@now, @slots, released, @bookings, moves) }
 }
 
 spec fn after_canceling(bookings: [Booking], ids: [Text]) -> [Booking] {
@@ -174,6 +189,11 @@ spec fn is_rationed_as(bookings: [Booking], first: [Booking]) -> Bool {
 
 spec fn cancels_just(bookings: [Booking], ids: [Text]) -> Bool {
   every booking in bookings { booking.is_canceled == ids.has(booking.flight.id) }
+}
+
+proof fn canceling_ignores_order(one: [Booking], other: [Booking], ids: [Text]) {
+  require is_permutation(one, other)
+  claim is_permutation(after_canceling(one, ids), after_canceling(other, ids))
 }
 
 proof fn the_rest_are_flying(draft: Draft, flights: [Flight], canceled: [Text]) {

@@ -90,14 +90,14 @@ spec fn without_notice(bookings: [Booking]) -> [Booking] {
 }
 
 // Whether each flight that has an earlier time than before has enough notice of it, counted from
-// the last revision. That goes for a canceled flight's empty slot too.
-spec fn gives_notice(before: Plan, after: Plan) -> Bool {
-  every at, booking in after.bookings {
+// `now`. That goes for a canceled flight's empty slot too.
+spec fn gives_notice(before: Plan, now: Minute, slots: [Slot], bookings: [Booking]) -> Bool {
+  every at, booking in bookings {
     every was, same in before.bookings {
       if booking.flight.id == same.flight.id {
-        time = held_time(after.slots, at)
+        time = held_time(slots, at)
         booking.flight.notice == same.flight.notice
-          and (time >= held_time(before.slots, was) or has_notice(booking.flight, after.now, time))
+          and (time >= held_time(before.slots, was) or has_notice(booking.flight, now, time))
       }
     }
   }

@@ -1,6 +1,6 @@
 // A landing plan: which flight has which slot.
 part rationing, turns, swaps, gaps, chains, day, revision, news, notice, shortage, steady
-part handout, faster, pace, recovery
+part promises, handout, faster, pace, recovery
 
 import ./capacity { Capacity, Minute, Rates, Slot, is_no_later, last_minute }
 import ./flight { Flight }
@@ -21,7 +21,7 @@ pub type Plan {
   claim if @is_revised { is_notice_current(@now, @slots, @bookings) }
   // Once it's revised, no flight on the ground is moved up with too little notice.
   claim every method {
-    if @is_revised { gives_notice(old self, self) } else { not old @is_revised }
+    if @is_revised { gives_notice(old self, @now, @slots, @bookings) } else { not old @is_revised }
   }
   // The past never changes, and is never opened again.
   claim every method {

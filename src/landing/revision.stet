@@ -37,31 +37,19 @@ pub fn Plan.revise(edit self, revision: Revision) -> (List<Change>, List<Move>) 
   }
 
   claim if succeeds { @capacity == was.capacity_after(revision) }
-  claim if succeeds { gives_notice(was, self) }
+  claim if succeeds { gives_notice(was, @now, @slots, @bookings) }
   claim if succeeds { result.0 == changes_up_to(was, self, @slots.size) }
 
   // Before its notice is counted from its new times, the plan has the same bookings but for the
   // news and the cancellations. Without swaps, the moves are a refill of the new rationing.
   claim if succeeds {
-    bookings = was.bookings_for(revision)
-    canceled = revision.cancellations
-    rationed =
-      ration_again(was.capacity_after(revision), revision.at, was.slots, bookings, canceled)
-    any drafted: List<Booking> {
-      counts_notice(@now, @slots, drafted, @bookings)
-        and is_permutation(drafted, after_canceling(bookings, canceled))
-        and is_sound(@capacity, @now, @slots, drafted)
-        and has_no_usable_gap(@now, @slots, drafted)
-        and if revision.swaps.is_empty() {
-          @slots == rationed.slots
-            and is_refill(
-              @now,
-              @slots,
-              after_canceling(rationed.bookings, canceled),
-              drafted,
-              result.1,
-            )
-        }
+    reported = after_canceling(was.bookings_for(revision), revision.cancellations)
+    rationed = was.rationed_for(revision)
+    any draft: Draft {
+      draft.follows(rationed, revision.swaps, revision.cancellations, result.1)
+        and is_permutation(draft.bookings, reported)
+        and @slots == draft.slots
+        and counts_notice(@now, @slots, draft.bookings, @bookings)
     }
   }
 
@@ -101,27 +89,19 @@ pub fn Plan.revise(edit self, revision: Revision) -> (List<Change>, List<Move>) 
   }
 
   if revision.at < @now { fail Refusal.before_last_revision }
-  bookings = @bookings_for(revision)
-  prove keeps_past(revision.at, @slots, @bookings, bookings)
-  proof takeoffs_leave_it_settled(self, revision, @bookings_after(revision), bookings)
-  proof multiplying_leaves_room(self, revision, @bookings_after(revision), bookings)
-  var draft =
-    ration_again(@capacity_after(revision), revision.at, @slots, bookings, revision.cancellations)
-  spec again = draft
-  proof still_complete(self, bookings, again)
-  prove if revision.cancellations.is_empty() {
-    after_canceling(draft.bookings, revision.cancellations) == draft.bookings
-  }
-
+  var draft = @rationed_for(revision)
   moves = draft.swap_cancel_and_refill(revision.swaps, revision.cancellations)
-  proof refilled_plan_is_no_later(self, bookings, again, draft.bookings, moves)
-  spec expected = after_canceling(bookings, revision.cancellations)
-  proof only_the_rest_are_stranded(draft, expected, count_passed(revision.at, @slots))
-  prove is_permutation(draft.bookings, expected)
+  proof revision_keeps_promises(self, revision, draft, moves)
   revised = draft.finish(is_revised: true)
   changes = changes_between(self, revised)
   self = revised
   (changes, moves)
+}
+
+// The revision's steps up to its swaps: the new rates, the news and the rationing.
+fn Plan.rationed_for(self, revision: Revision) -> Draft {
+  bookings = @bookings_for(revision)
+  ration_again(@capacity_after(revision), revision.at, @slots, bookings, revision.cancellations)
 }
 
 fn Plan.bookings_for(self, revision: Revision) -> List<Booking> {
@@ -227,11 +207,7 @@ fn count_passed(now: Minute, slots: [Slot]) -> Size {
 }
 
 fn changes_between(before: Plan, after: Plan) -> List<Change> {
-  proved require every booking in after.bookings {
-    booking.is_canceled
-      or any was in before.bookings { was.flight.id == booking.flight.id and not was.is_canceled }
-  }
-
+  proved require adds_no_flight(before.bookings, after.bookings)
   claim terminates
   claim never panics
   claim result == changes_up_to(before, after, after.slots.size)
@@ -266,6 +242,14 @@ fn changes_between(before: Plan, after: Plan) -> List<Change> {
   }
 
   changes
+}
+
+// Whether each flight that isn't canceled was there before, and wasn't canceled then.
+spec fn adds_no_flight(before: [Booking], after: [Booking]) -> Bool {
+  every booking in after {
+    booking.is_canceled
+      or any was in before { was.flight.id == booking.flight.id and not was.is_canceled }
+  }
 }
 
 // A change for each flight that lands in one of the first `end` slots, and not at its old time.

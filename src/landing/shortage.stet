@@ -32,20 +32,21 @@ proof fn only_the_rest_are_stranded(draft: Draft, bookings: [Booking], passed: I
   require have_passed(draft.now, draft.slots, passed)
   require is_permutation(draft.bookings, bookings),
     keeps_past(draft.now, draft.slots, bookings, draft.bookings)
-
-  spec to_come = flying_with_notice(bookings[passed..])
-
-  claim every way: List<Slot> {
-    is_complete(draft.slots, draft.bookings)
-      or not lands_everyone(draft.capacity, draft.now, to_come, way)
-  }
-
-  claim every booking in draft.bookings[draft.slots.size..] {
-    booking.is_canceled or to_come.has(booking.with_notice())
-  }
+  claim draft.strands_only_if_too_few(flying_with_notice(bookings[passed..]))
 
   prove draft.bookings == bookings[..passed] + draft.bookings[passed..]
-  stranded_only_if_too_few(draft, passed, to_come)
+
+  stranded_only_if_too_few(draft, passed, flying_with_notice(bookings[passed..]))
+}
+
+// Whether a flight that's left without a slot is one of `to_come`, which can't all land in any way.
+spec fn Draft.strands_only_if_too_few(self, to_come: [Flight]) -> Bool {
+  (every way: List<Slot> {
+    is_complete(@slots, @bookings) or not lands_everyone(@capacity, @now, to_come, way)
+  })
+    and every booking in @bookings[@slots.size..] {
+      booking.is_canceled or to_come.has(booking.with_notice())
+    }
 }
 
 // Walks back through the last rush: the slots from `first` on, which are too few for their flights,
