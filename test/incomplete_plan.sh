@@ -6,7 +6,10 @@ library="$(cd "$(dirname "$0")/../src/landing" && pwd)"
 scratch="$(mktemp -d)"
 trap 'rm -rf "$scratch"' EXIT
 cd "$scratch"
-cp "$library"/*.stet .
+for folder in . terms proofs; do
+  mkdir -p "$folder"
+  cp "$library/$folder"/*.stet "$folder"
+done
 
 # Adds a Plan.draft with this body, and expects stet to refuse it with these words.
 expect_refusal() {

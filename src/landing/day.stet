@@ -191,33 +191,6 @@ spec fn cancels_just(bookings: [Booking], ids: [Text]) -> Bool {
   every booking in bookings { booking.is_canceled == ids.has(booking.flight.id) }
 }
 
-proof fn canceling_ignores_order(one: [Booking], other: [Booking], ids: [Text]) {
-  require is_permutation(one, other)
-  claim is_permutation(after_canceling(one, ids), after_canceling(other, ids))
-}
-
-proof fn the_rest_are_flying(draft: Draft, flights: [Flight], canceled: [Text]) {
-  require is_permutation(flights_with_notice(draft.bookings), flights),
-    cancels_just(draft.bookings, canceled)
-  claim is_permutation(
-    flying_with_notice(draft.bookings),
-    flights.filter(flight => not canceled.has(flight.id)),
-  )
-
-  prove flying_with_notice(draft.bookings)
-    == flights_with_notice(draft.bookings).filter(flight => not canceled.has(flight.id))
-}
-
-proof fn the_rest_are_as_given(flights: [Flight], planned: [Flight], canceled: [Text]) {
-  require planned.size == flights.size,
-    every at, flight in flights {
-      planned[at].id == flight.id and (canceled.has(flight.id) or planned[at] == flight)
-    }
-
-  claim planned.filter(flight => not canceled.has(flight.id))
-    == flights.filter(flight => not canceled.has(flight.id))
-}
-
 // An airline can't lose by reporting that a flight which it cancels is late, and nor can any other.
 pub proof fn canceled_lateness_changes_nothing(
   capacity: Capacity,

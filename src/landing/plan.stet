@@ -1,6 +1,11 @@
 // A landing plan: which flight has which slot.
-part rationing, turns, swaps, gaps, chains, day, revision, news, notice, shortage, steady
-part promises, handout, faster, pace, recovery
+part rationing, swaps, gaps, day, revision, news, notice
+
+// Nothing in these folders runs. terms/ defines the words of the claims, and proofs/ has the
+// lemmas.
+part terms/order, terms/chains
+part proofs/by_turns, proofs/refilling, proofs/shortage
+part proofs/promises, proofs/handout, proofs/steady, proofs/faster, proofs/pace, proofs/recovery
 
 import ./capacity { Capacity, Minute, Rates, Slot, is_no_later, last_minute }
 import ./flight { Flight }

@@ -49,6 +49,28 @@ spec fn Draft.strands_only_if_too_few(self, to_come: [Flight]) -> Bool {
     }
 }
 
+proof fn the_rest_are_flying(draft: Draft, flights: [Flight], canceled: [Text]) {
+  require is_permutation(flights_with_notice(draft.bookings), flights),
+    cancels_just(draft.bookings, canceled)
+  claim is_permutation(
+    flying_with_notice(draft.bookings),
+    flights.filter(flight => not canceled.has(flight.id)),
+  )
+
+  prove flying_with_notice(draft.bookings)
+    == flights_with_notice(draft.bookings).filter(flight => not canceled.has(flight.id))
+}
+
+proof fn the_rest_are_as_given(flights: [Flight], planned: [Flight], canceled: [Text]) {
+  require planned.size == flights.size,
+    every at, flight in flights {
+      planned[at].id == flight.id and (canceled.has(flight.id) or planned[at] == flight)
+    }
+
+  claim planned.filter(flight => not canceled.has(flight.id))
+    == flights.filter(flight => not canceled.has(flight.id))
+}
+
 // Walks back through the last rush: the slots from `first` on, which are too few for their flights,
 // none of which can land before `since`. If one could reach the slot before, that's in use too.
 proof fn trace_rush(draft: Draft, passed: Int, flying: [Flight], first: Int, since: Int) {
