@@ -175,18 +175,6 @@ fn as_planned(flights: [Flight], cancellations: [Text]) -> List<Flight> {
   })
 }
 
-spec fn are_on_ground(flights: [Flight], ids: [Text]) -> Bool {
-  ids.all(id => flights.any(flight => flight.id == id and not flight.is_airborne))
-}
-
-spec fn is_rationed_as(bookings: [Booking], first: [Booking]) -> Bool {
-  every booking in bookings {
-    any was in first {
-      was.flight == booking.flight and was.rationed == booking.rationed
-    }
-  }
-}
-
 spec fn cancels_just(bookings: [Booking], ids: [Text]) -> Bool {
   every booking in bookings { booking.is_canceled == ids.has(booking.flight.id) }
 }

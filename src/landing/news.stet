@@ -72,29 +72,3 @@ spec fn Plan.reflects(
       }
   }
 }
-
-spec fn Plan.may_take_off(self, time: Minute, id: Str) -> Bool {
-  any at, booking in @bookings {
-    booking.flight.id == id and not booking.is_canceled and not has_passed(time, @slots, at)
-  }
-}
-
-spec fn Plan.may_update(self, time: Minute, id: Str) -> Bool {
-  has_flight(@bookings, id) and not has_landed(time, @slots, @bookings, id)
-}
-
-// Whether this refusal is true, of a flight that the news names.
-spec fn Plan.explains_news(self, revision: Revision, refusal: Refusal) -> Bool {
-  match refusal {
-    :unknown_flight(id) => revision.has_news_of(id) and not has_flight(@bookings, id)
-    :landed(id) => revision.has_news_of(id) and has_landed(revision.at, @slots, @bookings, id)
-    :canceled(id) => revision.takeoffs.has(id)
-      and @bookings.any(booking => booking.flight.id == id and booking.is_canceled)
-    :updated_twice(id) => revision.updates.count(update => update.id == id) > 1
-    else => false
-  }
-}
-
-spec fn Revision.has_news_of(self, id: Str) -> Bool {
-  @takeoffs.has(id) or @updates.any(update => update.id == id)
-}

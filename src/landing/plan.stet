@@ -3,7 +3,7 @@ part rationing, swaps, gaps, day, revision, news, notice
 
 // Nothing in these folders runs. terms/ defines the words of the claims, and proofs/ has the
 // lemmas.
-part terms/order, terms/chains
+part terms/bookings, terms/refusals, terms/notices, terms/order, terms/chains
 part proofs/by_turns, proofs/refilling, proofs/shortage
 part proofs/promises, proofs/handout, proofs/steady, proofs/faster, proofs/pace, proofs/recovery
 
@@ -61,74 +61,6 @@ fn Booking.with_notice(self) -> Flight {
     == if @not_before > @flight.earliest { @not_before } else { @flight.earliest }
 
   Flight { ..@flight, earliest: max(@flight.earliest, @not_before) }
-}
-
-spec fn is_sound(capacity: Capacity, now: Minute, slots: [Slot], bookings: [Booking]) -> Bool {
-  is_feasible(capacity, slots, bookings)
-    // No flight waits past a slot that it could still reach, and that was never handed out.
-    and wastes_no_slot(capacity, now, slots, bookings)
-    // Swaps and refills never cost an airborne flight its place.
-    and serves_airborne_first(now, slots, bookings)
-}
-
-// Whether the flights could land like this, fairly or not.
-spec fn is_feasible(capacity: Capacity, slots: [Slot], bookings: [Booking]) -> Bool {
-  // Each slot is one of the airport's, is listed once, and has one booking.
-  slots.size <= bookings.size
-    and (every slot in slots { capacity.offers(slot) })
-    and are_in_order(slots)
-    // No flight has two slots.
-    and bookings.all_distinct(booking => booking.flight.id)
-    // No flight has a time that it can't reach.
-    and every at, slot in slots { bookings[at].can_reach(slot.time) }
-}
-
-// Whether every flight that isn't canceled has a slot.
-spec fn is_complete(slots: [Slot], bookings: [Booking]) -> Bool {
-  every at, booking in bookings { booking.is_canceled or at < slots.size }
-}
-
-// Whether two plans have the same slots before `time`, with the same booking in each.
-spec fn are_same_before(time: Minute, one: Plan, other: Plan) -> Bool {
-  every at in 0..max(one.slots.size, other.slots.size) {
-    if has_passed(time, one.slots, at) or has_passed(time, other.slots, at) {
-      one.slots.get(at) == other.slots.get(at) and one.bookings.get(at) == other.bookings.get(at)
-    }
-  }
-}
-
-// The flights as rationing sees them. Until a plan is revised, that's just as they were given.
-spec fn flights_with_notice(bookings: [Booking]) -> [Flight] {
-  bookings.map(booking => booking.with_notice())
-}
-
-// The same, for just the flights that aren't canceled.
-spec fn flying_with_notice(bookings: [Booking]) -> [Flight] {
-  flights_with_notice(bookings.filter(booking => not booking.is_canceled))
-}
-
-spec fn are_in_order(slots: [Slot]) -> Bool {
-  every later in 0..slots.size {
-    every earlier in 0..later { slots[earlier].is_before(slots[later]) }
-  }
-}
-
-// Whether no airborne flight is canceled, or lands behind a slot that it could still reach and
-// that a flight on the ground holds.
-spec fn serves_airborne_first(now: Minute, slots: [Slot], bookings: [Booking]) -> Bool {
-  slots.size <= bookings.size and every later, booking in bookings {
-    if booking.flight.is_airborne {
-      not booking.is_canceled and every earlier in 0..min(later, slots.size) {
-        slots[earlier].time < now
-          or bookings[earlier].flight.is_airborne
-          or not booking.can_reach(slots[earlier].time)
-      }
-    }
-  }
-}
-
-spec fn cancels_no_airborne(bookings: [Booking]) -> Bool {
-  every booking in bookings { not (booking.is_canceled and booking.flight.is_airborne) }
 }
 
 // However a plan came about, no hour has more landings than its capacity.
@@ -241,38 +173,4 @@ fn find_on_ground(now: Minute, slots: [Slot], bookings: [Booking], id: Str) -> I
   at = find_unlanded(now, slots, bookings, id)
   if bookings[at].flight.is_airborne { fail Refusal.airborne(id) }
   at
-}
-
-// Whether this is the reason why that flight isn't at its gate.
-spec fn explains_absence(
-  now: Minute,
-  slots: [Slot],
-  bookings: [Booking],
-  refusal: Refusal,
-  id: Str,
-) -> Bool {
-  if not has_flight(bookings, id) { return refusal is :unknown_flight(named) and named == id }
-  if has_landed(now, slots, bookings, id) { return refusal is :landed(named) and named == id }
-  refusal is :airborne(named) and named == id
-}
-
-spec fn has_landed(now: Minute, slots: [Slot], bookings: [Booking], id: Str) -> Bool {
-  any at, booking in bookings {
-    booking.flight.id == id and not booking.is_canceled and has_passed(now, slots, at)
-  }
-}
-
-spec fn has_passed(now: Minute, slots: [Slot], at: Int) -> Bool {
-  0 <= at < slots.size and slots[at].time < now
-}
-
-// Whether just the first `count` slots have passed.
-spec fn have_passed(now: Minute, slots: [Slot], count: Int) -> Bool {
-  0 <= count <= slots.size and every at, slot in slots { (slot.time < now) == (at < count) }
-}
-
-spec fn keeps_past(now: Minute, slots: [Slot], before: [Booking], after: [Booking]) -> Bool {
-  after.size == before.size and every at, was in before {
-    if has_passed(now, slots, at) { after[at] == was }
-  }
 }

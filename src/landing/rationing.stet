@@ -186,25 +186,6 @@ fn hand_out_slots(
   Draft { capacity, now, slots, bookings }
 }
 
-// Whether every slot that a flight could still reach, ahead of its own, was given to some flight.
-spec fn wastes_no_slot(
-  capacity: Capacity,
-  now: Minute,
-  slots: [Slot],
-  bookings: [Booking],
-) -> Bool {
-  slots.size <= bookings.size and every other: Slot {
-    every at, booking in bookings {
-      if capacity.offers(other)
-          and other.time >= now
-          and (at >= slots.size or other.is_before(slots[at]))
-          and booking.can_reach(other.time) {
-        slots.has(other)
-      }
-    }
-  }
-}
-
 fn refuse_repeated_ids(flights: [Flight]) {
   claim succeeds == flights.all_distinct(flight => flight.id)
   claim succeeds or (fails :listed_twice(id) and flights.count(flight => flight.id == id) > 1)

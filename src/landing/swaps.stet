@@ -105,42 +105,3 @@ fn find_swap(
 
   (first, second)
 }
-
-spec fn has_flight(bookings: [Booking], id: Str) -> Bool {
-  bookings.any(booking => booking.flight.id == id)
-}
-
-spec fn explains_swap(
-  now: Minute,
-  slots: [Slot],
-  bookings: [Booking],
-  refusal: Refusal,
-  ids: [Str],
-) -> Bool {
-  if refusal is :unknown_flight(id) { return ids.has(id) and not has_flight(bookings, id) }
-  if refusal is :landed(id) { return ids.has(id) and has_landed(now, slots, bookings, id) }
-  any one in bookings {
-    any at, other in bookings {
-      ids.has(one.flight.id) and ids.has(other.flight.id) and match refusal {
-        :airborne(id) => id == one.flight.id and one.flight.is_airborne
-        :canceled(id) => id == one.flight.id and one.is_canceled
-        :different_airlines(id, other_id) => id == one.flight.id
-          and other_id == other.flight.id
-          and one.flight.airline != other.flight.airline
-        :cannot_reach(id, holder) => id == one.flight.id
-          and holder == other.flight.id
-          and slots.get(at) is some(slot)
-          and not one.can_reach(slot.time)
-        else => false
-      }
-    }
-  }
-}
-
-// Whether `taker` may have the slot that `holder` has now, which may be none.
-spec fn may_take(taker: Booking, holder: Booking, slot: Slot?, now: Minute) -> Bool {
-  taker.flight.airline == holder.flight.airline
-    and not taker.flight.is_airborne
-    and not taker.is_canceled
-    and if slot is some(held) { held.time >= now and taker.can_reach(held.time) }
-}

@@ -1,14 +1,6 @@
 // Proves that a flight is only left without a slot if there's no way to land them all.
 part of plan
 
-// Whether all the flights could land from `now` on, by giving `way[i]` to `flights[i]`, fairly or
-// not.
-spec fn lands_everyone(capacity: Capacity, now: Minute, flights: [Flight], way: [Slot]) -> Bool {
-  way.size == flights.size and way.all_distinct(slot => slot) and every at, flight in flights {
-    capacity.offers(way[at]) and way[at].time >= now and flight.can_reach(way[at].time)
-  }
-}
-
 // If a draft with no gap left to fill still strands a flight, no way of handing out the slots lands
 // all of `flying`, its flights that haven't landed or been canceled.
 proof fn stranded_only_if_too_few(draft: Draft, passed: Int, flying: [Flight]) {

@@ -86,3 +86,11 @@ spec fn is_ahead(flights: [Flight], order: Order, one: Flight, other: Flight) ->
   if order is :by_schedule and one.scheduled != other.scheduled { return one.outranks(other) }
   (flights.find(one) else 0) < (flights.find(other) else 0)
 }
+
+spec fn is_rationed_as(bookings: [Booking], first: [Booking]) -> Bool {
+  every booking in bookings {
+    any was in first {
+      was.flight == booking.flight and was.rationed == booking.rationed
+    }
+  }
+}
