@@ -132,30 +132,6 @@ fn Draft.swap_cancel_and_refill(
   @fill_gaps()
 }
 
-// Whether this draft is `rationed` after the swaps, the cancellations and a refill. The refill and
-// its `moves` are only spelled out if there are no swaps.
-spec fn Draft.follows(
-  self,
-  rationed: Draft,
-  swaps: [(Text, Text)],
-  cancellations: [Text],
-  moves: [Move],
-) -> Bool {
-  released = after_canceling(rationed.bookings, cancellations)
-  @capacity == rationed.capacity
-    and @now == rationed.now
-    and @slots == rationed.slots
-    and is_permutation(@bookings, released)
-    and has_no_usable_gap(@now, @slots, @bookings)
-    and keeps_past(@now, @slots, rationed.bookings, @bookings)
-    and keeps_past(@now, @slots, released, @bookings)
-    and if swaps.is_empty() { is_refill(@now, @slots, released, @bookings, moves) }
-}
-
-spec fn after_canceling(bookings: [Booking], ids: [Text]) -> [Booking] {
-  bookings.map(was => Booking { ..was, is_canceled: was.is_canceled or ids.has(was.flight.id) })
-}
-
 // Drops the earliest times of the canceled flights, so that reporting a delay doesn't cost an
 // airline its reward. An airborne flight is left as it is, since its cancellation will be refused.
 fn as_planned(flights: [Flight], cancellations: [Text]) -> List<Flight> {
@@ -173,10 +149,6 @@ fn as_planned(flights: [Flight], cancellations: [Text]) -> List<Flight> {
   } else {
     flight
   })
-}
-
-spec fn cancels_just(bookings: [Booking], ids: [Text]) -> Bool {
-  every booking in bookings { booking.is_canceled == ids.has(booking.flight.id) }
 }
 
 // An airline can't lose by reporting that a flight which it cancels is late, and nor can any other.

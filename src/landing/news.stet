@@ -48,27 +48,3 @@ fn Plan.bookings_after(self, revision: Revision) -> List<Booking> {
 
   bookings
 }
-
-// Whether `bookings` are the plan's, with these of the revision's takeoffs and updates.
-spec fn Plan.reflects(
-  self,
-  revision: Revision,
-  takeoffs: [Text],
-  updates: [Update],
-  bookings: [Booking],
-) -> Bool {
-  bookings.size == @bookings.size and every at, was in @bookings {
-    id = was.flight.id
-    earliest = bookings[at].flight.earliest
-    is_airborne = was.flight.is_airborne or takeoffs.has(id)
-    is_ignored = was.is_canceled or revision.cancellations.has(id)
-    bookings[at] == Booking { ..was, flight: Flight { ..was.flight, earliest, is_airborne } }
-      and if not is_ignored and updates.any(update => update.id == id) {
-        updates.any(update => update.id == id and update.earliest == earliest)
-      } else if is_airborne and not was.flight.is_airborne {
-        @slots.get(at)?.time == earliest
-      } else {
-        earliest == was.flight.earliest
-      }
-  }
-}

@@ -3,7 +3,8 @@ part rationing, swaps, gaps, day, revision, news, notice
 
 // Nothing in these folders runs. terms/ defines the words of the claims, and proofs/ has the
 // lemmas.
-part terms/bookings, terms/refusals, terms/notices, terms/order, terms/chains
+part terms/bookings, terms/refusals, terms/notices, terms/order
+part terms/refills, terms/chains, terms/revisions
 part proofs/by_turns, proofs/refilling, proofs/shortage
 part proofs/promises, proofs/handout, proofs/steady, proofs/faster, proofs/pace, proofs/recovery
 

@@ -243,25 +243,3 @@ fn changes_between(before: Plan, after: Plan) -> List<Change> {
 
   changes
 }
-
-// Whether each flight that isn't canceled was there before, and wasn't canceled then.
-spec fn adds_no_flight(before: [Booking], after: [Booking]) -> Bool {
-  every booking in after {
-    booking.is_canceled
-      or any was in before { was.flight.id == booking.flight.id and not was.is_canceled }
-  }
-}
-
-// A change for each flight that lands in one of the first `end` slots, and not at its old time.
-spec fn changes_up_to(before: Plan, after: Plan, end: Int) -> [Change] {
-  if not (0 < end <= after.slots.size) { return [] }
-  earlier = changes_up_to(before, after, end - 1)
-  flight = after.bookings[end - 1].flight
-  if before.arrival(flight.id) is some(from)
-      and after.arrival(flight.id) is some(to)
-      and from != to {
-    earlier + [Change { flight, from, to }]
-  } else {
-    earlier
-  }
-}

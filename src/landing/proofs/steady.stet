@@ -2,30 +2,6 @@
 // change slots, since a flight that takes off goes ahead of others in the same minute.
 part of plan
 
-// Whether the plan's gaps are filled, and this is a valid revision with no news but takeoffs.
-spec fn Plan.is_steady_for(self, revision: Revision) -> Bool {
-  has_no_usable_gap(@now, @slots, @bookings)
-    and revision.at >= @now
-    and revision.takeoffs.all(id => @may_take_off(revision.at, id))
-    and revision.per_hour is none
-    and revision.updates.is_empty()
-    and revision.swaps.is_empty()
-    and revision.cancellations.is_empty()
-}
-
-spec fn keeps_times(slots: [Slot], before: [Booking], after: [Booking]) -> Bool {
-  every at, booking in after {
-    every was, same in before {
-      if booking.flight.id == same.flight.id { share_a_time(slots, at, was) }
-    }
-  }
-}
-
-// Whether two places have slots in the same minute, or both have none.
-spec fn share_a_time(slots: [Slot], one: Int, other: Int) -> Bool {
-  slots.get(one)?.time == slots.get(other)?.time
-}
-
 // What's left of `is_sound` after takeoffs, in a plan whose gaps are filled.
 spec fn is_settled(capacity: Capacity, now: Minute, slots: [Slot], bookings: [Booking]) -> Bool {
   is_feasible(capacity, slots, bookings)
