@@ -91,47 +91,6 @@ fn draft_day(
   (draft, moves)
 }
 
-// The steps that follow any rationing.
-fn Draft.swap_cancel_and_refill(
-  edit self,
-  swaps: [(Text, Text)],
-  cancellations: [Text],
-) -> List<Move> {
-  claim terminates
-  claim never panics
-  claim never fails :no_slot(_)
-  claim never fails :before_last_revision
-  claim @capacity == old @capacity and @now == old @now and @slots == old @slots
-  claim if swaps.is_empty()
-      and are_on_ground(flights_with_notice(old @bookings), cancellations)
-      and not cancellations.any(id => has_landed(@now, @slots, old @bookings, id)) {
-    succeeds
-  }
-
-  claim if succeeds { @follows(old self, swaps, cancellations, result) }
-
-  for (first, second) in swaps {
-    invariant is_permutation(@bookings, old @bookings)
-    invariant keeps_past(@now, @slots, old @bookings, @bookings)
-    invariant if swaps.is_empty() { @bookings == old @bookings }
-
-    @swap(first, second)
-  }
-
-  spec swapped = @bookings
-  for done, id in cancellations {
-    invariant @bookings == after_canceling(swapped, cancellations[..done])
-    invariant keeps_past(@now, @slots, old @bookings, @bookings)
-
-    @cancel(id)
-  }
-
-  prove @bookings == after_canceling(swapped, cancellations)
-  prove keeps_past(@now, @slots, after_canceling(old @bookings, cancellations), @bookings)
-  proof canceling_ignores_order(swapped, old @bookings, cancellations)
-  @fill_gaps()
-}
-
 // Drops the earliest times of the canceled flights, so that reporting a delay doesn't cost an
 // airline its reward. An airborne flight is left as it is, since its cancellation will be refused.
 fn as_planned(flights: [Flight], cancellations: [Text]) -> List<Flight> {

@@ -43,8 +43,9 @@ pub fn Flight.delay(self, time: Minute) -> Int {
   max(time - @scheduled, 0)
 }
 
-// Flights are served in ascending order of this. Airborne flights can't wait at a gate, so they
-// come first.
+// When a day is first planned, the flights line up in ascending order of this, and so do the turns
+// that they give. A turn may then go to another of its airline's flights (turn_queue.stet).
+// Airborne flights can't wait at a gate, so they come first.
 pub fn Flight.priority(self) -> (Bool, Minute) { (not @is_airborne, @scheduled) }
 
 // The same order, as the rules state it.

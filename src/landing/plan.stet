@@ -1,8 +1,7 @@
 // A landing plan: which flight has which slot.
-part rationing, swaps, gaps, day, revision, news, notice
+part draft, rationing, swaps, gaps, day, revision, news, notice
 
-// Nothing in these folders runs. terms/ defines the words of the claims, and proofs/ has the
-// lemmas.
+// Nothing in these folders runs. terms/ defines the claims' words, and proofs/ has the lemmas.
 part terms/bookings, terms/refusals, terms/notices, terms/order
 part terms/refills, terms/chains, terms/revisions
 part proofs/by_turns, proofs/refilling, proofs/shortage
@@ -10,7 +9,9 @@ part proofs/promises, proofs/handout, proofs/steady, proofs/faster, proofs/pace,
 
 import ./capacity { Capacity, Minute, Rates, Slot, is_no_later, last_minute }
 import ./flight { Flight }
-import ./queue { Queue, Served, are_places, are_ready_in_order, may_use, serves, stay_in_order }
+import ./turn_queue {
+  Queue, Served, are_places, are_ready_in_order, may_use, serves, stay_in_order,
+}
 
 // `bookings[i]` holds `slots[i]`, and the slots are in time order. If the airport closes, there may
 // be more bookings than slots, but those extra ones are all canceled.
@@ -33,12 +34,6 @@ pub type Plan {
   claim every method {
     @now >= old @now and are_same_before(old @now, old self, self)
   }
-
-// A plan in the making, in which a flight may still be waiting for a slot. Its fields and methods
-// are private, so that callers only see what `finish` has accepted. No airline is told of a draft's
-// times, so its notice is counted from those of the plan that it will replace.
-type Draft { capacity: Capacity, now: Minute, slots: List<Slot>, bookings: List<Booking> }
-  claim is_sound(@capacity, @now, @slots, @bookings)
 
 pub data Booking {
   flight: Flight,
@@ -118,40 +113,6 @@ pub fn Plan.arrival(self, id: Str) -> Minute? {
   if @bookings[at].is_canceled { none } else { @slots.get(at)?.time }
 }
 
-// Makes the draft's times the ones that the airlines are told, and that notice counts from. Fails
-// if a flight that isn't canceled has no slot, and names the first that's waiting for one.
-fn Draft.finish(take self, is_revised: Bool) -> Plan {
-  proved require is_within_notice(@now, is_revised, @bookings)
-  claim succeeds == is_complete(old @slots, old @bookings)
-  claim succeeds
-    or (fails :no_slot(id) and flying_with_notice(old @bookings).any(flight => flight.id == id))
-  claim if fails :no_slot(id) {
-    (old @bookings)[old @slots.size..].any(
-      booking => booking.flight.id == id and not booking.is_canceled
-    )
-  }
-
-  claim if succeeds {
-    result.capacity == old @capacity
-      and result.now == old @now
-      and result.is_revised == is_revised
-      and result.slots == old @slots
-      and if is_revised {
-        counts_notice(result.now, result.slots, old @bookings, result.bookings)
-      } else {
-        result.bookings == old @bookings
-      }
-  }
-
-  if @bookings[@slots.size..].first_where(booking => not booking.is_canceled) is some(stranded) {
-    fail Refusal.no_slot(stranded.flight.id)
-  }
-
-  Draft { capacity, now, slots, bookings: drafted } = take self
-  bookings = if is_revised { count_notice(now, slots, drafted) } else { drafted }
-  Plan { capacity, now, is_revised, slots, bookings }
-}
-
 fn find(bookings: [Booking], id: Str) -> Int? {
   bookings.find_where(booking => booking.flight.id == id)
 }
@@ -174,4 +135,10 @@ fn find_on_ground(now: Minute, slots: [Slot], bookings: [Booking], id: Str) -> I
   at = find_unlanded(now, slots, bookings, id)
   if bookings[at].flight.is_airborne { fail Refusal.airborne(id) }
   at
+}
+
+fn count_passed(now: Minute, slots: [Slot]) -> Size {
+  claim result <= slots.size and if are_in_order(slots) { have_passed(now, slots, result) }
+
+  slots.find_where(slot => slot.time >= now) else slots.size
 }

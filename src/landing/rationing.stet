@@ -1,4 +1,4 @@
-// Hands out the slots to the airlines, turn by turn.
+// Hands out the slots to the airlines, turn by turn. turn_queue.stet decides who gets each one.
 part of plan
 
 // A day is first rationed by schedule, with ties as listed. A revision keeps the plan's order.

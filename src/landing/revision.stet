@@ -200,12 +200,6 @@ fn awaited_flights(slots: [Slot], bookings: [Booking], cancellations: [Text]) ->
   awaited
 }
 
-fn count_passed(now: Minute, slots: [Slot]) -> Size {
-  claim result <= slots.size and if are_in_order(slots) { have_passed(now, slots, result) }
-
-  slots.find_where(slot => slot.time >= now) else slots.size
-}
-
 fn changes_between(before: Plan, after: Plan) -> List<Change> {
   proved require adds_no_flight(before.bookings, after.bookings)
   claim terminates

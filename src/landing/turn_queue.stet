@@ -1,4 +1,4 @@
-// The flights that wait for a slot, and their airlines' unused turns.
+// Decides which turn is spent on each slot, and on which of its airline's waiting flights.
 import ./capacity { Minute }
 import ./flight { Flight }
 
@@ -94,32 +94,6 @@ pub fn Queue.serve(edit self, time: Minute) -> Served? {
   Served { turn: @turns.remove(turn), place: @waiting.remove(at) }
 }
 
-// Whether this flight and turn were the right ones for a slot at `time`, and have left the queue.
-pub spec fn serves(before: Queue, after: Queue, time: Minute, served: Served) -> Bool {
-  flights = before.flights
-  after.flights == flights
-    and after.is_awaited == before.is_awaited
-    and (any at, place in before.waiting {
-      place == served.place and after.waiting == before.waiting.without(at)
-    })
-    and (any at, turn in before.turns {
-      turn == served.turn and after.turns == before.turns.without(at)
-    })
-    and flights[served.place].can_reach(time)
-    and may_use(flights, served.place, served.turn)
-    and before.is_open(served.turn, time)
-    and every place in before.waiting {
-      if flights[place].can_reach(time) {
-        (place >= served.place or not stay_in_order(flights, flights[place], flights[served.place]))
-          and every turn in before.turns {
-            turn >= served.turn
-              or not may_use(flights, place, turn)
-              or not before.is_open(turn, time)
-          }
-      }
-    }
-}
-
 // Returns the positions in `turns` and in `waiting` of who gets a slot at `time`.
 fn Queue.next_in_line(self, time: Minute) -> (Int, Int)? {
   proved require @may_go_on_to(time)
@@ -165,6 +139,32 @@ pub fn Queue.first_ready(self) -> Minute {
   @ready[first]
 }
 
+// Whether this flight and turn were the right ones for a slot at `time`, and have left the queue.
+pub spec fn serves(before: Queue, after: Queue, time: Minute, served: Served) -> Bool {
+  flights = before.flights
+  after.flights == flights
+    and after.is_awaited == before.is_awaited
+    and (any at, place in before.waiting {
+      place == served.place and after.waiting == before.waiting.without(at)
+    })
+    and (any at, turn in before.turns {
+      turn == served.turn and after.turns == before.turns.without(at)
+    })
+    and flights[served.place].can_reach(time)
+    and may_use(flights, served.place, served.turn)
+    and before.is_open(served.turn, time)
+    and every place in before.waiting {
+      if flights[place].can_reach(time) {
+        (place >= served.place or not stay_in_order(flights, flights[place], flights[served.place]))
+          and every turn in before.turns {
+            turn >= served.turn
+              or not may_use(flights, place, turn)
+              or not before.is_open(turn, time)
+          }
+      }
+    }
+}
+
 pub spec fn Queue.can_fill(self, time: Minute) -> Bool {
   any place in @waiting { @flights[place].can_reach(time) }
 }
@@ -183,24 +183,6 @@ pub spec fn Queue.may_go_on_to(self, time: Minute) -> Bool {
   every turn in @turns { @waiting.has(turn) or @flights[turn].can_reach(time) }
 }
 
-// Turns that wait can't leave a slot empty. Each is matched by a waiting flight that can't reach
-// the slot, so an airline with one that can has a turn to spare.
-proof fn some_turn_is_open(queue: Queue, place: Size, time: Minute) {
-  require queue.may_go_on_to(time), queue.waiting.has(place), queue.ready[place] <= time
-  claim queue.has_open_turn(queue.owners[place], time)
-
-  owner = queue.owners[place]
-  if not queue.has_open_turn(owner, time) {
-    turns = queue.turns.filter(turn => Int(queue.owners.get(turn) else 0) == owner)
-    waiting = queue.waiting.filter(other => Int(queue.owners.get(other) else 0) == owner)
-
-    // The airline has as many turns as waiting flights.
-    prove turns.size == owners_of(queue.owners, queue.turns).count(other => other == owner)
-    prove waiting.size == owners_of(queue.owners, queue.waiting).count(other => other == owner)
-    pigeonhole(turns + [place], other => other, waiting)
-  }
-}
-
 spec fn Queue.is_next(self, time: Minute, turn: Int, at: Int) -> Bool {
   0 <= turn < @turns.size
     and 0 <= at < @waiting.size
@@ -214,28 +196,6 @@ spec fn Queue.is_next(self, time: Minute, turn: Int, at: Int) -> Bool {
         }
       }
     }
-}
-
-proof fn stay_matched(owners: [Size], waiting: [Size], turns: [Size], at: Int, turn: Int) {
-  require is_permutation(owners_of(owners, waiting), owners_of(owners, turns))
-  require 0 <= at < waiting.size, 0 <= turn < turns.size
-  require owners.get(waiting[at]) == owners.get(turns[turn])
-  claim is_permutation(
-    owners_of(owners, waiting.without(at)),
-    owners_of(owners, turns.without(turn)),
-  )
-}
-
-// An airborne flight's turn is its own, and a flight that's on time can use its own as soon as a
-// later one could, so the first turn that can be used doesn't reorder those.
-proof fn keeps_order(queue: Queue, time: Minute, turn: Int, at: Int) {
-  require queue.is_next(time, turn, at)
-  claim if are_ready_in_order(queue.flights) { turn == at }
-  claim every place in queue.waiting[..at] {
-    if stay_in_order(queue.flights, queue.flights[place], queue.flights[queue.waiting[at]]) {
-      queue.ready[place] > time
-    }
-  }
 }
 
 // Whether the flight at `place` may use the turn of the one at `turn`.
@@ -281,4 +241,44 @@ spec fn are_owners(owners: [Size], flights: [Flight]) -> Bool {
 
 spec fn owners_of(owners: [Size], places: [Size]) -> [Int] {
   places.map(place => Int(owners.get(place) else 0))
+}
+
+// Turns that wait can't leave a slot empty. Each is matched by a waiting flight that can't reach
+// the slot, so an airline with one that can has a turn to spare.
+proof fn some_turn_is_open(queue: Queue, place: Size, time: Minute) {
+  require queue.may_go_on_to(time), queue.waiting.has(place), queue.ready[place] <= time
+  claim queue.has_open_turn(queue.owners[place], time)
+
+  owner = queue.owners[place]
+  if not queue.has_open_turn(owner, time) {
+    turns = queue.turns.filter(turn => Int(queue.owners.get(turn) else 0) == owner)
+    waiting = queue.waiting.filter(other => Int(queue.owners.get(other) else 0) == owner)
+
+    // The airline has as many turns as waiting flights.
+    prove turns.size == owners_of(queue.owners, queue.turns).count(other => other == owner)
+    prove waiting.size == owners_of(queue.owners, queue.waiting).count(other => other == owner)
+    pigeonhole(turns + [place], other => other, waiting)
+  }
+}
+
+proof fn stay_matched(owners: [Size], waiting: [Size], turns: [Size], at: Int, turn: Int) {
+  require is_permutation(owners_of(owners, waiting), owners_of(owners, turns))
+  require 0 <= at < waiting.size, 0 <= turn < turns.size
+  require owners.get(waiting[at]) == owners.get(turns[turn])
+  claim is_permutation(
+    owners_of(owners, waiting.without(at)),
+    owners_of(owners, turns.without(turn)),
+  )
+}
+
+// An airborne flight's turn is its own, and a flight that's on time can use its own as soon as a
+// later one could, so the first turn that can be used doesn't reorder those.
+proof fn keeps_order(queue: Queue, time: Minute, turn: Int, at: Int) {
+  require queue.is_next(time, turn, at)
+  claim if are_ready_in_order(queue.flights) { turn == at }
+  claim every place in queue.waiting[..at] {
+    if stay_in_order(queue.flights, queue.flights[place], queue.flights[queue.waiting[at]]) {
+      queue.ready[place] > time
+    }
+  }
 }
