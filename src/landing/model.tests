@@ -100,8 +100,8 @@ fn served(
   cells + (in_air + on_ground).map(flight => Cell { time: after_closing, flight })
 }
 
-fn strands_a_flight(cells: [Cell]) -> Bool {
-  cells.any(cell => cell.time == after_closing and cell.flight is not none)
+fn first_stranded(cells: [Cell]) -> Flight? {
+  cells.filter(cell => cell.time == after_closing).filter_map(cell => cell.flight).first()
 }
 
 // Rationing as it was before there were turns, when each flight took the first free slot that it
@@ -128,7 +128,7 @@ fn expect_same(plan: Plan, cells: [Cell]) {
 
 test "rationing matches the model" (day: Day) {
   cells = rationed(day.capacity(), day.schedule())
-  if strands_a_flight(cells) {
+  if first_stranded(cells) is not none {
     expect Plan.ration(day.capacity(), day.schedule()) fails :no_slot(_)
   } else {
     expect_same(Plan.ration(day.capacity(), day.schedule()), cells)
@@ -195,6 +195,23 @@ fn locate(cells: [Cell], id: Str) -> (Int, Flight)? {
   none
 }
 
+// Does nothing if the flight is already canceled.
+fn release(edit cells: List<Cell>, id: Str) {
+  if locate(cells, id) is some((at, flight)) {
+    cells[at] = Cell { time: cells[at].time, released_by: flight }
+  }
+}
+
+// Returns the moves, as in "B1 10>0 for A1".
+fn refill(edit cells: List<Cell>, warned: Told = Told {}) -> List<Text> {
+  var moves = List<Text>()
+  while fill_one_cell(edit cells, warned) is some(move) {
+    moves.push(move.replace("{after_closing}", "none"))
+  }
+
+  moves
+}
+
 // Fills the earliest empty slot that anybody can use, even one that was never handed out, and
 // returns that move.
 fn fill_one_cell(edit cells: List<Cell>, warned: Told = Told {}) -> Text? {
@@ -227,7 +244,7 @@ test "swaps, cancellations and refills match the model, in any order" (
 ) {
   flights = day.schedule()
   var cells = rationed(day.capacity(), flights)
-  if strands_a_flight(cells) { return }
+  if first_stranded(cells) is not none { return }
   var plan = Plan.ration(day.capacity(), flights)
   if flights.is_empty() { return }
 
@@ -246,13 +263,10 @@ test "swaps, cancellations and refills match the model, in any order" (
         flight = flights[Int(pick) % flights.size]
         if flight.is_airborne { continue }
         plan.cancel(flight.id)
-        if locate(cells, flight.id) is some((at, _)) {
-          cells[at] = Cell { time: cells[at].time, released_by: flight }
-        }
+        release(edit cells, flight.id)
       }
       :fill => {
-        var expected = List<Text>()
-        while fill_one_cell(edit cells) is some(move) { expected.push(move) }
+        expected = refill(edit cells)
         moves = plan.fill_gaps()
         expect moves.map(describe) == expected
         expect moves.all(move => not move.flight.is_airborne)
@@ -291,18 +305,9 @@ test "a whole day matches the model, when the airport closes after two hours" (
       if swap_cells(edit cells, one, other) { swaps.push((one, other)) }
     }
 
-    for id in cancellations {
-      (at, flight) = locate(cells, id) else panic("it isn't canceled yet")
-      cells[at] = Cell { time: cells[at].time, released_by: flight }
-    }
-
-    var expected = List<Text>()
-    while fill_one_cell(edit cells) is some(move) {
-      expected.push(move.replace("{after_closing}", "none"))
-    }
-
-    waiting = cells.filter(cell => cell.time == after_closing).filter_map(cell => cell.flight)
-    if waiting.first() is some(stranded) {
+    for id in cancellations { release(edit cells, id) }
+    expected = refill(edit cells)
+    if first_stranded(cells) is some(stranded) {
       expect Plan.for_day(capacity, flights, swaps, cancellations) fails :no_slot(id)
         and id == stranded.id
     } else {
@@ -358,22 +363,7 @@ fn Airport.ration_again(edit self, revision: Revision, warned: Told) {
     .filter(cell => cell.time >= revision.at)
   in_order = @cells.filter_map(cell => cell.flight else cell.released_by)
   @cells = served(open, in_order, warned, waited_for)
-  for flight in canceled { @release(flight.id) }
-}
-
-fn Airport.release(edit self, id: Str) {
-  if locate(@cells, id) is some((at, flight)) {
-    @cells[at] = Cell { time: @cells[at].time, released_by: flight }
-  }
-}
-
-fn Airport.refill(edit self, warned: Told) -> List<Text> {
-  var moves = List<Text>()
-  while fill_one_cell(edit @cells, warned) is some(move) {
-    moves.push(move.replace("{after_closing}", "none"))
-  }
-
-  moves
+  for flight in canceled { release(edit @cells, flight.id) }
 }
 
 // Draws news of the flights that haven't landed.
@@ -419,10 +409,9 @@ fn revise_both(
     }
   }
 
-  for id in revision.cancellations { next.release(id) }
-  expected_moves = next.refill(warned)
-  waiting = next.cells.filter(cell => cell.time == after_closing).filter_map(cell => cell.flight)
-  if waiting.first() is some(stranded) {
+  for id in revision.cancellations { release(edit next.cells, id) }
+  expected_moves = refill(edit next.cells, warned)
+  if first_stranded(next.cells) is some(stranded) {
     expect plan.revise(revision) fails :no_slot(id) and id == stranded.id
     return
   }
@@ -461,7 +450,7 @@ test "revisions match the model, with other calls between them" (
     cells: rationed(capacity, flights),
   }
 
-  if flights.is_empty() or strands_a_flight(airport.cells) { return }
+  if flights.is_empty() or first_stranded(airport.cells) is not none { return }
 
   var plan = Plan.ration(capacity, flights), at = 0
   for _ in 0..6 {
@@ -485,12 +474,12 @@ test "revisions match the model, with other calls between them" (
       expect plan.cancel(one) fails :landed(_)
     } else if locate(airport.cells, one) is some((_, flight)) and not flight.is_airborne {
       plan.cancel(one)
-      airport.release(one)
+      release(edit airport.cells, one)
     }
 
     if rng.below(2) == 0 {
       expect plan.fill_gaps().map(describe)
-        == airport.refill(told(airport.revised_at, airport.cells))
+        == refill(edit airport.cells, told(airport.revised_at, airport.cells))
     }
 
     expect_same(plan, airport.past + airport.cells)
