@@ -1,36 +1,10 @@
-// Revisions, through the library's public calls. Minute 0 is the 08:00 of the ticket's cases.
+// Revisions, through the library's public calls.
 import ./capacity { Capacity, Minute, last_minute }
 import ./flight { Flight, Notice }
-import ./plan { Plan, Revision, Update }
-import ./samples { airborne, describe, due }
-import ./shares
-
-fn three_an_hour(flights: [Flight]) -> Plan {
-  Plan.ration(Capacity { start: 0, per_hour: [3] }, flights)
+import ./plan { Plan, Revision }
+import ./samples {
+  airborne, describe, due, empty_slots, outline, revise, saved, six_flights, three_an_hour, update,
 }
-
-// These are given 0, 20, 40, 60, 80 and 100.
-fn six_flights() -> Plan {
-  three_an_hour(["A1", "B1", "A2", "B2", "A3", "B3"].map(id => due(id, 0)))
-}
-
-// Revises the plan. Returns its changes, as in "A3 80>70", and then its moves, as in "A3 80>40 for
-// A2".
-fn revise(edit plan: Plan, revision: Revision) -> List<Text> {
-  (changes, moves) = plan.revise(revision)
-  changes.map(change => "{change.flight.id} {change.from}>{change.to}") + moves.map(describe)
-}
-
-fn empty_slots(plan: Plan) -> List<Int> {
-  var times = List<Int>()
-  for at, slot in plan.slots {
-    if plan.bookings[at].is_canceled { times.push(slot.time) }
-  }
-
-  times
-}
-
-fn saved(plan: Plan) -> List<Int> { shares.by_airline(plan).map(share => share.saved) }
 
 test "a higher rate brings flights forward from the next hour" {
   var plan = six_flights()
@@ -92,8 +66,6 @@ test "a plan can be revised with no flights, or long after they've all landed" {
   expect revise(edit plan, Revision { at: 1_000_000, per_hour: [0] }).is_empty()
   expect plan.slots == slots
 }
-
-fn update(id: Str, earliest: Minute) -> Update { Update { id, earliest } }
 
 test "a flight that takes off goes first, but no sooner than the slot that it held" {
   var plan = six_flights()
@@ -176,24 +148,16 @@ test "bad news is refused, and changes nothing" {
   expect plan == before
 }
 
-// The six flights, of which these need this notice.
-fn six_with_notice(ids: [Str], notice: Notice) -> Plan {
-  three_an_hour(["A1", "B1", "A2", "B2", "A3", "B3"].map(id => Flight {
-    ..due(id, 0),
-    notice: if ids.has(id) { notice } else { 0 },
-  }))
-}
-
 test "a flight is only brought forward with enough notice, and exactly its notice is enough" {
   faster = Revision { at: 30, per_hour: [6] }
-  var plan = six_with_notice(["A3"], 41)
+  var plan = six_flights(with_notice: ["A3"], notice: 41)
   expect revise(edit plan, faster) == ["B3 100>70"]
-  plan = six_with_notice(["A3"], 40)
+  plan = six_flights(with_notice: ["A3"], notice: 40)
   expect revise(edit plan, faster) == ["A3 80>70", "B3 100>80"]
 }
 
 test "a revision's refill passes over a flight that has too little notice" {
-  var plan = six_with_notice(["A3"], 30)
+  var plan = six_flights(with_notice: ["A3"], notice: 30)
   expect plan.revise(Revision { at: 30, cancellations: ["A2"] }).1.map(describe)
     == ["B2 60>40 for A2", "A3 80>60 for A2", "B3 100>80 for A2"]
 }
@@ -209,21 +173,21 @@ test "an update doesn't waive the notice, but a takeoff does" {
 }
 
 test "a canceled flight isn't given a slot that's too soon" {
-  var plan = six_with_notice(["B1", "A2", "B2", "A3", "B3"], 20)
+  var plan = six_flights(with_notice: ["B1", "A2", "B2", "A3", "B3"], notice: 20)
   expect revise(edit plan, Revision { at: 0, per_hour: [12], cancellations: ["A2"] })
     == ["A3 80>25", "B2 60>30", "B3 100>35", "A3 35>25 for A2", "B3 40>35 for A2"]
   expect empty_slots(plan) == [40]
 }
 
 test "a flight keeps a time that's within its notice, with or without news of others" {
-  var plan = six_with_notice(["A2", "B2"], each(45, 1440))
+  var plan = six_flights(with_notice: ["A2", "B2"], notice: each(45, 1440))
   expect revise(edit plan, Revision { at: 30 }).is_empty()
   expect revise(edit plan, Revision { at: 35, takeoffs: ["A3"] }).is_empty()
   expect revise(edit plan, Revision { at: 40, updates: [update("B3", 120)] }) == ["B3 100>120"]
 }
 
 test "an empty slot that's within its canceled flight's notice stays where it is" {
-  var plan = six_with_notice(["A2", "B2", "A3", "B3"], 45)
+  var plan = six_flights(with_notice: ["A2", "B2", "A3", "B3"], notice: 45)
   expect revise(edit plan, Revision { at: 30, cancellations: ["A2"] }).is_empty()
   expect revise(edit plan, Revision { at: 35 }).is_empty()
   expect empty_slots(plan) == [40]
@@ -231,7 +195,7 @@ test "an empty slot that's within its canceled flight's notice stays where it is
 
 test "notice doesn't strand a flight that can land at its old time or later" {
   // A3 loses its slot to a flight that takes off, and has the last one before the airport closes.
-  var plan = six_with_notice(["A3"], 1440)
+  var plan = six_flights(with_notice: ["A3"], notice: 1440)
   closing = Revision { at: 70, per_hour: [0], takeoffs: ["B3"], updates: [update("B3", 0)] }
   expect revise(edit plan, closing) == ["B3 100>80", "A3 80>100"]
 
@@ -251,12 +215,12 @@ test "a notice can run past the end of the year 9999" {
 }
 
 test "a swap needs notice, in a revision or after one" {
-  var plan = six_with_notice(["A3"], 30)
+  var plan = six_flights(with_notice: ["A3"], notice: 30)
   swaps: List<(Text, Text)> = if each(true, false) { [("A2", "A3")] } else { [("A3", "A2")] }
   expect plan.revise(Revision { at: 30, swaps }) fails :cannot_reach("A3", "A2")
   expect revise(edit plan, Revision { at: 10, swaps }) == ["A3 80>40", "A2 40>80"]
 
-  plan = six_with_notice(["A3"], 30)
+  plan = six_flights(with_notice: ["A3"], notice: 30)
   _ = plan.revise(Revision { at: 10 })
   plan.swap("A2", "A3")
   plan.swap("A2", "A3")
@@ -295,12 +259,12 @@ test "a later swap only needs notice for the flight that moves up" {
   _ = plan.revise(Revision { at: 30 })
   plan.swap("A3", "A3")
   plan.swap("A3", "A4")
-  expect arrivals(plan) == "A1@0 A2@20 A4@40 A3@60"
+  expect outline(plan) == "A1@0 A2@20 A4@40 A3@60"
   expect plan.swap("A3", "A4") fails :cannot_reach("A3", "A4")
 }
 
 test "a later refill counts notice from the last revision" {
-  var plan = six_with_notice(["A3"], 30)
+  var plan = six_flights(with_notice: ["A3"], notice: 30)
   expect revise(edit plan, Revision { at: 30 }).is_empty()
   plan.cancel("A2")
   expect plan.fill_gaps().map(describe)
@@ -308,7 +272,7 @@ test "a later refill counts notice from the last revision" {
 }
 
 test "a flight that's been put back needs notice to have its old time again" {
-  var plan = six_with_notice(["A2"], 30)
+  var plan = six_flights(with_notice: ["A2"], notice: 30)
   if each(true, false) {
     _ = plan.revise(Revision { at: 30, swaps: [("A2", "A3")] })
   } else {
@@ -323,7 +287,7 @@ test "a flight that's been put back needs notice to have its old time again" {
 }
 
 test "notice is ignored until the first revision, even if that's at minute 0" {
-  var plan = six_with_notice(["A2"], 1440)
+  var plan = six_flights(with_notice: ["A2"], notice: 1440)
   flights = plan.bookings.map(booking => booking.flight)
   expect Plan.for_day(plan.capacity, flights, [], ["A1"]).1.map(describe)[0] == "A2 40>0 for A1"
   expect Plan.for_day(plan.capacity, flights, [("A1", "A2")], []).0.arrival("A2") == 0
@@ -345,12 +309,6 @@ fn nine_flights(airline: Str, scheduled: Minute) -> List<Flight> {
   List.filled_by(9, at => due("{airline}{at + 1}", scheduled))
 }
 
-// The flights that land, as in "A2@20 B1@30".
-fn arrivals(plan: Plan) -> Text {
-  ids = plan.bookings.map(booking => copy booking.flight.id)
-  ids.filter_map(id => plan.arrival(id).map(time => "{id}@{time}")).join(" ")
-}
-
 // A2 and B1 to B9 follow these flights, and A2 wins 20 when A1 is canceled with the day.
 fn won_by_canceling(first: [Flight]) -> Plan {
   flights = first + [due("A2", 20)] + nine_flights("B", 20)
@@ -360,8 +318,8 @@ fn won_by_canceling(first: [Flight]) -> Plan {
 test "a place that was won by canceling is kept when the fog lifts" {
   var plan = won_by_canceling([due("A1", 10)])
   (_, moves) = plan.revise(Revision { at: 0, per_hour: [6] })
-  expect arrivals(plan) == "A2@20 B1@30 B2@40 B3@50 B4@60 B5@70 B6@80 B7@90 B8@100 B9@110"
-  expect empty_slots(plan) == [10] and moves.is_empty()
+  expect outline(plan) == "(A1)@10 A2@20 B1@30 B2@40 B3@50 B4@60 B5@70 B6@80 B7@90 B8@100 B9@110"
+  expect moves.is_empty()
   expect saved(plan)[0] == 20
 }
 
@@ -380,7 +338,7 @@ fn third_in_line(flight: Flight) -> Plan {
 test "a flight that can't move up as far as its turn takes the first slot that it can reach" {
   var plan = third_in_line(each(Flight { ..due("A1", 0), notice: 30 }, due("A1", 0, earliest: 30)))
   _ = plan.revise(Revision { at: 0, per_hour: [6] })
-  expect arrivals(plan)
+  expect outline(plan)
     == "B1@0 B2@10 C1@20 A1@30 C2@40 C3@50 C4@60 C5@70 C6@80 C7@90 C8@100 C9@110 A2@120"
 }
 
@@ -395,9 +353,8 @@ test "a canceled flight's turn doesn't wait for it" {
   var faster = Revision { at: 0, per_hour: [6] }
   if each(true, false) { faster.cancellations.push("A1") } else { plan.cancel("A1") }
   _ = plan.revise(faster)
-  expect arrivals(plan)
-    == "B1@0 B2@10 A2@20 C1@30 C2@40 C3@50 C4@60 C5@70 C6@80 C7@90 C8@100 C9@110"
-  expect empty_slots(plan) == [120]
+  expect outline(plan)
+    == "B1@0 B2@10 A2@20 C1@30 C2@40 C3@50 C4@60 C5@70 C6@80 C7@90 C8@100 C9@110 (A1)@120"
 }
 
 test "a turn doesn't wait for a flight that can't keep its time" {
@@ -409,7 +366,7 @@ test "a turn doesn't wait for a flight that can't keep its time" {
     due("A3", 0),
   ])
   _ = plan.revise(Revision { at: 0, updates: [update("A1", 30)] })
-  expect arrivals(plan) == "A3@0 B1@20 A1@40 B2@60 A2@80"
+  expect outline(plan) == "A3@0 B1@20 A1@40 B2@60 A2@80"
 }
 
 test "a late flight can be swapped back if its update follows in a second revision" {
@@ -431,7 +388,7 @@ test "a swap can only give back a time that's within a flight's notice in the sa
 
   plan = day
   _ = plan.revise(late)
-  expect arrivals(plan) == "A3@0 A1@20 A2@40"
+  expect outline(plan) == "A3@0 A1@20 A2@40"
   expect plan.revise(Revision { at: 0, swaps }) fails :cannot_reach("A2", "A1")
   expect plan.swap("A1", "A2") fails :cannot_reach("A2", "A1")
 }
@@ -462,8 +419,7 @@ test "a flight that was rationed no slot still has no rationed time once the air
   flights = ["A1", "B1", "B2", "A2"].map(id => due(id, 0))
   var plan = Plan.for_day(Capacity { start: 0, per_hour: [3, 0] }, flights, [], ["A1"]).0
   _ = plan.revise(Revision { at: 0, per_hour: [6] })
-  expect arrivals(plan) == "A2@0 B1@10 B2@20"
-  expect empty_slots(plan) == [30]
+  expect outline(plan) == "A2@0 B1@10 B2@20 (A1)@30"
   expect plan.bookings[0].rationed is none
   expect saved(plan) == [0, 30]
 }
