@@ -2,14 +2,15 @@
 // every slot, even those that nobody gets, and offers each to every turn.
 import random
 import ./capacity { Capacity }
+import ./drawing { Day, draw_revision }
 import ./flight { Flight }
-import ./plan { Plan, Revision, Update }
-import ./samples { Day, Rate, describe }
+import ./plan { Plan, Revision }
+import ./samples { describe }
 
-data Cell { time: Int, flight: Flight? = none, released_by: Flight? = none }
+pub data Cell { time: Int, flight: Flight? = none, released_by: Flight? = none }
 
 // More than a generated day can fill, however it's revised.
-const hours = 16
+pub const hours = 16
 
 // The time of a cell that isn't a slot, where a flight can wait in the hope of a cancellation.
 const after_closing = 9999
@@ -366,31 +367,6 @@ fn Airport.ration_again(edit self, revision: Revision, warned: Told) {
   for flight in canceled { release(edit @cells, flight.id) }
 }
 
-// Draws news of the flights that haven't landed.
-fn Airport.draw_revision(self, at: Int, edit rng: random.Rng) -> Revision {
-  var revision = Revision { at }
-  if rng.below(2) == 0 {
-    revision.per_hour =
-      List.filled_by(1 + rng.below(2), _ => Rate.all[rng.below(Rate.all.size)].per_hour)
-  }
-
-  for cell in @cells.filter(cell => cell.time >= at) {
-    flight = (cell.flight else cell.released_by) else continue
-    if rng.below(5) == 0 {
-      revision.updates.push(Update { id: flight.id, earliest: rng.below(240) })
-    }
-
-    if cell.flight is none { continue }
-    if rng.below(6) == 0 {
-      revision.takeoffs.push(flight.id)
-    } else if rng.below(8) == 0 and not flight.is_airborne {
-      revision.cancellations.push(flight.id)
-    }
-  }
-
-  revision
-}
-
 // Revises both, with those of `swaps` that the model allows, unless that strands a flight.
 fn revise_both(
   edit plan: Plan,
@@ -459,7 +435,7 @@ test "revisions match the model, with other calls between them" (
       6,
       _ => (copy flights[rng.below(flights.size)].id, copy flights[rng.below(flights.size)].id),
     )
-    revision = airport.draw_revision(at, edit rng)
+    revision = draw_revision(airport.cells, at, edit rng)
     revise_both(edit plan, edit airport, revision, pairs[1..])
     expect_same(plan, airport.past + airport.cells)
 
@@ -485,77 +461,5 @@ test "revisions match the model, with other calls between them" (
     expect_same(plan, airport.past + airport.cells)
     expect plan.bookings.map(booking => booking.flight)
       == (airport.past + airport.cells).filter_map(cell => cell.flight else cell.released_by)
-  }
-}
-
-test "once the gaps are filled, takeoffs alone change no time" (day: Day, picks: u32, seed: u32) {
-  var plan = Plan.for_day(
-    day.capacity(),
-    day.schedule(),
-    [],
-    day.cancellations(picks),
-  ).0 catch :no_slot(_) {
-    return
-  }
-
-  var rng = random.new(seed)
-  for _ in 0..4 {
-    at = plan.now + rng.below(40)
-    to_come = day.schedule()
-      .map(flight => copy flight.id)
-      .filter(id => plan.arrival(id) is some(time) and time >= at)
-    for id in to_come {
-      plan.swap(id, to_come[rng.below(to_come.size)]) catch _ {}
-    }
-
-    before = copy plan
-    (changes, moves) =
-      plan.revise(Revision { at, takeoffs: to_come.filter(_ => rng.below(4) == 0) })
-    expect changes.is_empty() and moves.is_empty()
-    expect day.schedule().all(flight => plan.arrival(flight.id) == before.arrival(flight.id))
-  }
-}
-
-// Multiplies the rate of each hour that starts at or after `at` by 1, 2 or 3.
-fn draw_multiples(capacity: Capacity, at: Int, edit rng: random.Rng) -> List<u32> {
-  var rates = List<u32>()
-  for hour in 0..hours {
-    if capacity.start + hour * 60 >= at { rates.push(capacity.rate(hour) * u32(1 + rng.below(3))) }
-  }
-
-  rates
-}
-
-test "once the gaps are filled, multiplying the rates makes no flight later" (
-  sketch: Day,
-  seed: u32,
-) {
-  var rng = random.new(seed)
-  day = sketch.filled_up(edit rng)
-  flights = day.schedule()
-  canceled = day.cancellations(u32(rng.below(1 << 30) & rng.below(1 << 30)))
-  var plan = Plan.for_day(day.capacity(), flights, [], canceled).0 catch :no_slot(_) { return }
-  for _ in 0..4 {
-    at = plan.now + rng.below(40)
-    before = copy plan
-    _ = plan.revise(Revision { at, per_hour: draw_multiples(plan.capacity, at, edit rng) })
-    for flight in flights {
-      had = before.arrival(flight.id) else continue
-      expect plan.arrival(flight.id) is some(time) and time <= had
-    }
-
-    // The fog comes back with other news, so that the next round has a revised plan to speed up.
-    var setback = Revision { at, per_hour: [u32(4 + rng.below(4))] }
-    for flight in plan.bookings.map(booking => booking.flight) {
-      if not (plan.arrival(flight.id) is some(time) and time >= at) { continue }
-      match rng.below(8) {
-        0 => setback.updates.push(Update { id: flight.id, earliest: rng.below(240) })
-        1 => setback.takeoffs.push(flight.id)
-        2 if not flight.is_airborne => setback.cancellations.push(flight.id)
-        else => {}
-      }
-    }
-
-    _ = plan.revise(setback)
   }
 }

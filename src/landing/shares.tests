@@ -1,6 +1,7 @@
 import ./capacity { Capacity }
+import ./drawing { Day }
 import ./flight { Flight }
-import ./samples { Day, airborne, due, six_an_hour }
+import ./samples { airborne, due, six_an_hour }
 
 test "the airline that cancels saves the most" {
   var plan = Plan.ration(six_an_hour(), ["B1", "A1", "A2", "B2", "A3"].map(id => due(id, 0)))
