@@ -1,11 +1,8 @@
-// Compares the library with a slow, plain model, which shares none of its logic. The model lists
-// every slot, even those that nobody gets, and offers each to every turn.
-import random
+// A slow, plain model of the library, which shares none of its logic. It lists every slot, even
+// those that nobody gets, and offers each to every turn. comparing.tests runs the two side by side.
 import ./capacity { Capacity }
-import ./drawing { Day, draw_revision }
 import ./flight { Flight }
-import ./plan { Plan, Revision }
-import ./samples { describe }
+import ./plan { Revision }
 
 pub data Cell { time: Int, flight: Flight? = none, released_by: Flight? = none }
 
@@ -29,9 +26,9 @@ fn empty_cells(capacity: Capacity) -> List<Cell> {
 
 // When the airlines were last told of a revision, if ever, and the times that need no notice since
 // the flights had them already.
-data Told { at: Int? = none, times: Map<Text, Int> = Map() }
+pub data Told { at: Int? = none, times: Map<Text, Int> = Map() }
 
-fn told(at: Int?, cells: [Cell]) -> Told {
+pub fn told(at: Int?, cells: [Cell]) -> Told {
   var times = Map<Text, Int>()
   for cell in cells {
     if (cell.flight else cell.released_by) is some(flight) { times[flight.id] = cell.time }
@@ -62,7 +59,7 @@ fn in_schedule_order(flights: [Flight], is_airborne: Bool) -> List<Flight> {
   ordered
 }
 
-fn rationed(capacity: Capacity, flights: [Flight]) -> List<Cell> {
+pub fn rationed(capacity: Capacity, flights: [Flight]) -> List<Cell> {
   served(
     empty_cells(capacity),
     in_schedule_order(flights, true) + in_schedule_order(flights, false),
@@ -101,13 +98,13 @@ fn served(
   cells + (in_air + on_ground).map(flight => Cell { time: after_closing, flight })
 }
 
-fn first_stranded(cells: [Cell]) -> Flight? {
+pub fn first_stranded(cells: [Cell]) -> Flight? {
   cells.filter(cell => cell.time == after_closing).filter_map(cell => cell.flight).first()
 }
 
 // Rationing as it was before there were turns, when each flight took the first free slot that it
 // could reach. Returns none if some flight finds no slot.
-fn rationed_without_turns(capacity: Capacity, flights: [Flight]) -> List<Cell>? {
+pub fn rationed_without_turns(capacity: Capacity, flights: [Flight]) -> List<Cell>? {
   var cells = empty_cells(capacity)
   for flight in in_schedule_order(flights, true) + in_schedule_order(flights, false) {
     at = try cells.find_where(cell => cell.flight is none and reaches(flight, cell))
@@ -117,60 +114,8 @@ fn rationed_without_turns(capacity: Capacity, flights: [Flight]) -> List<Cell>? 
   cells
 }
 
-fn expect_same(plan: Plan, cells: [Cell]) {
-  expected = cells.filter_map(cell => cell.flight.map(flight => "{flight.id}@{cell.time}"))
-  var actual = List<Text>()
-  for at, booking in plan.bookings {
-    if not booking.is_canceled { actual.push("{booking.flight.id}@{plan.slots[at].time}") }
-  }
-
-  expect actual == expected
-}
-
-test "rationing matches the model" (day: Day) {
-  cells = rationed(day.capacity(), day.schedule())
-  if first_stranded(cells) is not none {
-    expect Plan.ration(day.capacity(), day.schedule()) fails :no_slot(_)
-  } else {
-    expect_same(Plan.ration(day.capacity(), day.schedule()), cells)
-  }
-}
-
-test "turns change nothing if no flight on the ground is late" (day: Day) {
-  flights = day.schedule().map(flight => if flight.is_airborne {
-    flight
-  } else {
-    Flight { ..flight, earliest: min(flight.earliest, flight.scheduled) }
-  })
-
-  if rationed_without_turns(day.capacity(), flights) is some(cells) {
-    expect_same(Plan.ration(day.capacity(), flights), cells)
-  } else {
-    expect Plan.ration(day.capacity(), flights) fails :no_slot(_)
-  }
-}
-
-test "turns don't change which days are accepted, or which slots have a landing" (
-  day: Day,
-  picks: u32,
-) {
-  capacity =
-    each(day.capacity(), Capacity { start: day.start, per_hour: [day.first_rate.per_hour, 7, 0] })
-  flights = day.schedule()
-  cancellations = day.cancellations(each(0, picks))
-  flying = flights.filter(flight => not cancellations.has(flight.id))
-  cells = rationed_without_turns(capacity, flying) else {
-    expect Plan.for_day(capacity, flights, [], cancellations) fails :no_slot(_)
-    return
-  }
-
-  (plan, _) = Plan.for_day(capacity, flights, [], cancellations)
-  expect flying.filter_map(flight => plan.arrival(flight.id)).map(time => Int(time)).sorted()
-    == cells.filter(cell => cell.flight is not none).map(cell => cell.time)
-}
-
 // Returns whether the swap is allowed.
-fn swap_cells(
+pub fn swap_cells(
   edit cells: List<Cell>,
   first_id: Str,
   second_id: Str,
@@ -188,7 +133,7 @@ fn swap_cells(
   true
 }
 
-fn locate(cells: [Cell], id: Str) -> (Int, Flight)? {
+pub fn locate(cells: [Cell], id: Str) -> (Int, Flight)? {
   for at, cell in cells {
     if cell.flight is some(flight) and flight.id == id { return (at, flight) }
   }
@@ -197,14 +142,14 @@ fn locate(cells: [Cell], id: Str) -> (Int, Flight)? {
 }
 
 // Does nothing if the flight is already canceled.
-fn release(edit cells: List<Cell>, id: Str) {
+pub fn release(edit cells: List<Cell>, id: Str) {
   if locate(cells, id) is some((at, flight)) {
     cells[at] = Cell { time: cells[at].time, released_by: flight }
   }
 }
 
 // Returns the moves, as in "B1 10>0 for A1".
-fn refill(edit cells: List<Cell>, warned: Told = Told {}) -> List<Text> {
+pub fn refill(edit cells: List<Cell>, warned: Told = Told {}) -> List<Text> {
   var moves = List<Text>()
   while fill_one_cell(edit cells, warned) is some(move) {
     moves.push(move.replace("{after_closing}", "none"))
@@ -236,91 +181,8 @@ fn fill_one_cell(edit cells: List<Cell>, warned: Told = Told {}) -> Text? {
 
 fn range_of(cells: [Cell]) -> List<Int> { List.filled_by(cells.size, at => at) }
 
-// The numbers pick flights from the day's schedule.
-type Step = swap(u8, u8) | cancel(u8) | fill
-
-test "swaps, cancellations and refills match the model, in any order" (
-  day: Day,
-  steps: List<Step>,
-) {
-  flights = day.schedule()
-  var cells = rationed(day.capacity(), flights)
-  if first_stranded(cells) is not none { return }
-  var plan = Plan.ration(day.capacity(), flights)
-  if flights.is_empty() { return }
-
-  for step in steps + [Step.fill] {
-    match step {
-      :swap(first, second) => {
-        one = flights[Int(first) % flights.size].id
-        other = flights[Int(second) % flights.size].id
-        if swap_cells(edit cells, one, other) {
-          plan.swap(one, other)
-        } else {
-          expect plan.swap(one, other) fails _
-        }
-      }
-      :cancel(pick) => {
-        flight = flights[Int(pick) % flights.size]
-        if flight.is_airborne { continue }
-        plan.cancel(flight.id)
-        release(edit cells, flight.id)
-      }
-      :fill => {
-        expected = refill(edit cells)
-        moves = plan.fill_gaps()
-        expect moves.map(describe) == expected
-        expect moves.all(move => not move.flight.is_airborne)
-      }
-    }
-
-    expect_same(plan, cells)
-  }
-}
-
-test "a whole day matches the model, when the airport closes after two hours" (
-  day: Day,
-  pairs: List<(u8, u8)>,
-  seed: u32,
-) {
-  capacity = Capacity { start: day.start, per_hour: [day.first_rate.per_hour, each(2, 7), 0] }
-  flights = day.schedule()
-  if flights.is_empty() { return }
-
-  // Flights are canceled one by one, so that the day goes from overfull to just fitting.
-  var on_ground = flights.filter(flight => not flight.is_airborne), cancellations = List<Text>()
-  var rng = random.new(seed)
-  rng.shuffle(edit on_ground)
-  for canceled in on_ground {
-    cancellations.push(canceled.id)
-    var cells = rationed(capacity, flights.map(flight => if cancellations.has(flight.id) {
-      Flight { ..flight, earliest: 0 }
-    } else {
-      flight
-    }))
-
-    var swaps = List<(Text, Text)>()
-    for (first, second) in pairs {
-      one = flights[Int(first) % flights.size].id
-      other = flights[Int(second) % flights.size].id
-      if swap_cells(edit cells, one, other) { swaps.push((one, other)) }
-    }
-
-    for id in cancellations { release(edit cells, id) }
-    expected = refill(edit cells)
-    if first_stranded(cells) is some(stranded) {
-      expect Plan.for_day(capacity, flights, swaps, cancellations) fails :no_slot(id)
-        and id == stranded.id
-    } else {
-      (plan, moves) = Plan.for_day(capacity, flights, swaps, cancellations)
-      expect moves.map(describe) == expected
-      expect_same(plan, cells)
-    }
-  }
-}
-
 // A day under way. The cells that have passed are set aside, where no step can reach them.
-data Airport {
+pub data Airport {
   start: Int,
   rates: List<u32>,
   revised_at: Int? = none,
@@ -329,7 +191,7 @@ data Airport {
 }
 
 // Takes a revision's first four steps.
-fn Airport.ration_again(edit self, revision: Revision, warned: Told) {
+pub fn Airport.ration_again(edit self, revision: Revision, warned: Told) {
   @revised_at = revision.at
   @past.append(@cells.filter(cell => cell.time < revision.at))
   @cells.retain(cell => cell.time >= revision.at)
@@ -365,101 +227,4 @@ fn Airport.ration_again(edit self, revision: Revision, warned: Told) {
   in_order = @cells.filter_map(cell => cell.flight else cell.released_by)
   @cells = served(open, in_order, warned, waited_for)
   for flight in canceled { release(edit @cells, flight.id) }
-}
-
-// Revises both, with those of `swaps` that the model allows, unless that strands a flight.
-fn revise_both(
-  edit plan: Plan,
-  edit airport: Airport,
-  take revision: Revision,
-  swaps: [(Text, Text)],
-) {
-  var next = copy airport
-  warned = told(revision.at, airport.cells)
-  next.ration_again(revision, warned)
-  for (one, other) in swaps {
-    revision.swaps.push((one, other))
-    if not swap_cells(edit next.cells, one, other, warned) {
-      expect plan.revise(revision) fails refusal and refusal is not :no_slot(_)
-      _ = revision.swaps.pop()
-    }
-  }
-
-  for id in revision.cancellations { release(edit next.cells, id) }
-  expected_moves = refill(edit next.cells, warned)
-  if first_stranded(next.cells) is some(stranded) {
-    expect plan.revise(revision) fails :no_slot(id) and id == stranded.id
-    return
-  }
-
-  var expected_changes = List<Text>()
-  for cell in next.cells {
-    flight = cell.flight else continue
-    (at, _) = locate(airport.cells, flight.id) else panic("it was there before")
-    was = airport.cells[at].time
-    if was != cell.time { expected_changes.push("{flight.id} {was}>{cell.time}") }
-  }
-
-  (changes, moves) = plan.revise(revision)
-  expect changes.map(change => "{change.flight.id} {change.from}>{change.to}") == expected_changes
-  expect moves.map(describe) == expected_moves
-  expect changes.all(
-    change => change.to > change.from
-      or change.flight.is_airborne
-      or change.to >= revision.at + change.flight.notice
-  )
-  airport = next
-}
-
-test "revisions match the model, with other calls between them" (
-  sketch: Day,
-  is_full: Bool,
-  seed: u32,
-) {
-  var rng = random.new(seed)
-  day = if is_full { sketch.filled_up(edit rng) } else { sketch }
-  capacity = day.capacity()
-  flights = day.schedule()
-  var airport = Airport {
-    start: day.start,
-    rates: capacity.per_hour,
-    cells: rationed(capacity, flights),
-  }
-
-  if flights.is_empty() or first_stranded(airport.cells) is not none { return }
-
-  var plan = Plan.ration(capacity, flights), at = 0
-  for _ in 0..6 {
-    at += rng.below(40)
-    pairs = List.filled_by(
-      6,
-      _ => (copy flights[rng.below(flights.size)].id, copy flights[rng.below(flights.size)].id),
-    )
-    revision = draw_revision(airport.cells, at, edit rng)
-    revise_both(edit plan, edit airport, revision, pairs[1..])
-    expect_same(plan, airport.past + airport.cells)
-
-    (one, other) = pairs[0]
-    if swap_cells(edit airport.cells, one, other, told(airport.revised_at, airport.cells)) {
-      plan.swap(one, other)
-    } else {
-      expect plan.swap(one, other) fails _
-    }
-
-    if locate(airport.past, one) is not none {
-      expect plan.cancel(one) fails :landed(_)
-    } else if locate(airport.cells, one) is some((_, flight)) and not flight.is_airborne {
-      plan.cancel(one)
-      release(edit airport.cells, one)
-    }
-
-    if rng.below(2) == 0 {
-      expect plan.fill_gaps().map(describe)
-        == refill(edit airport.cells, told(airport.revised_at, airport.cells))
-    }
-
-    expect_same(plan, airport.past + airport.cells)
-    expect plan.bookings.map(booking => booking.flight)
-      == (airport.past + airport.cells).filter_map(cell => cell.flight else cell.released_by)
-  }
 }
