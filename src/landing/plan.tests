@@ -1,3 +1,4 @@
+// A day's first planning, and the calls on a plan that hasn't been revised.
 import ./samples { airborne, describe, due, outline, six_an_hour }
 
 fn ration(flights: [Flight]) -> Plan { Plan.ration(six_an_hour(), flights) }
@@ -9,6 +10,8 @@ fn Plan.refill(edit self, canceled: [Str]) -> List<Text> {
   for id in canceled { @cancel(id) }
   @fill_gaps().map(describe)
 }
+
+// Rationing.
 
 test "slots go out in schedule order, however the flights are listed" {
   plan = ration([due("A2", 4), due("A1", 0), due("B1", 2)])
@@ -77,25 +80,7 @@ test "a day without flights has an empty plan" {
   expect outline(Plan.ration(Capacity { start: 0, per_hour: [0] }, [])) == ""
 }
 
-test "a plan is refused if an id is repeated, or a flight can't land at all" {
-  expect ration([due("A1", 0), due("B1", 0), due("A1", 5)]) fails :listed_twice("A1")
-  closing = Capacity { start: 0, per_hour: [1, 0] }
-  expect Plan.ration(closing, [due("A1", 0), due("B1", 0)]) fails :no_slot("B1")
-  expect Plan.ration(closing, [due("A1", 1)]) fails :no_slot("A1")
-}
-
-test "a day that only just fits is accepted, though the first in the queue needs the last slot" {
-  closing = Capacity { start: 0, per_hour: [3, 0] }
-  expect outline(Plan.ration(closing, [due("A1", 0, earliest: 40), due("B1", 0), due("B2", 20)]))
-    == "B1@0 B2@20 A1@40"
-
-  // There are still as many slots as flights, but two of these need the last.
-  expect Plan.ration(closing, [
-    due("A1", 0, earliest: 40),
-    due("B1", 0),
-    due("B2", 21),
-  ]) fails :no_slot("B2")
-}
+// Swaps.
 
 test "an airline swaps two of its flights, around another's" {
   var plan = ration([due("A1", 0), due("B1", 0), due("A2", 0)])
@@ -114,6 +99,8 @@ test "a swap that's refused changes nothing" {
   expect plan.swap("A1", "A9") fails :unknown_flight("A9")
   expect outline(plan) == "A1@0 B1@10 A2@20 A3@30"
 }
+
+// Cancellations and refills.
 
 test "a released slot goes to its own airline, ahead of flights that have waited longer" {
   var plan = ration([due("A1", 0), due("B1", 0), due("A2", 0), due("B2", 0)])
@@ -158,6 +145,8 @@ test "only a flight on the ground can be canceled, and then it can't be swapped"
   expect outline(plan) == "A1@0 (A2)@10 A3@20"
 }
 
+// Canceling a late flight.
+
 test "a late flight that's canceled with the day earns its scheduled slot" {
   flights = [due("A1", 0, earliest: 240), due("B1", 0), due("B2", 0), due("A2", 0)]
   (plan, moves) = Plan.for_day(six_an_hour(), flights, [], ["A1"])
@@ -193,6 +182,28 @@ test "a late airborne flight can't be canceled with the day, and isn't taken to 
     "A2",
     "A1",
   )
+}
+
+// Days that are refused, or only just fit.
+
+test "a plan is refused if an id is repeated, or a flight can't land at all" {
+  expect ration([due("A1", 0), due("B1", 0), due("A1", 5)]) fails :listed_twice("A1")
+  closing = Capacity { start: 0, per_hour: [1, 0] }
+  expect Plan.ration(closing, [due("A1", 0), due("B1", 0)]) fails :no_slot("B1")
+  expect Plan.ration(closing, [due("A1", 1)]) fails :no_slot("A1")
+}
+
+test "a day that only just fits is accepted, though the first in the queue needs the last slot" {
+  closing = Capacity { start: 0, per_hour: [3, 0] }
+  expect outline(Plan.ration(closing, [due("A1", 0, earliest: 40), due("B1", 0), due("B2", 20)]))
+    == "B1@0 B2@20 A1@40"
+
+  // There are still as many slots as flights, but two of these need the last.
+  expect Plan.ration(closing, [
+    due("A1", 0, earliest: 40),
+    due("B1", 0),
+    due("B2", 21),
+  ]) fails :no_slot("B2")
 }
 
 test "a late flight can be left without a slot, once its turn has been used" {
