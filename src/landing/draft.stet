@@ -27,7 +27,6 @@ fn Draft.swap_cancel_and_refill(
   claim if succeeds { @follows(old self, swaps, cancellations, result) }
 
   for (first, second) in swaps {
-    invariant is_permutation(@bookings, old @bookings)
     invariant keeps_past(@now, @slots, old @bookings, @bookings)
     invariant if swaps.is_empty() { @bookings == old @bookings }
 
@@ -37,13 +36,11 @@ fn Draft.swap_cancel_and_refill(
   spec swapped = @bookings
   for done, id in cancellations {
     invariant @bookings == after_canceling(swapped, cancellations[..done])
-    invariant keeps_past(@now, @slots, old @bookings, @bookings)
 
     @cancel(id)
   }
 
   prove @bookings == after_canceling(swapped, cancellations)
-  prove keeps_past(@now, @slots, after_canceling(old @bookings, cancellations), @bookings)
   proof canceling_ignores_order(swapped, old @bookings, cancellations)
   @fill_gaps()
 }

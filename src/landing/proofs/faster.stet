@@ -40,7 +40,6 @@ proof fn slot_is_kept(before: Capacity, after: Capacity, slot: Slot, later: Slot
   hour = (slot.time - before.start) / 60
   rate = Int(before.rate(hour))
   factor = Int(after.rate(hour)) / rate
-  prove after.rate(hour) == rate * factor and factor >= 1
   minute_is_kept(slot.number, rate, factor)
 }
 

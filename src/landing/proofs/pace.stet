@@ -90,7 +90,6 @@ proof fn turn_has_a_flight(handout: Handout, next: Int, turn: Int) {
         and own.has(handout.turns[served[at]])
     }
 
-    prove (own + [turn]).all_distinct(place => place)
     prove served.all_distinct(at => at)
     pigeonhole(served, at => handout.turns.get(at) else 0, own)
   }

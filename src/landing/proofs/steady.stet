@@ -71,7 +71,6 @@ proof fn whole_plan_repeats(handout: Handout, slots: [Slot], bookings: [Booking]
   if is_settled(whole.capacity, whole.now, slots, bookings) {
     the_rest_is_settled(whole.capacity, whole.now, slots, bookings, slots.size - handout.held.size)
     repeats_from(handout, 0)
-    prove whole.slots == slots
   }
 }
 
@@ -183,6 +182,7 @@ proof fn next_time_repeats(handout: Handout, next: Int, first: Int) {
     // One from a later minute would already have been ahead of the first flight that's waiting.
     prove share_a_time(handout.held, places[next], next)
   } else {
+    // The turn is a waiting flight's, so it can only be the first one's.
     prove places.has(turns[next])
     prove turns[next] == places[first]
   }
