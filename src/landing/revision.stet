@@ -43,11 +43,12 @@ pub fn Plan.revise(edit self, revision: Revision) -> (List<Change>, List<Move>) 
   // Before its notice is counted from its new times, the plan has the same bookings but for the
   // news and the cancellations. Without swaps, the moves are a refill of the new rationing.
   claim if succeeds {
-    reported = after_canceling(was.bookings_for(revision), revision.cancellations)
-    rationed = was.rationed_for(revision)
+    bookings = was.bookings_for(revision)
+    capacity = was.capacity_after(revision)
+    rationed = ration_again(capacity, revision.at, was.slots, bookings, revision.cancellations)
     any draft: Draft {
       draft.follows(rationed, revision.swaps, revision.cancellations, result.1)
-        and is_permutation(draft.bookings, reported)
+        and is_permutation(draft.bookings, after_canceling(bookings, revision.cancellations))
         and @slots == draft.slots
         and counts_notice(@now, @slots, draft.bookings, @bookings)
     }
